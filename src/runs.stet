@@ -1,0 +1,192 @@
+// A run is a file of sorted entries that never changes once it's written. Its blocks make a B-tree
+// that's built from the bottom up. The leaves hold the entries, and a branch holds, for each block
+// below it, that block's last key and a pointer to it.
+import crc
+import cursor
+import io
+import leb128
+import ./blocks { Block }
+import ./problems { Damaged }
+
+// `entries_before` counts the run's entries that come before the block's, which lets the planner
+// count a range without reading it. The checksum is here and not in the block, so that a sound
+// block in the wrong place is noticed too.
+pub data Pointer { offset: Size, size: Size, checksum: u32, entries_before: Size }
+
+fn Pointer.encode(self) -> List<u8> {
+  var out = List<u8>()
+  for number in [@offset, @size, @entries_before] { leb128.put(edit out, u64(number)) }
+  out.put_le32(@checksum)
+  out
+}
+
+fn decode_pointer(bytes: [u8]) -> Pointer {
+  var input = cursor.new(bytes)
+  offset = input.varint_size()
+  size = input.varint_size()
+  entries_before = input.varint_size()
+  Pointer { offset, size, checksum: input.le32(), entries_before }
+}
+
+// What's needed to read a run. `height` is the number of levels of branches.
+pub data Layout { root: Pointer, height: u8, entries: Size }
+
+pub fn Layout.file_size(self) -> Int { @root.offset + @root.size }
+
+pub data Run { file: io.File, layout: Layout }
+
+fn Run.damage(self) -> Damaged { Damaged { what: @file.name } }
+
+fn Run.read_block(self, pointer: Pointer) -> Block {
+  bytes = @file.read_exact(pointer.offset, pointer.size) else fail @damage()
+  if crc.crc32c(0, bytes) != pointer.checksum { fail @damage() }
+  blocks.parse(bytes) else fail @damage()
+}
+
+const write_buffer_bytes = 1 << 18
+
+// The block that's being filled on one level of the tree.
+type Level { block: blocks.Builder, last_key: List<u8> = [], entries_before: Size = 0 }
+
+pub type Writer {
+  file: io.File,
+  block_bytes: Size,
+  levels: List<Level> = [],  // The leaves' level is first.
+  unwritten: List<u8> = [],
+  size: Size = 0,
+  entries: Size = 0,
+}
+
+// The file has to be empty.
+pub fn Writer.new(take file: io.File, block_bytes: Size) -> Writer { Writer { file, block_bytes } }
+
+pub fn Writer.add(edit self, key: [u8], value: [u8]) {
+  require @levels.is_empty() or @levels[0].last_key[..] < key
+
+  @add_to_level(0, key, value, @entries)
+  @entries += 1
+}
+
+fn Writer.add_to_level(edit self, depth: Size, key: [u8], value: [u8], entries_before: Size) {
+  if depth == @levels.size { @levels.push(Level { block: blocks.Builder() }) }
+
+  // A block takes two entries however large they are, or the tree would never narrow to a root.
+  if @levels[depth].block.count >= 2 and @levels[depth].block.bytes.size >= @block_bytes {
+    @close_block(depth)
+  }
+
+  edit level = @levels[depth]
+  if level.block.count == 0 { level.entries_before = entries_before }
+  level.block.add(key, value)
+  level.last_key.clear()
+  level.last_key.extend(key)
+}
+
+// Writes the level's block, and points to it from the level above.
+fn Writer.close_block(edit self, depth: Size) {
+  pointer = @write_block(depth)
+  @add_to_level(depth + 1, @levels[depth].last_key, pointer.encode(), pointer.entries_before)
+}
+
+fn Writer.write_block(edit self, depth: Size) -> Pointer {
+  edit level = @levels[depth]
+  pointer = Pointer {
+    offset: @size,
+    size: level.block.bytes.size,
+    checksum: crc.crc32c(0, level.block.bytes),
+    entries_before: level.entries_before,
+  }
+
+  @unwritten.extend(level.block.bytes)
+  level.block.clear()
+  @size += pointer.size
+  if @unwritten.size >= write_buffer_bytes { @flush() }
+  pointer
+}
+
+fn Writer.flush(edit self) {
+  @file.write_at(@size - @unwritten.size, @unwritten)
+  @unwritten.clear()
+}
+
+// The run isn't durable until its file is synced.
+pub fn Writer.finish(take self) -> Run {
+  require @entries > 0
+
+  var depth = 0
+  while depth < @levels.size - 1 {
+    @close_block(depth)
+    depth += 1
+  }
+
+  layout = Layout { root: @write_block(depth), height: u8(depth), entries: @entries }
+  @flush()
+  Run { file: take @file, layout }
+}
+
+type Frame { pointer: Pointer, block: Block, at: Size = 0 }
+
+// A position in a run, which has to be given the same run at every call. It keeps the blocks from
+// the root down to that position, so seeking to a nearby key reads nothing.
+pub type Position {
+  path: List<Frame> = [],
+  pub readonly has_entry: Bool = false,  // False before the first seek, and past the last entry.
+}
+
+pub fn Position.new() -> Position { Position {} }
+
+// Makes this block the path's at that depth.
+fn Position.enter(edit self, run: Run, depth: Size, pointer: Pointer) {
+  if @path.get(depth)?.pointer == pointer { return }
+  @path.truncate(depth)
+  @path.push(Frame { pointer, block: run.read_block(pointer) })
+}
+
+fn Position.enter_child(edit self, run: Run, depth: Size) {
+  parent = @path[depth]
+  pointer = decode_pointer(parent.block.value(parent.at)) catch _ { fail run.damage() }
+  @enter(run, depth + 1, pointer)
+}
+
+// Moves to the first entry whose key isn't below this one.
+pub fn Position.seek(edit self, run: Run, key: [u8]) {
+  @has_entry = false
+  @enter(run, 0, run.layout.root)
+  for depth in 0..=Int(run.layout.height) {
+    edit frame = @path[depth]
+    frame.at = frame.block.count_below(key)
+    if frame.at == frame.block.count() { return }
+    if depth < run.layout.height { @enter_child(run, depth) }
+  }
+
+  @has_entry = true
+}
+
+pub fn Position.next(edit self, run: Run) {
+  require @has_entry
+
+  @has_entry = false
+  turn = @path.find_last_where(frame => frame.at + 1 < frame.block.count()) else return
+  @path[turn].at += 1
+  for depth in turn..run.layout.height {
+    @enter_child(run, depth)
+    @path[depth + 1].at = 0
+  }
+
+  @has_entry = true
+}
+
+fn Position.leaf(self) -> read Frame {
+  require @has_entry
+
+  @path[@path.size - 1]
+}
+
+pub fn Position.key(self) -> [u8] { @leaf().block.key(@leaf().at) }
+
+pub fn Position.value(self) -> [u8] { @leaf().block.value(@leaf().at) }
+
+// Returns the number of entries before the one that the last seek or step came to.
+pub fn Position.rank(self, run: Run) -> Int {
+  if @has_entry { @leaf().pointer.entries_before + @leaf().at } else { run.layout.entries }
+}

@@ -1,0 +1,63 @@
+import system { FakeDisk }
+
+with Fs, Disk, FileInfo, FileControl = FakeDisk.new()
+
+// Each entry's value is its key, reversed.
+fn write_run(keys: [List<u8>], block_bytes: Size) -> Run {
+  var writer = Writer(io.create_new("run", replacing: none), block_bytes)
+  for key in keys { writer.add(key, key.reversed()) }
+  writer.finish()
+}
+
+fn keys_from(run: Run, first: [u8]) -> List<List<u8>> {
+  var keys = List<List<u8>>(), position = Position()
+  position.seek(run, first)
+  while position.has_entry {
+    expect position.value() == position.key().reversed()
+    keys.push(position.key())
+    position.next(run)
+  }
+
+  keys
+}
+
+fn numbered_keys(count: Size) -> List<List<u8>> {
+  List.filled_by(count, number => copy u16(2 * number).be_bytes()[..])
+}
+
+test "a run agrees with a sorted list" (
+  first: List<u8>,
+  others: Set<List<u8>>,
+  targets: List<List<u8>>,
+  block_bytes: u8,
+) {
+  keys = others.union(Set.of([first])).keys().sorted()
+  run = write_run(keys, block_bytes)
+  var position = Position()
+  for target in targets + keys {
+    position.seek(run, target)
+    expect position.rank(run) == keys.count(key => key < target)
+    expect keys_from(run, target) == keys.filter(key => key >= target)
+  }
+}
+
+test "every key of a tall run is found, and so is every gap" {
+  keys = numbered_keys(300)
+  run = write_run(keys, each(0, 40))
+  var position = Position()
+  expect run.layout.height >= 2
+  for number in reverse 0..600 {
+    position.seek(run, u16(number).be_bytes())
+    expect position.rank(run) == (number + 1) / 2
+  }
+
+  expect keys_from(run, []) == keys
+}
+
+test "any changed byte is noticed, and so is a short file" {
+  layout = write_run(numbered_keys(12), 16).layout
+  at = each(0..layout.file_size())
+  if each(true, false) { Fs.files["run"][at] ^= 1 } else { Fs.files["run"].truncate(at) }
+  run = Run { file: io.open("run"), layout }
+  expect keys_from(run, []) fails Damaged { what: "run" }
+}
