@@ -1,0 +1,138 @@
+// A tree is a sorted map on disk that only grows. New entries wait in a buffer, which is written
+// as a run when it's full, and runs are merged so that there are never many.
+//
+// A tree never changes or removes a run that `save` has returned. So whatever happens later, it can
+// be opened as it was at the last save that its owner recorded.
+import io
+import ./cursors { Cursor, DuplicateKey }
+import ./runs { Position, Run }
+
+pub data Tuning { buffer_bytes: Size = 32 << 20, block_bytes: Size = 4096 }
+
+// Roughly what the buffer spends on an entry, apart from its bytes.
+const entry_overhead_bytes = 112
+
+pub data SavedRun { number: Size, layout: runs.Layout }
+pub data Saved { runs: List<SavedRun> = [], next_number: Size = 0 }
+
+pub fn file_name(tree: Str, number: Size) -> Text { "{tree}-{number}.run" }
+
+pub type Tree {
+  folder: Path,
+  name: Text,
+  tuning: Tuning,
+  runs: List<Run> = [],         // The oldest and largest is first.
+  numbers: List<Size> = [],     // The number of each run's file.
+  probes: List<Position> = [],  // Where `get` last looked in each run.
+  next_number: Size,
+  first_unsaved: Size,  // Runs from this number on were written since the last save.
+  buffer: Map<List<u8>, List<u8>> = Map(),
+  buffered_bytes: Size = 0,
+}
+
+pub fn open(folder: Path, name: Str, saved: Saved, tuning: Tuning) -> Tree {
+  next_number = saved.next_number
+  var tree = Tree { folder, name, tuning, next_number, first_unsaved: next_number }
+  for run in saved.runs {
+    tree.push_run(run.number, Run { file: io.open(tree.path(run.number)), layout: run.layout })
+  }
+
+  tree
+}
+
+fn Tree.path(self, number: Size) -> Path { "{@folder}/{file_name(@name, number)}" }
+
+fn Tree.push_run(edit self, number: Size, take run: Run) {
+  @runs.push(run)
+  @numbers.push(number)
+  @probes.push(Position())
+}
+
+pub fn Tree.get(edit self, key: [u8]) -> List<u8>? {
+  if @buffer.get(key) is some(value) { return value }
+  for at, run in @runs {
+    edit probe = @probes[at]
+    probe.seek(run, key)
+    if probe.has_entry and probe.key() == key { return probe.value() }
+  }
+
+  none
+}
+
+// The key has to be new. If it isn't, this call or a later one fails with DuplicateKey, at the
+// latest when a cursor comes to it.
+pub fn Tree.insert(edit self, key: [u8], take value: List<u8>) {
+  if @buffer.has(key) { fail DuplicateKey { key } }
+  @buffered_bytes += key.size + value.size + entry_overhead_bytes
+  @buffer[key] = value
+  if @buffered_bytes >= @tuning.buffer_bytes { @flush() }
+}
+
+// The buffer has to have been flushed.
+pub fn Tree.cursor(self) -> Cursor {
+  require @buffer.is_empty()
+
+  Cursor(@runs)
+}
+
+fn Tree.start_run(self) -> runs.Writer {
+  runs.Writer(io.create_new(@path(@next_number), replacing: none), @tuning.block_bytes)
+}
+
+fn Tree.finish_run(edit self, take writer: runs.Writer) {
+  @push_run(@next_number, writer.finish())
+  @next_number += 1
+}
+
+pub fn Tree.flush(edit self) {
+  if @buffer.is_empty() { return }
+  var entries = List<([u8], [u8])>(), writer = @start_run()
+  for key, value in @buffer { entries.push((key, value)) }
+  entries.sort_by(entry => entry.0)
+  for (key, value) in entries { writer.add(key, value) }
+  @finish_run(writer)
+  @buffer.clear()
+  @buffered_bytes = 0
+  @merge_small_runs()
+}
+
+// Returns the first run that's no larger than all the later ones together. Merging from there
+// leaves each run larger than the rest, so the number of runs is logarithmic.
+fn first_to_merge(sizes: [Size]) -> Size? {
+  for at in 0..sizes.size - 1 {
+    if sizes[at] <= sizes[at + 1..].sum(size => Int(size)) { return at }
+  }
+
+  none
+}
+
+fn Tree.merge_small_runs(edit self) {
+  first = first_to_merge(@runs.map(run => run.layout.file_size())) else return
+  var writer = @start_run(), merged = Cursor(@runs[first..])
+  merged.seek([])
+  while merged.has_entry() {
+    writer.add(merged.key(), merged.value())
+    merged.next()
+  }
+
+  @runs.truncate(first)
+  @probes.truncate(first)
+  replaced = @numbers.split_off(first)
+  @finish_run(writer)
+  for number in replaced {
+    if number >= @first_unsaved { io.remove(@path(number), durable: false) }
+  }
+}
+
+// Makes the entries durable, and returns what `open` needs. The caller syncs the folder.
+pub fn Tree.save(edit self) -> Saved {
+  @flush()
+  var saved = Saved { next_number: @next_number }
+  for at, run in @runs {
+    if @numbers[at] >= @first_unsaved { run.file.sync() }
+    saved.runs.push(SavedRun { number: @numbers[at], layout: run.layout })
+  }
+
+  @first_unsaved = @next_number
+  saved
+}

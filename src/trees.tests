@@ -1,0 +1,63 @@
+import system { FakeDisk }
+import ./cursors { Range }
+
+with Fs, Disk, FileInfo, FileControl = FakeDisk.new()
+
+// The buffer holds three entries, and a block two or three.
+const tiny = Tuning { buffer_bytes: 3 * entry_overhead_bytes, block_bytes: 10 }
+
+type Step = insert(u8, u8) | get(u8) | read_range(u8, u8) | save | reopen
+
+test "a tree agrees with a map" (steps: List<Step>) {
+  var tree = open(".", "t", Saved {}, tiny), model = Map<u8, u8>()
+  for step in steps {
+    match step {
+      :insert(key, value) => if not model.has(key) {
+        tree.insert([key], [value])
+        model[key] = value
+      }
+      :get(key) => expect tree.get([key]).map(value => value[0]) == model.get(key)
+      :read_range(low, high) => {
+        tree.flush()
+        range = Range { low: [low], high: [high] }
+        var cursor = tree.cursor(), found = List<(u8, u8)>()
+        cursor.for_each(range, (key, value) => found.push((key[0], value[0])))
+        expect found
+          == model.map((key, value) => (key, value)).filter(pair => low <= pair.0 < high).sorted()
+        expect cursor.count(range) == found.size
+      }
+      :save => _ = tree.save()
+      :reopen => tree = open(".", "t", tree.save(), tiny)
+    }
+  }
+
+  for key, value in model { expect tree.get([key]) == [value] }
+}
+
+test "many flushes leave few files, and a saved tree is still there after later merges" {
+  var tree = open(".", "t", Saved {}, tiny)
+  for key in 0..10 { tree.insert([u8(key)], []) }
+  saved = tree.save()
+  for key in 10..250 { tree.insert([u8(key)], []) }
+  expect Fs.files.size <= saved.runs.size + 7
+
+  earlier = open(".", "t", saved, tiny)
+  var cursor = earlier.cursor()
+  expect cursor.count(Range { low: [], high: [255] }) == 10
+}
+
+fn insert_and_read(keys: [Int]) {
+  var tree = open(".", "t", Saved {}, tiny)
+  for key in keys { tree.insert([u8(key)], []) }
+  tree.flush()
+  var cursor = tree.cursor()
+  cursor.for_each(Range { low: [], high: [255] }, (_, _) => {})
+}
+
+test "a repeated key is noticed, however far apart the two are" {
+  count = each(1..20)
+  repeated = each(0..count)
+  expect insert_and_read(List.filled_by(count, key => key) + [repeated]) fails DuplicateKey {
+    key: [u8(repeated)],
+  }
+}
