@@ -1,0 +1,69 @@
+// A store is a folder with a catalog and the runs that it names. One writer at a time holds the
+// folder's lock. Readers take no lock, and see the store as it was at one commit.
+import file_trees
+import io
+import ./catalogs { Catalog }
+import ./problems { Damaged, Refused }
+import ./schemas { Schema }
+import ./trees { Tree, Tuning }
+
+pub type Store {
+  pub readonly folder: Path,
+  pub readonly schema: Schema,
+  pub rows: Tree,
+  lock: io.Lock?,
+}
+
+fn catalog_path(folder: Path) -> Path { "{folder}/catalog" }
+
+fn damaged_catalog(folder: Path) -> Damaged { Damaged { what: "{catalog_path(folder)}" } }
+
+fn find_catalog(folder: Path) -> Catalog? {
+  file = io.read(catalog_path(folder)) catch io.Error { reason: :missing, .. } { return none }
+  catalogs.decode(file) else fail damaged_catalog(folder)
+}
+
+fn read_catalog(folder: Path) -> Catalog {
+  find_catalog(folder) else fail Refused { message: "{folder} isn't a store" }
+}
+
+fn open_at(folder: Path, catalog: Catalog, tuning: Tuning, take lock: io.Lock?) -> Store {
+  Store {
+    folder,
+    schema: schemas.parse(catalog.schema) catch _ { fail damaged_catalog(folder) },
+    rows: trees.open(folder, "rows", catalog.rows, tuning),
+    lock,
+  }
+}
+
+pub fn open_to_read(folder: Path) -> Store {
+  var catalog = read_catalog(folder)
+  loop {
+    return open_at(folder, catalog, Tuning {}, none) catch io.Error(e) {
+      // A writer may have committed, and removed runs that the earlier catalog named.
+      latest = read_catalog(folder)
+      if latest == catalog { fail e }
+      catalog = latest
+      continue
+    }
+  }
+}
+
+fn take_lock(folder: Path) -> io.Lock {
+  io.lock("{folder}/", wait: 0s) catch io.Error { reason: :busy, .. } {
+    fail Refused { message: "{folder} is being written by another command" }
+  }
+}
+
+// Makes an empty store, in a folder that's missing or empty.
+pub fn create(folder: Path, schema: Schema) {
+  io.make_folders(folder)
+  _lock = take_lock(folder)
+
+  // A crash during an earlier try may have left part of a catalog, under a temporary name.
+  if not io.list_names(folder).all(name => file_trees.is_unfinished(name)) {
+    fail Refused { message: "{folder} isn't empty" }
+  }
+
+  io.save(catalog_path(folder), Catalog { schema: schema.source }.encode())
+}
