@@ -4,15 +4,32 @@ import io
 import scan
 import system
 import ./problems { Damaged, Refused }
+import ./csv_files
+import ./loading
+import ./rows
 import ./schemas
-import ./stores
+import ./stores { Store }
+import ./trees
+import ./cursors { DuplicateKey }
 
 // Makes a small, consistent copy of a large database.
 type Command =
-  | create(store: cli.File, schema: cli.File)  // make an empty store
-  | schema(store: cli.File)                    // print a store's schema
+  | create(store: cli.File, schema: cli.File)       // make an empty store
+  | load(store: cli.File, files: CsvFiles, Memory)  // add the rows of TABLE.csv files, all or none
+  | dump(store: cli.File, table: Text)              // print a table as CSV
+  | schema(store: cli.File)                         // print a store's schema
+
+type CsvFiles = List<cli.File> where it.size > 0
+type Kibibytes = Int where 1 <= it <= 1 << 40
+
+data Memory {
+  buffer: Kibibytes = 32768,  // how many KiB of new entries to hold before they go to disk
+}
 
 Command is cli.Cli
+Memory is cli.Cli { buffer as "--buffer KIB" }
+
+fn Memory.tuning(self) -> trees.Tuning { trees.Tuning { buffer_bytes: @buffer * 1024 } }
 
 // Reads and parses a file, and says where in it any mistake is.
 fn parse_file<T: Owned>(file: cli.File, parse: fn(Str) -> T fails scan.ParseError) -> T {
@@ -22,9 +39,33 @@ fn parse_file<T: Owned>(file: cli.File, parse: fn(Str) -> T fails scan.ParseErro
   }
 }
 
+fn load(take store: Store, files: [cli.File]) {
+  sources = files.map(file => {
+    file_name = file.text().split('/').last() else panic("a split has at least one part")
+    (table_name, _) = file_name.cut('.')
+    loading.Source { table: store.table(table_name), path: file.path() }
+  })
+
+  count = loading.load(store, sources)
+  Console.print("loaded {count.with_noun("row", "rows")}")
+}
+
+fn dump(store: Store, table_name: Str) {
+  table = store.table(table_name)
+  io.with_stdout(add => {
+    add(csv_files.header_line(table))
+    var cursor = store.rows.cursor()
+    cursor.for_each(rows.whole(table.key), (_, stored) => {
+      add(csv_files.row_line(rows.decode(table, stored)))
+    })
+  })
+}
+
 fn run(command: Command) {
   match command {
     :create(store, schema) => stores.create(store.path(), parse_file(schema, schemas.parse))
+    :load(store, files, memory) => load(stores.open_to_write(store.path(), memory.tuning()), files)
+    :dump(store, table) => dump(stores.open_to_read(store.path()), table)
     :schema(store) => io.write_stdout(stores.open_to_read(store.path()).schema.source)
   }
 }
@@ -35,6 +76,7 @@ fn main() -> u8 {
     message = match failure {
       Refused(refused) => refused.message
       Damaged(damaged) => "the store is damaged: {damaged.what}"
+      DuplicateKey(_) => "the store is damaged: two entries have the same key"
       io.Error(e) => e.unquoted()
     }
 

@@ -4,7 +4,7 @@ import file_trees
 import io
 import ./catalogs { Catalog }
 import ./problems { Damaged, Refused }
-import ./schemas { Schema }
+import ./schemas { Schema, Table }
 import ./trees { Tree, Tuning }
 
 pub type Store {
@@ -66,4 +66,51 @@ pub fn create(folder: Path, schema: Schema) {
   }
 
   io.save(catalog_path(folder), Catalog { schema: schema.source }.encode())
+}
+
+// Removes the runs that were merged away, or written and never committed.
+fn remove_unused_runs(folder: Path, catalog: Catalog) {
+  used = catalog.rows.runs.map(run => trees.file_name("rows", run.number))
+  for name in io.list_names(folder) {
+    if trees.is_file_of("rows", name) and not used.has(name) {
+      io.remove("{folder}/{name}", durable: false)
+    }
+  }
+}
+
+pub fn open_to_write(folder: Path, tuning: Tuning) -> Store {
+  _ = read_catalog(folder)  // This gives the better message if there's no store to lock.
+  lock = take_lock(folder)
+
+  // The last writer may have been killed before its catalog was durable. If we removed runs now, a
+  // power cut could bring back a catalog that names them.
+  io.sync(folder)
+  catalog = read_catalog(folder)
+  remove_unused_runs(folder, catalog)
+  open_at(folder, catalog, tuning, lock)
+}
+
+// Makes all that has been inserted durable, at one stroke.
+pub fn Store.commit(edit self) {
+  require @lock is not none
+
+  catalog = Catalog { schema: @schema.source, rows: @rows.save() }
+  io.sync(@folder)
+  io.save(catalog_path(@folder), catalog.encode())
+  remove_unused_runs(@folder, catalog)
+}
+
+// Gives back the space of what has been inserted since the last commit. This mustn't follow a
+// commit that failed, since either catalog may then be the one that lasts.
+pub fn Store.roll_back(take self) {
+  require @lock is not none
+
+  remove_unused_runs(@folder, read_catalog(@folder))
+}
+
+pub fn Store.table(self, name: Str) -> read Table {
+  from self
+
+  at = @schema.find_table(name) else fail Refused { message: "there's no table named {name}" }
+  @schema.tables[at]
 }

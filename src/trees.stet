@@ -17,6 +17,11 @@ pub data Saved { runs: List<SavedRun> = [], next_number: Size = 0 }
 
 pub fn file_name(tree: Str, number: Size) -> Text { "{tree}-{number}.run" }
 
+pub fn is_file_of(tree: Str, name: Str) -> Bool {
+  digits = name.strip_prefix("{tree}-")?.strip_suffix(".run") else return false
+  digits.parse_digits(10) is not none
+}
+
 pub type Tree {
   folder: Path,
   name: Text,
@@ -75,6 +80,18 @@ pub fn Tree.cursor(self) -> Cursor {
   Cursor(@runs)
 }
 
+fn Tree.saved_run_count(self) -> Size { @numbers.count(number => number < @first_unsaved) }
+
+// Reads the entries that were there at the last save.
+pub fn Tree.saved_cursor(self) -> Cursor { Cursor(@runs[..@saved_run_count()]) }
+
+// Reads the entries that have been inserted since.
+pub fn Tree.unsaved_cursor(self) -> Cursor {
+  require @buffer.is_empty()
+
+  Cursor(@runs[@saved_run_count()..])
+}
+
 fn Tree.start_run(self) -> runs.Writer {
   runs.Writer(io.create_new(@path(@next_number), replacing: none), @tuning.block_bytes)
 }
@@ -93,7 +110,7 @@ pub fn Tree.flush(edit self) {
   @finish_run(writer)
   @buffer.clear()
   @buffered_bytes = 0
-  @merge_small_runs()
+  @merge_small_runs(@saved_run_count())  // This keeps the new entries apart until they're saved.
 }
 
 // Returns the first run that's no larger than all the later ones together. Merging from there
@@ -106,8 +123,9 @@ fn first_to_merge(sizes: [Size]) -> Size? {
   none
 }
 
-fn Tree.merge_small_runs(edit self) {
-  first = first_to_merge(@runs.map(run => run.layout.file_size())) else return
+// Leaves the first `kept` runs as they are.
+fn Tree.merge_small_runs(edit self, kept: Size) {
+  first = kept + (first_to_merge(@runs[kept..].map(run => run.layout.file_size())) else return)
   var writer = @start_run(), merged = Cursor(@runs[first..])
   merged.seek([])
   while merged.has_entry() {
@@ -127,6 +145,7 @@ fn Tree.merge_small_runs(edit self) {
 // Makes the entries durable, and returns what `open` needs. The caller syncs the folder.
 pub fn Tree.save(edit self) -> Saved {
   @flush()
+  @merge_small_runs(0)
   var saved = Saved { next_number: @next_number }
   for at, run in @runs {
     if @numbers[at] >= @first_unsaved { run.file.sync() }

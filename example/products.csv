@@ -1,0 +1,5 @@
+code,title
+cup,Blue cup
+jam,""
+pot,
+tea,"""Earl"" Grey"

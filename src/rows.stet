@@ -1,0 +1,85 @@
+// How rows are laid out in a store's tree.
+//
+//   a row:           the table's space, the row's key                      -> the whole row
+//   an index entry:  the index's space, the indexed values, the row's key  -> nothing
+//
+// So the children of a row are next to each other in their reference's index, in order of key. The
+// first of these two keys is the row's id.
+import ./cursors { Range }
+import ./problems { Damaged }
+import ./schemas { Index, Reference, Schema, Table }
+import ./trees { Tree }
+import ./values { Row, Value }
+
+pub type Id = List<u8>
+
+const space_bytes = 4
+
+// Returns what every key of the index begins with, if its first values are these.
+pub fn prefix(index: Index, leading: [Value]) -> List<u8> {
+  var key = List<u8>()
+  key.put_be32(index.space)
+  for value in leading { value.encode_to(edit key) }
+  key
+}
+
+// The keys that consist of `start` and any further values.
+pub fn starting_with(start: [u8]) -> Range {
+  Range { low: start, high: start + [values.above_all] }
+}
+
+pub fn whole(index: Index) -> Range { starting_with(prefix(index, [])) }
+
+fn key_of(space: u32, row: [Value], first: [Size], second: [Size] = []) -> List<u8> {
+  var key = List<u8>()
+  key.put_be32(space)
+  for at in first { row[at].encode_to(edit key) }
+  for at in second { row[at].encode_to(edit key) }
+  key
+}
+
+pub fn id_of(table: Table, row: [Value]) -> Id { key_of(table.key.space, row, table.key.columns) }
+
+pub fn entry_of(table: Table, index: Index, row: [Value]) -> List<u8> {
+  key_of(index.space, row, index.columns, table.key.columns)
+}
+
+pub fn insert(edit tree: Tree, table: Table, row: [Value]) {
+  tree.insert(id_of(table, row), values.encode(row))
+  for index in table.indexes { tree.insert(entry_of(table, index, row), []) }
+}
+
+pub fn decode(table: Table, stored: [u8]) -> Row {
+  if values.decode(stored) is some(row) and row.size == table.columns.size { return row }
+  fail Damaged { what: "a row of {table.name} can't be read" }
+}
+
+fn unreadable_key() -> Damaged { Damaged { what: "a key can't be read" } }
+
+fn values_in(key: [u8]) -> Row {
+  values.decode(key.slice(space_bytes, key.size) else fail unreadable_key())
+    else fail unreadable_key()
+}
+
+// Returns the position of the table that an id or an index entry belongs to.
+pub fn table_of(schema: Schema, key: [u8]) -> Size {
+  space = key.be32(0) else fail unreadable_key()
+  if space < schema.tables.size { return space }
+  schema.tables.find_where(table => table.indexes.any(index => index.space == space))
+    else fail unreadable_key()
+}
+
+// Names the row that an id or an index entry stands for, as in `lines (7, 2)`.
+pub fn name_of(schema: Schema, key: [u8]) -> Text {
+  table = schema.tables[table_of(schema, key)]
+  parts = values_in(key).last_items(table.key.columns.size).map(value => value.literal())
+  "{table.name} ({parts.join(", ")})"
+}
+
+// Returns the row that an entry of the reference's index refers to, if it refers to one.
+pub fn parent_of_entry(schema: Schema, reference: Reference, entry: [u8]) -> Id? {
+  all = values_in(entry)
+  referred = all.first_items(reference.index.columns.size)
+  if referred.has(:null) { return none }
+  prefix(schema.tables[reference.parent].key, referred)
+}
