@@ -1,8 +1,8 @@
 // Checks that a store's keys are unique and that its references lead somewhere.
 import ./cursors { Cursor, DuplicateKey }
-import ./problems { Refused }
+import ./problems { Damaged, Refused }
 import ./rows
-import ./schemas { Schema }
+import ./schemas { Index, Schema, Table }
 import ./trees { Tree }
 
 // Checks the references of the rows in `children`. Each index is in order of parent, so this goes
@@ -30,4 +30,40 @@ pub fn check_new_rows(schema: Schema, tree: Tree) {
   }
 
   check_references(schema, edit added, edit all)
+}
+
+// Checks that the rows are under their own keys, and returns how many there are.
+fn check_rows(table: Table, edit cursor: Cursor) -> Int {
+  var count = 0
+  cursor.for_each(rows.whole(table.key), (id, stored) => {
+    if rows.id_of(table, rows.decode(table, stored)) != id {
+      fail Damaged { what: "a row of {table.name} is under the wrong key" }
+    }
+
+    count += 1
+  })
+
+  count
+}
+
+// Checks that the index has an entry for each row, and no others.
+fn check_index(table: Table, index: Index, tree: Tree) {
+  var table_rows = tree.cursor(), entries = tree.cursor()
+  mismatch = Damaged { what: "the index on {table.name} {table.column_list(index)} is wrong" }
+  if entries.count(rows.whole(index)) != table_rows.count(rows.whole(table.key)) { fail mismatch }
+  table_rows.for_each(rows.whole(table.key), (_, stored) => {
+    if not entries.find(rows.entry_of(table, index, rows.decode(table, stored))) { fail mismatch }
+  })
+}
+
+// Checks every row, index and reference, and returns the number of rows in each table.
+pub fn check_all(schema: Schema, tree: Tree) -> List<Int> {
+  var cursor = tree.cursor(), parents = tree.cursor()
+  counts = schema.tables.map(table => check_rows(table, edit cursor))
+  for table in schema.tables {
+    for index in table.indexes { check_index(table, index, tree) }
+  }
+
+  check_references(schema, edit cursor, edit parents)
+  counts
 }

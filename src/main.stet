@@ -5,6 +5,7 @@ import scan
 import system
 import ./problems { Damaged, Refused }
 import ./csv_files
+import ./integrity
 import ./loading
 import ./rows
 import ./schemas
@@ -17,6 +18,7 @@ type Command =
   | create(store: cli.File, schema: cli.File)       // make an empty store
   | load(store: cli.File, files: CsvFiles, Memory)  // add the rows of TABLE.csv files, all or none
   | dump(store: cli.File, table: Text)              // print a table as CSV
+  | check(store: cli.File)                          // verify a store, and count its rows
   | schema(store: cli.File)                         // print a store's schema
 
 type CsvFiles = List<cli.File> where it.size > 0
@@ -61,11 +63,19 @@ fn dump(store: Store, table_name: Str) {
   })
 }
 
+fn check(store: Store) {
+  counts = integrity.check_all(store.schema, store.rows)
+  for at, table in store.schema.tables {
+    Console.print("{table.name}: {counts[at].with_noun("row", "rows")}")
+  }
+}
+
 fn run(command: Command) {
   match command {
     :create(store, schema) => stores.create(store.path(), parse_file(schema, schemas.parse))
     :load(store, files, memory) => load(stores.open_to_write(store.path(), memory.tuning()), files)
     :dump(store, table) => dump(stores.open_to_read(store.path()), table)
+    :check(store) => check(stores.open_to_read(store.path()))
     :schema(store) => io.write_stdout(stores.open_to_read(store.path()).schema.source)
   }
 }

@@ -1,7 +1,7 @@
 // These tests run the real main on a simulated machine.
 import server/scenarios {
-  CommandResult, check_all_or_nothing, check_concurrent, main_host, read_file, run_command,
-  write_file,
+  CommandResult, check_all_or_nothing, check_concurrent, main_host, read_file, read_file_bytes,
+  run_command, write_file,
 }
 
 const example = embed "../example/"
@@ -126,5 +126,22 @@ test "two commands at once act as if one ran after the other" with scenarios {
     write_products("products.a.csv", "a")
     write_products("products.b.csv", "b")
     check_concurrent(first, "load shop products.b.csv", dumps_of("shop"), busy: ["being written"])
+  })
+}
+
+test "check counts a sound store's rows, and reports a damaged file" with scenarios {
+  damaged = each("shop/catalog", "shop/rows-0.run")
+  with_shop(() => {
+    expect output_of("check shop")
+      == "customers: 5 rows\norders: 7 rows\nlines: 8 rows\nproducts: 4 rows\n"
+
+    var contents = read_file_bytes(damaged) else panic("the store has that file")
+    contents[100] ^= 1
+    write_file(damaged, contents)
+    for command in ["check shop", "dump shop orders"] {
+      outcome = run_command(command)
+      expect outcome.exit_code == 1
+      expect outcome.stderr == "excerpt: the store is damaged: {damaged}\n"
+    }
   })
 }
