@@ -14,9 +14,15 @@ pub fn eat_keyword(edit input: Scanner, keyword: Str) -> Bool {
   input.eat_keyword(keyword, name_bytes)
 }
 
-pub fn expected(edit input: Scanner, what: Str) -> scan.ParseError {
+// Returns where the next token begins.
+pub fn next_offset(edit input: Scanner) -> Size {
   _ = input.skip_to_token()
-  input.error("expected {what}")
+  input.offset()
+}
+
+pub fn expected(edit input: Scanner, what: Str) -> scan.ParseError {
+  at = next_offset(edit input)
+  input.error_at(at, "expected {what}")
 }
 
 pub fn keyword(edit input: Scanner, word: Str) {
@@ -24,8 +30,7 @@ pub fn keyword(edit input: Scanner, word: Str) {
 }
 
 pub fn name(edit input: Scanner, what: Str) -> Name {
-  _ = input.skip_to_token()
-  at = input.offset()
+  at = next_offset(edit input)
   text = input.eat_word(name_bytes)
   if text.is_empty() { fail expected(edit input, what) }
   Name { text, at }

@@ -1,0 +1,11 @@
+test "each comparison accepts its own side of the bound, and never a null" {
+  ints: List<Value> = [:null, :int(-1), :int(0), :int(1)]
+  texts: List<Value> = [:null, :text("B"), :text("a"), :text("ab")]
+  samples = each(ints, texts)
+  accepted = Comparison.all.map(comparison => {
+    test = Test.compare(comparison, samples[2])
+    samples.map(value => if test.accepts(value) { "y" } else { "-" }).join("")
+  })
+
+  expect accepted == ["--y-", "-y-y", "-yy-", "-y--", "--yy", "---y"]
+}

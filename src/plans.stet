@@ -1,0 +1,132 @@
+// A plan says which rows to start from, and which relationships bring in children.
+import scan { Scanner }
+import ./conditions { Comparison, Condition, Test }
+import ./schemas { Column, Schema, Table }
+import ./syntax
+import ./values { Value }
+
+// Chooses the table's rows that meet all the conditions.
+pub data Start { table: Size, conditions: List<Condition> }
+
+// For each chosen parent, chooses the `limit` children that have the lowest keys, or all of them.
+pub data Children { reference: Size, limit: Size? }
+
+pub data Plan { starts: List<Start>, children: List<Children> }
+
+pub fn Start.text(self, schema: Schema) -> Text {
+  table = schema.tables[@table]
+  if @conditions.is_empty() { return "start {table.name}" }
+  tests = @conditions.map(each => "{table.columns[each.column].name} {each.test.text()}")
+  "start {table.name} where {tests.join(" and ")}"
+}
+
+pub fn Children.text(self, schema: Schema) -> Text {
+  reference = schema.references[@reference]
+  parent = schema.tables[reference.parent]
+  child = schema.tables[reference.child]
+  text = "children of {parent.name} in {child.name} {child.column_list(reference.index)}"
+  if @limit is some(limit) { "{text} limit {limit}" } else { text }
+}
+
+// Returns the plan in a standard form, without its comments and spacing.
+pub fn Plan.text(self, schema: Schema) -> Text {
+  (@starts.map(start => start.text(schema)) + @children.map(rule => rule.text(schema))).join("\n")
+}
+
+const number_bytes = ascii_set("-0123456789")
+
+fn parse_int(edit input: Scanner) -> Int {
+  at = syntax.next_offset(edit input)
+  input.eat_word(number_bytes).to_int() else fail input.error_at(at, "expected an int")
+}
+
+// A quote inside the text is doubled.
+fn parse_text(edit input: Scanner) -> Text {
+  at = syntax.next_offset(edit input)
+  if not input.eat("'") { fail input.error("expected a text in single quotes") }
+  var text = ""
+  loop {
+    text.add(input.eat_until('\''))
+    if not input.eat("'") { fail input.error_at(at, "this quote isn't closed") }
+    if not input.eat("'") { return text }
+    text.push('\'')
+  }
+}
+
+fn parse_test(edit input: Scanner, column: Column) -> Test {
+  if syntax.eat_keyword(edit input, "is") {
+    is_negated = syntax.eat_keyword(edit input, "not")
+    syntax.keyword(edit input, "null")
+    return if is_negated { :is_not_null } else { :is_null }
+  }
+
+  for comparison in Comparison.all {
+    if not input.eat_token(comparison.symbol) { continue }
+    bound: Value = match column.kind {
+      :int => :int(parse_int(edit input))
+      :text => :text(parse_text(edit input))
+    }
+
+    return :compare(comparison, bound)
+  }
+
+  fail syntax.expected(edit input, "a comparison or `is`")
+}
+
+fn parse_condition(edit input: Scanner, table: Table) -> Condition {
+  name = syntax.name(edit input, "a column's name")
+  column = table.column_named(input, name)
+  Condition { column, test: parse_test(edit input, table.columns[column]) }
+}
+
+fn parse_table(edit input: Scanner, schema: Schema) -> Size {
+  name = syntax.name(edit input, "a table's name")
+  schema.table_named(input, name)
+}
+
+fn parse_start(edit input: Scanner, schema: Schema) -> Start {
+  var start = Start { table: parse_table(edit input, schema), conditions: [] }
+  if not syntax.eat_keyword(edit input, "where") { return start }
+  loop {
+    start.conditions.push(parse_condition(edit input, schema.tables[start.table]))
+    if not syntax.eat_keyword(edit input, "and") { return start }
+  }
+}
+
+fn parse_children(edit input: Scanner, schema: Schema, earlier: [Children]) -> Children {
+  syntax.keyword(edit input, "of")
+  parent = parse_table(edit input, schema)
+  syntax.keyword(edit input, "in")
+  child = parse_table(edit input, schema)
+  names = syntax.column_names(edit input)
+  columns = schema.tables[child].columns_named(input, names)
+  reference = schema.references.find_where(each => {
+    each.parent == parent and each.child == child and each.index.columns == columns
+  }) else fail input.error_at(names[0].at, "the schema has no such reference")
+
+  if earlier.any(rule => rule.reference == reference) {
+    fail input.error_at(names[0].at, "this relationship is listed twice")
+  }
+
+  if not syntax.eat_keyword(edit input, "limit") { return Children { reference, limit: none } }
+  at = syntax.next_offset(edit input)
+  limit =
+    Size.of(parse_int(edit input)) else fail input.error_at(at, "expected a number of children")
+  Children { reference, limit }
+}
+
+pub fn parse(source: Str, schema: Schema) -> Plan {
+  var input = syntax.scanner(source), plan = Plan { starts: [], children: [] }
+  while syntax.has_more(edit input) {
+    if syntax.eat_keyword(edit input, "start") {
+      plan.starts.push(parse_start(edit input, schema))
+    } else if syntax.eat_keyword(edit input, "children") {
+      plan.children.push(parse_children(edit input, schema, plan.children))
+    } else {
+      fail syntax.expected(edit input, "`start` or `children`")
+    }
+  }
+
+  if plan.starts.is_empty() { fail input.error("a plan needs a `start`") }
+  plan
+}

@@ -1,0 +1,51 @@
+const shop_source: [u8] = embed "../example/shop.schema"
+
+fn shop() -> Schema { schemas.parse(shop_source.utf8_lossy()) }
+
+test "a plan has a standard form" {
+  source = """
+    children of customers in orders(customer)limit 2  # A comment.
+    start products start customers
+      where name>='O''Neil #1' and id!=-3 and referrer is not null and last_order is null
+    """
+  expect parse(source, shop()).text(shop()).lines() == [
+    "start products",
+    "start customers where name >= 'O''Neil #1' and id != -3 and referrer is not null and last_order is null",
+    "children of customers in orders (customer) limit 2",
+  ]
+}
+
+test "the standard form reads back" (comparison: Comparison, id: Int, name: Text, limit: Size?) {
+  tests = [
+    Condition { column: 0, test: :compare(comparison, :int(id)) },
+    Condition { column: 1, test: :compare(comparison, :text(name)) },
+  ]
+  plan = Plan {
+    starts: [Start { table: 0, conditions: tests }],
+    children: [Children { reference: 3, limit }],
+  }
+
+  expect parse(plan.text(shop()), shop()) == plan
+}
+
+fn mistake(source: Str) -> Text {
+  schema = shop()
+  _ = parse(source, schema) catch e { return "{e.column}: {e.message}" }
+  "none"
+}
+
+test mistake {
+  ""                               => "1: a plan needs a `start`"
+  "begin orders"                   => "1: expected `start` or `children`"
+  "start order"                    => "7: there's no table named order"
+  "start orders where name = 1"    => "20: orders has no column name"
+  "start orders where id"          => "22: expected a comparison or `is`"
+  "start orders where id is 1"     => "26: expected `null`"
+  "start orders where id = '1'"    => "25: expected an int"
+  "start orders where id = 9223372036854775808" => "25: expected an int"
+  "start orders where placed = 1"  => "29: expected a text in single quotes"
+  "start orders where placed = 'a" => "29: this quote isn't closed"
+  "children of orders in customers (referrer)" => "34: the schema has no such reference"
+  "children of orders in lines (order_id) limit -1" => "46: expected a number of children"
+  "children of orders in lines (order_id) ".repeat(2) => "69: this relationship is listed twice"
+}
