@@ -7,6 +7,16 @@ pub data DuplicateKey { key: List<u8> }
 // The keys from `low` up to, but not including, `high`.
 pub data Range { low: List<u8>, high: List<u8> }
 
+pub spec fn Range.has(self, key: [u8]) -> Bool { @low[..] <= key < @high[..] }
+
+pub fn Range.is_empty(self) -> Bool { @high <= @low }
+
+pub fn Range.intersection(self, other: Range) -> Range {
+  claim every key: List<u8> { result.has(key) == (@has(key) and other.has(key)) }
+
+  Range { low: max(@low, other.low), high: min(@high, other.high) }
+}
+
 pub type Cursor {
   runs: [Run],
   positions: List<Position>,
@@ -69,7 +79,7 @@ fn Cursor.count_below(edit self, key: [u8]) -> Int {
 
 // Counts a range exactly, in two seeks, and leaves the cursor at its start.
 pub fn Cursor.count(edit self, range: Range) -> Int {
-  if range.high <= range.low { return 0 }
+  if range.is_empty() { return 0 }
   below_high = @count_below(range.high)
   below_high - @count_below(range.low)
 }

@@ -7,7 +7,9 @@ import ./problems { Damaged, Refused }
 import ./csv_files
 import ./integrity
 import ./loading
+import ./plans { Plan }
 import ./rows
+import ./searches
 import ./schemas
 import ./stores { Store }
 import ./trees
@@ -15,11 +17,12 @@ import ./cursors { DuplicateKey }
 
 // Makes a small, consistent copy of a large database.
 type Command =
-  | create(store: cli.File, schema: cli.File)       // make an empty store
+  | create(store: cli.File, schema: cli.File)  // make an empty store
   | load(store: cli.File, files: CsvFiles, Memory)  // add the rows of TABLE.csv files, all or none
-  | dump(store: cli.File, table: Text)              // print a table as CSV
-  | check(store: cli.File)                          // verify a store, and count its rows
-  | schema(store: cli.File)                         // print a store's schema
+  | dump(store: cli.File, table: Text)  // print a table as CSV
+  | check(store: cli.File)  // verify a store, and count its rows
+  | preview(store: cli.File, plan: cli.File)  // show how a plan's starting rows would be found
+  | schema(store: cli.File)  // print a store's schema
 
 type CsvFiles = List<cli.File> where it.size > 0
 type Kibibytes = Int where 1 <= it <= 1 << 40
@@ -70,12 +73,26 @@ fn check(store: Store) {
   }
 }
 
+fn read_plan(file: cli.File, store: Store) -> Plan {
+  parse_file(file, text => plans.parse(text, store.schema))
+}
+
+fn preview(store: Store, plan_file: cli.File) {
+  var cursor = store.rows.cursor()
+  for start in read_plan(plan_file, store).starts {
+    table = store.schema.tables[start.table]
+    search = searches.choose(edit cursor, table, start.conditions)
+    Console.print("{start.text(store.schema)}: {search.text(edit cursor, table)}")
+  }
+}
+
 fn run(command: Command) {
   match command {
     :create(store, schema) => stores.create(store.path(), parse_file(schema, schemas.parse))
     :load(store, files, memory) => load(stores.open_to_write(store.path(), memory.tuning()), files)
     :dump(store, table) => dump(stores.open_to_read(store.path()), table)
     :check(store) => check(stores.open_to_read(store.path()))
+    :preview(store, plan) => preview(stores.open_to_read(store.path()), plan)
     :schema(store) => io.write_stdout(stores.open_to_read(store.path()).schema.source)
   }
 }

@@ -145,3 +145,13 @@ test "check counts a sound store's rows, and reports a damaged file" with scenar
     }
   })
 }
+
+test "preview shows how each start would be found" with scenarios {
+  with_shop(() => {
+    write_file("plan", "start orders where id > 14\nstart customers where country = 'NO'")
+    expect output_of("preview shop plan").lines() == [
+      "start orders where id > 14: scan 2 of 7 rows",
+      "start customers where country = 'NO': look up 0 of 5 rows by the index on (country)",
+    ]
+  })
+}

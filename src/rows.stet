@@ -69,6 +69,11 @@ pub fn table_of(schema: Schema, key: [u8]) -> Size {
     else fail unreadable_key()
 }
 
+// Returns the row that an entry of one of the table's indexes stands for.
+pub fn id_of_entry(table: Table, entry: [u8]) -> Id {
+  prefix(table.key, values_in(entry).last_items(table.key.columns.size))
+}
+
 // Names the row that an id or an index entry stands for, as in `lines (7, 2)`.
 pub fn name_of(schema: Schema, key: [u8]) -> Text {
   table = schema.tables[table_of(schema, key)]

@@ -1,0 +1,86 @@
+import system { FakeDisk }
+import ./conditions { Comparison }
+import ./plans
+import ./trees { Tree }
+
+with Fs, Disk, FileInfo, FileControl = FakeDisk.new()
+
+const schema_source =
+  `table t { a: int b: text c: int? d: text? key (a, b) index (c, d) index (d) }`
+
+// Rows in order of key, with few different values, and with nulls in the optional columns.
+fn sample_rows() -> List<Row> {
+  var all = List<Row>()
+  for n in 0..48 {
+    c: Value = if n % 4 == 3 { :null } else { :int(n % 4 - 1) }
+    d: Value = if n % 5 == 4 { :null } else { :text("a".repeat(n % 5)) }
+    all.push([:int(n / 3 - 1), :text("a".repeat(n % 3)), c, d])
+  }
+
+  all
+}
+
+fn tree_of(table: Table) -> Tree {
+  var tree = trees.open(".", "t", trees.Saved {}, trees.Tuning { block_bytes: 100 })
+  for row in sample_rows() { rows.insert(edit tree, table, row) }
+  tree.flush()
+  tree
+}
+
+type Small = Int where 0 <= it < 4
+
+type Draw =
+  | is_null(Small)
+  | is_not_null(Small)
+  | compare(Small, Comparison, Small)
+  | fix(Small, Small)
+
+type Draws = List<Draw> where it.size <= 4
+
+fn Draw.condition(self) -> Condition {
+  match self {
+    :is_null(column) => Condition { column, test: :is_null }
+    :is_not_null(column) => Condition { column, test: :is_not_null }
+    :fix(column, n) => Draw.compare(column, :equal, n).condition()
+    :compare(column, comparison, n) => {
+      bound: Value = if column % 2 == 0 { :int(n - 1) } else { :text("a".repeat(n)) }
+      Condition { column, test: :compare(comparison, bound) }
+    }
+  }
+}
+
+test "every way of searching finds just the matching rows" (draws: Draws, extra: Small) {
+  table = schemas.parse(schema_source).tables[0]
+  tree = tree_of(table)
+  tests = draws.map(draw => draw.condition())
+  matching = sample_rows().filter(row => conditions.all_hold(tests, row))
+  for at, index in [table.key] + table.indexes {
+    var search = Search { index: Size.of(at - 1), remaining: range_of(index, tests) }
+    var cursor = tree.cursor(), found = List<Id>()
+    while not search.is_finished() {
+      found.append(search.advance(edit cursor, table, tests, 1 + 5 * extra))
+    }
+
+    expect found.sorted() == matching.map(row => rows.id_of(table, row))
+  }
+}
+
+test "an index is chosen only if it narrows the search enough" {
+  schema = schemas.parse(schema_source)
+  table = schema.tables[0]
+  tree = tree_of(table)
+  cases: List<(Text, Text)> = [
+    ("c = 0 and d is null", "look up 2 of 48 rows by the index on (c, d)"),
+    ("c = 0 and d > 'aa'", "look up 2 of 48 rows by the index on (c, d)"),
+    ("d > 'b'", "look up 0 of 48 rows by the index on (d)"),
+    ("c >= 0", "scan 48 of 48 rows"),
+    ("a >= 2 and a < 4 and c = 0 and d is null", "scan 6 of 48 rows"),
+    ("a = 1 and b <= 'a'", "scan 2 of 48 rows"),
+    ("a = 1 and a = 2", "scan 0 of 48 rows"),
+  ]
+  for (written, expected) in cases {
+    var cursor = tree.cursor()
+    tests = plans.parse("start t where {written}", schema).starts[0].conditions
+    expect choose(edit cursor, table, tests).text(edit cursor, table) == expected
+  }
+}
