@@ -70,12 +70,7 @@ pub fn create(folder: Path, schema: Schema) {
 
 // Removes the runs that were merged away, or written and never committed.
 fn remove_unused_runs(folder: Path, catalog: Catalog) {
-  used = catalog.rows.runs.map(run => trees.file_name("rows", run.number))
-  for name in io.list_names(folder) {
-    if trees.is_file_of("rows", name) and not used.has(name) {
-      io.remove("{folder}/{name}", durable: false)
-    }
-  }
+  trees.remove_unused_runs(folder, "rows", catalog.rows)
 }
 
 pub fn open_to_write(folder: Path, tuning: Tuning) -> Store {

@@ -1,5 +1,5 @@
-// A tree is a sorted map on disk that only grows. New entries wait in a buffer, which is written
-// as a run when it's full, and runs are merged so that there are never many.
+// A tree is a sorted map on disk, whose entries never change. New entries wait in a buffer, which
+// is written as a run when it's full, and runs are merged so that there are never many.
 //
 // A tree never changes or removes a run that `save` has returned. So whatever happens later, it can
 // be opened as it was at the last save that its owner recorded.
@@ -15,11 +15,17 @@ const entry_overhead_bytes = 112
 pub data SavedRun { number: Size, layout: runs.Layout }
 pub data Saved { runs: List<SavedRun> = [], next_number: Size = 0 }
 
-pub fn file_name(tree: Str, number: Size) -> Text { "{tree}-{number}.run" }
+fn run_path(folder: Path, tree: Str, number: Int) -> Path { "{folder}/{tree}-{number}.run" }
 
-pub fn is_file_of(tree: Str, name: Str) -> Bool {
-  digits = name.strip_prefix("{tree}-")?.strip_suffix(".run") else return false
-  digits.parse_digits(10) is not none
+// Removes the tree's runs that were merged away before this save, or written after it.
+pub fn remove_unused_runs(folder: Path, tree: Str, saved: Saved) {
+  for name in io.list_names(folder) {
+    digits = name.strip_prefix("{tree}-")?.strip_suffix(".run") else continue
+    number = digits.parse_digits(10) else continue
+    if not saved.runs.any(run => run.number == number) {
+      io.remove(run_path(folder, tree, number), durable: false)
+    }
+  }
 }
 
 pub type Tree {
@@ -45,7 +51,7 @@ pub fn open(folder: Path, name: Str, saved: Saved, tuning: Tuning) -> Tree {
   tree
 }
 
-fn Tree.path(self, number: Size) -> Path { "{@folder}/{file_name(@name, number)}" }
+fn Tree.path(self, number: Size) -> Path { run_path(@folder, @name, number) }
 
 fn Tree.push_run(edit self, number: Size, take run: Run) {
   @runs.push(run)
@@ -140,6 +146,11 @@ fn Tree.merge_small_runs(edit self, kept: Size) {
   for number in replaced {
     if number >= @first_unsaved { io.remove(@path(number), durable: false) }
   }
+}
+
+// Forgets every entry. The files stay until `remove_unused_runs`.
+pub fn Tree.clear(edit self) {
+  self = open(@folder, @name, Saved { next_number: @next_number }, @tuning)
 }
 
 // Makes the entries durable, and returns what `open` needs. The caller syncs the folder.
