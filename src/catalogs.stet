@@ -3,10 +3,12 @@
 import bytes { Bytes }
 import crc
 import ./trees
+import ./work_lists
 
 pub data Catalog {
   schema: Text,
   rows: trees.Saved = trees.Saved {},  // The tables and their indexes.
+  work: work_lists.Saved = work_lists.Saved {},
 }
 
 pub Catalog is Bytes

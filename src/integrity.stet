@@ -46,6 +46,15 @@ fn check_rows(table: Table, edit cursor: Cursor) -> Int {
   count
 }
 
+// Checks that no row is there twice, and that every reference leads to a row. Returns the number of
+// rows in each table.
+pub fn check_keys_and_references(schema: Schema, tree: Tree) -> ignorable List<Int> {
+  var cursor = tree.cursor(), parents = tree.cursor()
+  counts = schema.tables.map(table => check_rows(table, edit cursor))
+  check_references(schema, edit cursor, edit parents)
+  counts
+}
+
 // Checks that the index has an entry for each row, and no others.
 fn check_index(table: Table, index: Index, tree: Tree) {
   var table_rows = tree.cursor(), entries = tree.cursor()
@@ -58,12 +67,10 @@ fn check_index(table: Table, index: Index, tree: Tree) {
 
 // Checks every row, index and reference, and returns the number of rows in each table.
 pub fn check_all(schema: Schema, tree: Tree) -> List<Int> {
-  var cursor = tree.cursor(), parents = tree.cursor()
-  counts = schema.tables.map(table => check_rows(table, edit cursor))
+  counts = check_keys_and_references(schema, tree)
   for table in schema.tables {
     for index in table.indexes { check_index(table, index, tree) }
   }
 
-  check_references(schema, edit cursor, edit parents)
   counts
 }

@@ -3,17 +3,18 @@ import cli
 import io
 import scan
 import system
-import ./problems { Damaged, Refused }
 import ./csv_files
+import ./cursors { DuplicateKey }
+import ./extraction { Count }
 import ./integrity
 import ./loading
 import ./plans { Plan }
+import ./problems { Damaged, Refused }
 import ./rows
-import ./searches
 import ./schemas
+import ./searches
 import ./stores { Store }
 import ./trees
-import ./cursors { DuplicateKey }
 
 // Makes a small, consistent copy of a large database.
 type Command =
@@ -22,6 +23,7 @@ type Command =
   | dump(store: cli.File, table: Text)  // print a table as CSV
   | check(store: cli.File)  // verify a store, and count its rows
   | preview(store: cli.File, plan: cli.File)  // show how a plan's starting rows would be found
+  | extract(target: cli.File, Extract)  // copy a plan's rows to a new store
   | schema(store: cli.File)  // print a store's schema
 
 type CsvFiles = List<cli.File> where it.size > 0
@@ -31,10 +33,25 @@ data Memory {
   buffer: Kibibytes = 32768,  // how many KiB of new entries to hold before they go to disk
 }
 
+data Extract {
+  from: cli.File,             // the store to copy from
+  plan: cli.File,             // the starting conditions and relationships
+  batch: Count = 10_000,      // how many keys to handle at a time
+  buffer: Kibibytes = 32768,  // how many KiB of new entries to hold before they go to disk
+}
+
 Command is cli.Cli
+
+Extract is cli.Cli {
+  from as "--from STORE"
+  plan as "--plan FILE"
+  batch as "--batch KEYS"
+  buffer as "--buffer KIB"
+}
+
 Memory is cli.Cli { buffer as "--buffer KIB" }
 
-fn Memory.tuning(self) -> trees.Tuning { trees.Tuning { buffer_bytes: @buffer * 1024 } }
+fn tuning(buffer: Kibibytes) -> trees.Tuning { trees.Tuning { buffer_bytes: buffer * 1024 } }
 
 // Reads and parses a file, and says where in it any mistake is.
 fn parse_file<T: Owned>(file: cli.File, parse: fn(Str) -> T fails scan.ParseError) -> T {
@@ -86,13 +103,26 @@ fn preview(store: Store, plan_file: cli.File) {
   }
 }
 
+fn extract(folder: Path, options: Extract) {
+  source = stores.open_to_read(options.from.path())
+  plan = read_plan(options.plan, source)
+  stores.create(folder, source.schema)
+  var target = stores.open_to_write(folder, tuning(options.buffer))
+  done =
+    extraction.extract(source, plan, edit target, extraction.Pace { batch_size: options.batch })
+  Console.print("copied {target.work.size.with_noun("row", "rows")}")
+  Console.print("batches of keys: {done.lookups} by lookups, {done.scans} by scans")
+}
+
 fn run(command: Command) {
   match command {
     :create(store, schema) => stores.create(store.path(), parse_file(schema, schemas.parse))
-    :load(store, files, memory) => load(stores.open_to_write(store.path(), memory.tuning()), files)
+    :load(store, files, memory) =>
+      load(stores.open_to_write(store.path(), tuning(memory.buffer)), files)
     :dump(store, table) => dump(stores.open_to_read(store.path()), table)
     :check(store) => check(stores.open_to_read(store.path()))
     :preview(store, plan) => preview(stores.open_to_read(store.path()), plan)
+    :extract(target, options) => extract(target.path(), options)
     :schema(store) => io.write_stdout(stores.open_to_read(store.path()).schema.source)
   }
 }

@@ -155,3 +155,47 @@ test "preview shows how each start would be found" with scenarios {
     ]
   })
 }
+
+const extract_ana = "extract small --from shop --plan ana.plan"
+
+// Returns the first cell of each of a table's rows.
+fn keys_in(store: Str, table: Str) -> Text {
+  output_of("dump {store} {table}").lines()[1..].map(line => line.cut(',').0).join(" ")
+}
+
+test "required parents come in, around both circles, without their children" with scenarios {
+  with_shop(() => {
+    expect output_of(extract_ana).starts_with("copied 12 rows\n")
+
+    // Ana's third order is over the limit, but she refers to it, so it's here without its line.
+    // Cole referred her, so he and his last order are here, but not his other order.
+    expect keys_in("small", "customers") == "1 3 4"
+    expect keys_in("small", "orders") == "10 11 12 15"
+    expect keys_in("small", "lines") == "10 10 11"
+    expect keys_in("small", "products") == "cup tea"
+    expect output_of("check small").starts_with("customers: 3 rows\n")
+  })
+}
+
+test "a row that's both required and chosen brings in its children" with scenarios {
+  with_shop(() => {
+    write_file(
+      "ana.plan",
+      """
+        start customers where id = 1
+        children of customers in orders (customer)
+        children of orders in lines (order_id)
+        """,
+    )
+    _ = output_of(extract_ana)
+    expect keys_in("small", "lines") == "10 10 11 12"
+  })
+}
+
+test "a plan that matches nothing makes an empty store" with scenarios {
+  with_shop(() => {
+    write_file("ana.plan", "start customers where id = 0")
+    expect output_of(extract_ana).starts_with("copied 0 rows\n")
+    expect keys_in("small", "customers") == ""
+  })
+}

@@ -88,3 +88,17 @@ pub fn parent_of_entry(schema: Schema, reference: Reference, entry: [u8]) -> Id?
   if referred.has(:null) { return none }
   prefix(schema.tables[reference.parent].key, referred)
 }
+
+// Returns the row that this one refers to, if it refers to one.
+pub fn parent_of(schema: Schema, reference: Reference, row: [Value]) -> Id? {
+  // A reference is followed unless a part of it is null.
+  claim (result is none) == reference.index.columns.any(at => row[at] is :null)
+
+  if reference.index.columns.any(at => row[at] is :null) { return none }
+  key_of(schema.tables[reference.parent].key.space, row, reference.index.columns)
+}
+
+// Returns what the entries of a row's children begin with, in the reference's index.
+pub fn children_prefix(reference: Reference, parent: [u8]) -> List<u8> {
+  prefix(reference.index, []) + parent[space_bytes..]
+}

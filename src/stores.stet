@@ -6,11 +6,13 @@ import ./catalogs { Catalog }
 import ./problems { Damaged, Refused }
 import ./schemas { Schema, Table }
 import ./trees { Tree, Tuning }
+import ./work_lists { WorkList }
 
 pub type Store {
   pub readonly folder: Path,
   pub readonly schema: Schema,
   pub rows: Tree,
+  pub work: WorkList,  // This is empty unless the store is a copy.
   lock: io.Lock?,
 }
 
@@ -32,6 +34,7 @@ fn open_at(folder: Path, catalog: Catalog, tuning: Tuning, take lock: io.Lock?) 
     folder,
     schema: schemas.parse(catalog.schema) catch _ { fail damaged_catalog(folder) },
     rows: trees.open(folder, "rows", catalog.rows, tuning),
+    work: work_lists.open(folder, catalog.work, tuning),
     lock,
   }
 }
@@ -71,6 +74,7 @@ pub fn create(folder: Path, schema: Schema) {
 // Removes the runs that were merged away, or written and never committed.
 fn remove_unused_runs(folder: Path, catalog: Catalog) {
   trees.remove_unused_runs(folder, "rows", catalog.rows)
+  work_lists.remove_unused_runs(folder, catalog.work)
 }
 
 pub fn open_to_write(folder: Path, tuning: Tuning) -> Store {
@@ -89,7 +93,7 @@ pub fn open_to_write(folder: Path, tuning: Tuning) -> Store {
 pub fn Store.commit(edit self) {
   require @lock is not none
 
-  catalog = Catalog { schema: @schema.source, rows: @rows.save() }
+  catalog = Catalog { schema: @schema.source, rows: @rows.save(), work: @work.save() }
   io.sync(@folder)
   io.save(catalog_path(@folder), catalog.encode())
   remove_unused_runs(@folder, catalog)

@@ -1,0 +1,44 @@
+import system { FakeDisk }
+import ./model { World }
+import ./trees { Tuning }
+import ./values { Row }
+
+with Fs, Disk, FileInfo, FileControl = FakeDisk.new()
+
+// Small enough that a few rows make several runs, each with branches.
+const tiny = Tuning { buffer_bytes: 1500, block_bytes: 80 }
+
+type BatchSize = Int where 1 <= it <= 6
+
+fn make_source(world: World) -> Store {
+  stores.create("source", schemas.parse(model.schema_source))
+  var store = stores.open_to_write("source", tiny)
+  for at, table in store.schema.tables {
+    for row in world.tables[at] { rows.insert(edit store.rows, table, row) }
+  }
+
+  store.commit()
+  stores.open_to_read("source")
+}
+
+fn contents(store: Store) -> List<List<Row>> {
+  store.schema.tables.map(table => {
+    var cursor = store.rows.cursor(), found = List<Row>()
+    cursor.for_each(rows.whole(table.key), (_, stored) => found.push(rows.decode(table, stored)))
+    found
+  })
+}
+
+test "a copy has just the rows that the model says" (seed: u64, batch_size: BatchSize) {
+  world = model.random_world(seed)
+  source = make_source(world)
+  stores.create("copy", source.schema)
+  var target = stores.open_to_write("copy", tiny)
+  _ = extract(source, plans.parse(world.plan_source(), source.schema), edit target, Pace {
+    batch_size,
+  })
+
+  made = stores.open_to_read("copy")
+  expect contents(made) == world.expected_copy()
+  expect integrity.check_all(made.schema, made.rows) succeeds
+}

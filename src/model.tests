@@ -1,0 +1,140 @@
+// A slow, plain model of an extraction, written from the spec. It shares no logic with the engine.
+import random
+import ./values { Row, Value }
+
+// `a` and `b` refer to each other, `a` refers to itself, `b` refers to `a` in two ways, and there
+// are text keys and keys of two columns. Every table's key comes first, and its `tag` last.
+pub const schema_source = """
+  table a \{
+    id: int  up: int?  b_id: text?  tag: int
+    key (id)  index (tag)  reference (up) to a  reference (b_id) to b
+  }
+  table b \{
+    id: text  owner: int  helper: int?  c_b: text?  c_n: int?  tag: int
+    key (id)  reference (owner) to a  reference (helper) to a  reference (c_b, c_n) to c
+  }
+  table c \{
+    b_id: text  n: int  tag: int
+    key (b_id, n)  reference (b_id) to b
+  }
+  """
+
+pub const table_names: List<Text> = ["a", "b", "c"]
+
+pub table Link | child: Size | first: Size | width: Size | parent: Size | words: Str {
+  up           | 0           | 1           | 1           | 0            | "a in a (up)"
+  b_id         | 0           | 2           | 1           | 1            | "b in a (b_id)"
+  owner        | 1           | 1           | 1           | 0            | "a in b (owner)"
+  helper       | 1           | 2           | 1           | 0            | "a in b (helper)"
+  pair         | 1           | 3           | 2           | 2            | "c in b (c_b, c_n)"
+  part         | 2           | 0           | 1           | 1            | "b in c (b_id)"
+}
+
+pub fn Link.joins(self, child: Row, parent: Row) -> Bool {
+  child[@first..@first + @width] == parent[..@width]
+}
+
+// Each table's rows are in order of key. A start is a table and the tag that it asks for.
+pub data World { tables: List<List<Row>>, starts: List<(Size, Int)>, limits: Map<Link, Size?> }
+
+const tag_count = 9
+
+fn or_null(edit rng: random.Rng, value: Value) -> Value {
+  if rng.below(2) == 0 { :null } else { value }
+}
+
+pub fn random_world(seed: u64) -> World {
+  var rng = random.new(seed), world = World { tables: [[], [], []], starts: [], limits: Map() }
+  size = 1 + rng.below(12)
+  a_ids: List<Value> = List.filled_by(size, n => :int(n - 3))
+  b_ids: List<Value> = List.filled_by(size, n => :text("x".repeat(n)))
+  for n in 0..size {
+    up = or_null(edit rng, a_ids[rng.below(size)])
+    b_id = or_null(edit rng, b_ids[rng.below(size)])
+    world.tables[0].push([a_ids[n], up, b_id, :int(rng.below(tag_count))])
+
+    owner = a_ids[rng.below(1 + size / 3)]  // A few parents have many children.
+    helper = or_null(edit rng, a_ids[rng.below(size)])
+    c_b = or_null(edit rng, b_ids[rng.below(size)])
+    c_n = or_null(edit rng, :int(rng.below(2)))
+    world.tables[1].push([b_ids[n], owner, helper, c_b, c_n, :int(rng.below(tag_count))])
+
+    for part in 0..2 {
+      world.tables[2].push([b_ids[n], :int(part), :int(rng.below(tag_count))])
+    }
+  }
+
+  for _ in 0..1 + rng.below(2) { world.starts.push((rng.below(3), rng.below(tag_count))) }
+  for link in Link.all {
+    if rng.below(2) == 0 { world.limits[link] = Size.of(rng.below(4) - 1) }
+  }
+
+  world
+}
+
+pub fn World.plan_source(self) -> Text {
+  var text = ""
+  for (table, tag) in @starts { text.add("start {table_names[table]} where tag = {tag}\n") }
+  for link, limit in @limits {
+    text.add("children of {link.words}")
+    text.add(if limit is some(count) { " limit {count}\n" } else { "\n" })
+  }
+
+  text
+}
+
+// A table's position and a row's.
+pub type Place = (Size, Size)
+
+pub fn World.starting_rows(self, start: (Size, Int)) -> List<Place> {
+  (table, tag) = start
+  var places = List<Place>()
+  for at, row in @tables[table] {
+    if row.last() == Value.int(tag) { places.push((table, at)) }
+  }
+
+  places
+}
+
+pub fn World.chosen_children(self, link: Link, parent: Place) -> List<Place> {
+  var places = List<Place>()
+  if link.parent != parent.0 or not @limits.has(link) { return places }
+  for at, row in @tables[link.child] {
+    if link.joins(row, @tables[parent.0][parent.1]) and places.size != @limits[link] {
+      places.push((link.child, at))
+    }
+  }
+
+  places
+}
+
+pub fn World.parent(self, link: Link, child: Place) -> Place? {
+  if link.child != child.0 { return none }
+  (
+    link.parent,
+    try @tables[link.parent].find_where(row => link.joins(@tables[child.0][child.1], row)),
+  )
+}
+
+// Applies every rule to every row, until nothing changes.
+pub fn World.expected_copy(self) -> List<List<Row>> {
+  var chosen = Set.of(@starts.flat_map(start => @starting_rows(start))), required = Set<Place>()
+  loop {
+    size_before = chosen.size + required.size
+    for link in Link.all {
+      for place in chosen.keys() { chosen.extend(@chosen_children(link, place)) }
+      for place in chosen.union(required) {
+        if @parent(link, place) is some(parent) { required.add(parent) }
+      }
+    }
+
+    if chosen.size + required.size == size_before { break }
+  }
+
+  var tables: List<List<Row>> = [[], [], []]
+  for (table, at) in chosen.union(required).keys().sorted() {
+    tables[table].push(@tables[table][at])
+  }
+
+  tables
+}
