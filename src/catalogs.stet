@@ -2,16 +2,28 @@
 // store, so saving it is what commits a change.
 import bytes { Bytes }
 import crc
+import ./progress { Progress }
 import ./trees
 import ./work_lists
+
+// What a copy is extracted from. `source` describes the source's runs, with checksums that cover
+// all of its rows, so it's different after any load. `plan` is in its standard form.
+pub data Origin { source: trees.Saved, plan: Text }
+
+pub data Extraction { origin: Origin, progress: Progress = Progress {} }
 
 pub data Catalog {
   schema: Text,
   rows: trees.Saved = trees.Saved {},  // The tables and their indexes.
   work: work_lists.Saved = work_lists.Saved {},
+  extraction: Extraction? = none,
 }
 
 pub Catalog is Bytes
+
+pub fn Catalog.is_unfinished_copy(self) -> Bool {
+  @extraction is some(extraction) and extraction.progress.stage is not :finished
+}
 
 const magic = "excerpt store\n"
 

@@ -9,6 +9,7 @@
 // No required parent is listed until stage 2 is over, so none can bring in children. No row is
 // listed twice, so each stage ends, even if the references go in circles.
 import ./batches
+import ./catalogs { Extraction, Origin }
 import ./cursors { Cursor }
 import ./integrity
 import ./plans { Plan }
@@ -17,11 +18,13 @@ import ./rows { Id }
 import ./schemas { Schema }
 import ./searches { Search }
 import ./stores { Store }
+import ./trees { Tuning }
 import ./work_lists { Found }
 
 pub type Count = Int where 1 <= it <= 1 << 56
 
-pub data Pace { batch_size: Count }
+// `stop_after` is a number of batches. None of these changes which rows are copied.
+pub data Pace { batch_size: Count, checkpoint_rows: Count, stop_after: Count? = none }
 
 type Job { schema: read Schema, plan: read Plan, source: Cursor, batch_size: Count }
 
@@ -98,15 +101,20 @@ fn finish(edit target: Store, edit done: Progress) {
   done.stage = :finished
 }
 
-// Does one batch of work.
-fn Job.step(edit self, edit target: Store, edit done: Progress) {
+// Does one batch of work, and returns about how many rows it looked at.
+fn Job.step(edit self, edit target: Store, edit done: Progress) -> Int {
   match done.stage {
-    :starting(number, search) => @find_starts(edit target, edit done, number, search)
+    :starting(number, search) => {
+      @find_starts(edit target, edit done, number, search)
+      @batch_size
+    }
     :adding_children(next) => {
       batch = target.work.batch(next, @batch_size)
+      size_before = target.work.size
       @add_children(edit target, edit done, batch)
       reached = next + batch.size
       done.stage = if reached < target.work.size { :adding_children(reached) } else { :copying(0) }
+      batch.size + target.work.size - size_before
     }
     :copying(next) => {
       batch = target.work.batch(next, @batch_size)
@@ -114,12 +122,25 @@ fn Job.step(edit self, edit target: Store, edit done: Progress) {
       reached = next + batch.size
       done.stage = :copying(reached)
       if reached == target.work.size { finish(edit target, edit done) }
+      batch.size
     }
-    :finished => {}
+    :finished => 0
   }
 }
 
-pub fn extract(source: Store, plan: Plan, edit target: Store, pace: Pace) -> Progress {
+// Commits the copied rows, the work list and the progress together. This happens only between
+// batches, so a resumed run does just what this one would have done next.
+fn checkpoint(edit target: Store, origin: Origin, done: Progress) {
+  target.extraction = Extraction { origin, progress: done }
+  target.commit()
+}
+
+pub data Outcome { rows: Size, progress: Progress }
+
+// Begins or resumes the extraction into this folder.
+pub fn extract(source: Store, plan: Plan, folder: Path, tuning: Tuning, pace: Pace) -> Outcome {
+  var target = stores.open_copy(folder, source, plan.text(source.schema), tuning)
+  begun = target.extraction else panic("a copy has an extraction")
   var job = Job {
     schema: source.schema,
     plan,
@@ -127,8 +148,16 @@ pub fn extract(source: Store, plan: Plan, edit target: Store, pace: Pace) -> Pro
     batch_size: pace.batch_size,
   }
 
-  var done = Progress {}
-  while done.stage is not :finished { job.step(edit target, edit done) }
-  target.commit()
-  done
+  var done = begun.progress, batch_count = 0, unsaved_rows = 0, is_over = done.stage is :finished
+  while not is_over {
+    unsaved_rows += job.step(edit target, edit done)
+    batch_count += 1
+    is_over = done.stage is :finished or batch_count == pace.stop_after
+    if is_over or unsaved_rows >= pace.checkpoint_rows {
+      checkpoint(edit target, begun.origin, done)
+      unsaved_rows = 0
+    }
+  }
+
+  Outcome { rows: target.work.size, progress: done }
 }

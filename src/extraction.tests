@@ -1,6 +1,7 @@
+import random
 import system { FakeDisk }
 import ./model { World }
-import ./trees { Tuning }
+import ./problems { Refused }
 import ./values { Row }
 
 with Fs, Disk, FileInfo, FileControl = FakeDisk.new()
@@ -29,16 +30,35 @@ fn contents(store: Store) -> List<List<Row>> {
   })
 }
 
-test "a copy has just the rows that the model says" (seed: u64, batch_size: BatchSize) {
-  world = model.random_world(seed)
-  source = make_source(world)
-  stores.create("copy", source.schema)
-  var target = stores.open_to_write("copy", tiny)
-  _ = extract(source, plans.parse(world.plan_source(), source.schema), edit target, Pace {
-    batch_size,
-  })
+fn plan_of(world: World, source: Store) -> Plan { plans.parse(world.plan_source(), source.schema) }
 
+fn expect_right_copy(world: World) {
   made = stores.open_to_read("copy")
   expect contents(made) == world.expected_copy()
   expect integrity.check_all(made.schema, made.rows) succeeds
+}
+
+test "a copy has just the rows that the model says" (seed: u64, batch_size: BatchSize) {
+  world = model.random_world(seed)
+  source = make_source(world)
+  _ = extract(source, plan_of(world, source), "copy", tiny, Pace {
+    batch_size,
+    checkpoint_rows: 50,
+  })
+
+  expect_right_copy(world)
+}
+
+test "pausing after every batch, and changing its size, gives the same rows" (seed: u64) {
+  world = model.random_world(seed)
+  source = make_source(world)
+  plan = plan_of(world, source)
+  var rng = random.new(seed)
+  loop {
+    pace = Pace { batch_size: 1 + rng.below(8), checkpoint_rows: 50, stop_after: 1 }
+    if extract(source, plan, "copy", tiny, pace).progress.stage is :finished { break }
+    expect stores.open_to_read("copy") fails Refused { .. }
+  }
+
+  expect_right_copy(world)
 }

@@ -23,7 +23,7 @@ type Command =
   | dump(store: cli.File, table: Text)  // print a table as CSV
   | check(store: cli.File)  // verify a store, and count its rows
   | preview(store: cli.File, plan: cli.File)  // show how a plan's starting rows would be found
-  | extract(target: cli.File, Extract)  // copy a plan's rows to a new store
+  | extract(target: cli.File, Extract)  // copy a plan's rows to a new store, or resume doing so
   | schema(store: cli.File)  // print a store's schema
 
 type CsvFiles = List<cli.File> where it.size > 0
@@ -34,10 +34,12 @@ data Memory {
 }
 
 data Extract {
-  from: cli.File,             // the store to copy from
-  plan: cli.File,             // the starting conditions and relationships
-  batch: Count = 10_000,      // how many keys to handle at a time
-  buffer: Kibibytes = 32768,  // how many KiB of new entries to hold before they go to disk
+  from: cli.File,               // the store to copy from
+  plan: cli.File,               // the starting conditions and relationships
+  batch: Count = 10_000,        // how many keys to handle at a time
+  checkpoint: Count = 250_000,  // save the progress after about this many rows
+  stop_after: Count?,           // pause after this many batches
+  buffer: Kibibytes = 32768,    // how many KiB of new entries to hold before they go to disk
 }
 
 Command is cli.Cli
@@ -46,6 +48,8 @@ Extract is cli.Cli {
   from as "--from STORE"
   plan as "--plan FILE"
   batch as "--batch KEYS"
+  checkpoint as "--checkpoint ROWS"
+  stop_after as "--stop-after BATCHES"
   buffer as "--buffer KIB"
 }
 
@@ -103,18 +107,32 @@ fn preview(store: Store, plan_file: cli.File) {
   }
 }
 
-fn extract(folder: Path, options: Extract) {
+const paused_code: u8 = 3
+
+fn extract(folder: Path, options: Extract) -> u8 {
   source = stores.open_to_read(options.from.path())
   plan = read_plan(options.plan, source)
-  stores.create(folder, source.schema)
-  var target = stores.open_to_write(folder, tuning(options.buffer))
-  done =
-    extraction.extract(source, plan, edit target, extraction.Pace { batch_size: options.batch })
-  Console.print("copied {target.work.size.with_noun("row", "rows")}")
+  pace = extraction.Pace {
+    batch_size: options.batch,
+    checkpoint_rows: options.checkpoint,
+    stop_after: options.stop_after,
+  }
+
+  outcome = extraction.extract(source, plan, folder, tuning(options.buffer), pace)
+  done = outcome.progress
+  amount = outcome.rows.with_noun("row", "rows")
+  if done.stage is not :finished {
+    Console.print("paused with {amount} found so far: run it again to resume")
+    return paused_code
+  }
+
+  Console.print("copied {amount}")
   Console.print("batches of keys: {done.lookups} by lookups, {done.scans} by scans")
+  0
 }
 
-fn run(command: Command) {
+// Returns the exit code.
+fn run(command: Command) -> u8 {
   match command {
     :create(store, schema) => stores.create(store.path(), parse_file(schema, schemas.parse))
     :load(store, files, memory) =>
@@ -122,9 +140,11 @@ fn run(command: Command) {
     :dump(store, table) => dump(stores.open_to_read(store.path()), table)
     :check(store) => check(stores.open_to_read(store.path()))
     :preview(store, plan) => preview(stores.open_to_read(store.path()), plan)
-    :extract(target, options) => extract(target.path(), options)
+    :extract(target, options) => return extract(target.path(), options)
     :schema(store) => io.write_stdout(stores.open_to_read(store.path()).schema.source)
   }
+
+  0
 }
 
 fn main() -> u8 {
@@ -137,8 +157,6 @@ fn main() -> u8 {
       io.Error(e) => e.unquoted()
     }
 
-    return io.report(1, "excerpt: {system.unquoted_line(message)}")
+    io.report(1, "excerpt: {system.unquoted_line(message)}")
   }
-
-  0
 }

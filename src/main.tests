@@ -1,7 +1,7 @@
 // These tests run the real main on a simulated machine.
 import server/scenarios {
-  CommandResult, check_all_or_nothing, check_concurrent, main_host, read_file, read_file_bytes,
-  run_command, write_file,
+  CommandResult, check_all_or_nothing, check_concurrent, main_host, power_loss, read_file,
+  read_file_bytes, run_command, write_file,
 }
 
 const example = embed "../example/"
@@ -197,5 +197,84 @@ test "a plan that matches nothing makes an empty store" with scenarios {
     write_file("ana.plan", "start customers where id = 0")
     expect output_of(extract_ana).starts_with("copied 0 rows\n")
     expect keys_in("small", "customers") == ""
+  })
+}
+
+const small_is_unfinished = "small is an unfinished copy: run its extraction again to resume it"
+
+test "a paused copy can't be used, and resumes only from the same source and plan" with scenarios {
+  with_shop(() => {
+    expect run_command("{extract_ana} --stop-after 2") == CommandResult {
+      exit_code: 3,
+      stdout: "paused with 3 rows found so far: run it again to resume\n",
+    }
+
+    unfinished = refusal(small_is_unfinished)
+    expect run_command("dump small orders") == unfinished
+    expect run_command("load small products.csv") == unfinished
+    expect run_command("extract smaller --from small --plan ana.plan") == unfinished
+
+    write_file("other.plan", "start customers")
+    expect run_command("extract small --from shop --plan other.plan")
+      == refusal("small was begun with another plan")
+
+    // This store differs from the shop in one letter.
+    write_file("products.csv", (read_file("products.csv") else "").replace("Blue", "Glue"))
+    _ = output_of("create twin shop.schema")
+    _ = output_of(load_shop.replace("shop", "twin"))
+    changed = refusal("small was begun from another source, or the source has changed")
+    expect run_command("extract small --from twin --plan ana.plan") == changed
+
+    summary = output_of(extract_ana)
+    expect summary == output_of("extract whole --from shop --plan ana.plan")
+    expect output_of(extract_ana) == summary
+    expect dumps_of("small").map(output_of) == dumps_of("whole").map(output_of)
+
+    write_products("products.csv", "a")
+    _ = output_of("load shop products.csv")
+    expect run_command(extract_ana) == changed
+  })
+}
+
+test "an extraction overwrites nothing" with scenarios {
+  with_shop(() => {
+    write_file("small/rows-0.run", "This is mine.")
+    expect run_command(extract_ana) == refusal("small isn't empty")
+    expect read_file("small/rows-0.run") == "This is mine."
+    expect run_command("extract shop --from shop --plan ana.plan")
+      == refusal("shop already holds a store")
+  })
+}
+
+test "whatever stops an extraction, running it again gives the same rows" with scenarios {
+  with_shop(() => {
+    command = "{extract_ana} --batch 3 --checkpoint 6 --buffer 1"
+    summary = output_of(command.replace("small", "whole"))
+    expected = dumps_of("whole").map(output_of)
+
+    first_try = simulate(() => run_command(command))
+    if first_try.exit_code == 0 { power_loss() }
+
+    // A run that failed at its last commit leaves a finished copy, which a power cut may turn back
+    // into an unfinished one. So each dump is judged by itself: it's right, or it's refused.
+    unready = [refusal("small isn't a store"), refusal(small_is_unfinished)]
+    for at, dump in dumps_of("small") {
+      outcome = run_command(dump)
+      expect outcome == CommandResult { stdout: expected[at] }
+        or (first_try.exit_code != 0 and unready.has(outcome))
+    }
+
+    expect output_of(command) == summary
+    power_loss()
+    expect dumps_of("small").map(output_of) == expected
+  })
+}
+
+test "an extraction is safe beside another, and beside a load into its source" with scenarios {
+  second = each(extract_ana, "load shop products.csv lines.csv")
+  with_shop(() => {
+    write_products("products.csv", "a")
+    write_file("lines.csv", "order_id,line,product\n10,3,a0\n")
+    check_concurrent(extract_ana, second, dumps_of("small"), busy: ["being written"])
   })
 }

@@ -2,7 +2,7 @@
 // folder's lock. Readers take no lock, and see the store as it was at one commit.
 import file_trees
 import io
-import ./catalogs { Catalog }
+import ./catalogs { Catalog, Extraction, Origin }
 import ./problems { Damaged, Refused }
 import ./schemas { Schema, Table }
 import ./trees { Tree, Tuning }
@@ -13,6 +13,8 @@ pub type Store {
   pub readonly schema: Schema,
   pub rows: Tree,
   pub work: WorkList,  // This is empty unless the store is a copy.
+  pub extraction: Extraction?,
+  committed_rows: trees.Saved,
   lock: io.Lock?,
 }
 
@@ -26,7 +28,16 @@ fn find_catalog(folder: Path) -> Catalog? {
 }
 
 fn read_catalog(folder: Path) -> Catalog {
-  find_catalog(folder) else fail Refused { message: "{folder} isn't a store" }
+  claim if succeeds { not result.is_unfinished_copy() }
+
+  catalog = find_catalog(folder) else fail Refused { message: "{folder} isn't a store" }
+  if catalog.is_unfinished_copy() {
+    fail Refused {
+      message: "{folder} is an unfinished copy: run its extraction again to resume it",
+    }
+  }
+
+  catalog
 }
 
 fn open_at(folder: Path, catalog: Catalog, tuning: Tuning, take lock: io.Lock?) -> Store {
@@ -35,6 +46,8 @@ fn open_at(folder: Path, catalog: Catalog, tuning: Tuning, take lock: io.Lock?) 
     schema: schemas.parse(catalog.schema) catch _ { fail damaged_catalog(folder) },
     rows: trees.open(folder, "rows", catalog.rows, tuning),
     work: work_lists.open(folder, catalog.work, tuning),
+    extraction: catalog.extraction,
+    committed_rows: catalog.rows,
     lock,
   }
 }
@@ -58,17 +71,21 @@ fn take_lock(folder: Path) -> io.Lock {
   }
 }
 
-// Makes an empty store, in a folder that's missing or empty.
-pub fn create(folder: Path, schema: Schema) {
-  io.make_folders(folder)
-  _lock = take_lock(folder)
-
+// The caller has the folder's lock.
+fn save_first_catalog(folder: Path, catalog: Catalog) {
   // A crash during an earlier try may have left part of a catalog, under a temporary name.
   if not io.list_names(folder).all(name => file_trees.is_unfinished(name)) {
     fail Refused { message: "{folder} isn't empty" }
   }
 
-  io.save(catalog_path(folder), Catalog { schema: schema.source }.encode())
+  io.save(catalog_path(folder), catalog.encode())
+}
+
+// Makes an empty store, in a folder that's missing or empty.
+pub fn create(folder: Path, schema: Schema) {
+  io.make_folders(folder)
+  _lock = take_lock(folder)
+  save_first_catalog(folder, Catalog { schema: schema.source })
 }
 
 // Removes the runs that were merged away, or written and never committed.
@@ -77,25 +94,58 @@ fn remove_unused_runs(folder: Path, catalog: Catalog) {
   work_lists.remove_unused_runs(folder, catalog.work)
 }
 
-pub fn open_to_write(folder: Path, tuning: Tuning) -> Store {
-  _ = read_catalog(folder)  // This gives the better message if there's no store to lock.
-  lock = take_lock(folder)
-
+fn open_locked(folder: Path, catalog: Catalog, tuning: Tuning, take lock: io.Lock) -> Store {
   // The last writer may have been killed before its catalog was durable. If we removed runs now, a
   // power cut could bring back a catalog that names them.
   io.sync(folder)
-  catalog = read_catalog(folder)
   remove_unused_runs(folder, catalog)
   open_at(folder, catalog, tuning, lock)
+}
+
+pub fn open_to_write(folder: Path, tuning: Tuning) -> Store {
+  _ = read_catalog(folder)  // This gives the better message if there's no store to lock.
+  lock = take_lock(folder)
+  open_locked(folder, read_catalog(folder), tuning, lock)
+}
+
+// Begins a copy in a folder that's missing or empty, or opens the one that was begun there from the
+// same source and plan.
+pub fn open_copy(folder: Path, source: Store, plan: Str, tuning: Tuning) -> Store {
+  io.make_folders(folder)
+  lock = take_lock(folder)
+  origin = Origin { source: source.committed_rows, plan }
+  catalog = find_catalog(folder) else {
+    first = Catalog { schema: source.schema.source, extraction: Extraction { origin } }
+    save_first_catalog(folder, first)
+    return open_locked(folder, first, tuning, lock)
+  }
+
+  earlier = catalog.extraction else fail Refused { message: "{folder} already holds a store" }
+  if earlier.origin.source != origin.source or catalog.schema != source.schema.source {
+    fail Refused { message: "{folder} was begun from another source, or the source has changed" }
+  }
+
+  if earlier.origin.plan != plan {
+    fail Refused { message: "{folder} was begun with another plan" }
+  }
+
+  open_locked(folder, catalog, tuning, lock)
 }
 
 // Makes all that has been inserted durable, at one stroke.
 pub fn Store.commit(edit self) {
   require @lock is not none
 
-  catalog = Catalog { schema: @schema.source, rows: @rows.save(), work: @work.save() }
+  catalog = Catalog {
+    schema: @schema.source,
+    rows: @rows.save(),
+    work: @work.save(),
+    extraction: @extraction,
+  }
+
   io.sync(@folder)
   io.save(catalog_path(@folder), catalog.encode())
+  @committed_rows = catalog.rows
   remove_unused_runs(@folder, catalog)
 }
 
