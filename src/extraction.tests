@@ -1,6 +1,6 @@
 import random
 import system { FakeDisk }
-import ./model { World }
+import ./model { Link, Place, World }
 import ./problems { Refused }
 import ./values { Row }
 
@@ -32,10 +32,44 @@ fn contents(store: Store) -> List<List<Row>> {
 
 fn plan_of(world: World, source: Store) -> Plan { plans.parse(world.plan_source(), source.schema) }
 
+fn place_of(world: World, schema: Schema, id: [u8]) -> Place {
+  table = rows.table_of(schema, id)
+  at = world.tables[table].find_where(row => rows.id_of(schema.tables[table], row) == id)
+  (table, at else panic("a reason names a row of the source"))
+}
+
+// Checks each step from this row back to a start, and returns true if the row was chosen. The
+// model's links are in the order of the schema's references.
+fn expect_true_reason(world: World, edit made: Store, id: Id, steps_left: Int) -> Bool {
+  expect steps_left > 0 and made.rows.get(id) is not none
+  place = place_of(world, made.schema, id)
+  reason = made.work.reason(id) else panic("each row has a reason")
+  match reason {
+    :start(number) => expect world.starting_rows(world.starts[number]).has(place)
+    :child(rule, parent) => {
+      link = world.limits.keys()[rule]
+      expect world.chosen_children(link, place_of(world, made.schema, parent)).has(place)
+      expect expect_true_reason(world, edit made, parent, steps_left - 1)
+    }
+    :parent(reference, child) => {
+      expect world.parent(Link.all[reference], place_of(world, made.schema, child)) == place
+      _ = expect_true_reason(world, edit made, child, steps_left - 1)
+    }
+  }
+
+  reason is not :parent(_, _)
+}
+
 fn expect_right_copy(world: World) {
-  made = stores.open_to_read("copy")
+  var made = stores.open_to_read("copy")
   expect contents(made) == world.expected_copy()
   expect integrity.check_all(made.schema, made.rows) succeeds
+  for at, table_rows in contents(made) {
+    for row in table_rows {
+      id = rows.id_of(made.schema.tables[at], row)
+      _ = expect_true_reason(world, edit made, id, made.work.size)
+    }
+  }
 }
 
 test "a copy has just the rows that the model says" (seed: u64, batch_size: BatchSize) {

@@ -1,10 +1,12 @@
 // The command line of excerpt. README.md describes each command.
 import cli
 import io
+import printf
 import scan
 import system
 import ./csv_files
 import ./cursors { DuplicateKey }
+import ./explanations
 import ./extraction { Count }
 import ./integrity
 import ./loading
@@ -24,9 +26,11 @@ type Command =
   | check(store: cli.File)  // verify a store, and count its rows
   | preview(store: cli.File, plan: cli.File)  // show how a plan's starting rows would be found
   | extract(target: cli.File, Extract)  // copy a plan's rows to a new store, or resume doing so
+  | explain(store: cli.File, table: Text, key: KeyValues)  // say why a row is in a copy
   | schema(store: cli.File)  // print a store's schema
 
 type CsvFiles = List<cli.File> where it.size > 0
+type KeyValues = List<Text> where it.size > 0
 type Kibibytes = Int where 1 <= it <= 1 << 40
 
 data Memory {
@@ -88,6 +92,7 @@ fn dump(store: Store, table_name: Str) {
 }
 
 fn check(store: Store) {
+  store.work.check_reasons()
   counts = integrity.check_all(store.schema, store.rows)
   for at, table in store.schema.tables {
     Console.print("{table.name}: {counts[at].with_noun("row", "rows")}")
@@ -131,6 +136,11 @@ fn extract(folder: Path, options: Extract) -> u8 {
   0
 }
 
+fn explain(take store: Store, table_name: Str, key: [Text]) {
+  id = explanations.parse_id(store.table(table_name), key)
+  explanations.explain(edit store, id, line => Console.print(printf.replace_control_chars(line)))
+}
+
 // Returns the exit code.
 fn run(command: Command) -> u8 {
   match command {
@@ -141,6 +151,7 @@ fn run(command: Command) -> u8 {
     :check(store) => check(stores.open_to_read(store.path()))
     :preview(store, plan) => preview(stores.open_to_read(store.path()), plan)
     :extract(target, options) => return extract(target.path(), options)
+    :explain(store, table, key) => explain(stores.open_to_read(store.path()), table, key)
     :schema(store) => io.write_stdout(stores.open_to_read(store.path()).schema.source)
   }
 

@@ -278,3 +278,43 @@ test "an extraction is safe beside another, and beside a load into its source" w
     check_concurrent(extract_ana, second, dumps_of("small"), busy: ["being written"])
   })
 }
+
+test "explain leads from a row back to a start" with scenarios {
+  with_shop(() => {
+    _ = output_of(extract_ana)
+    expect output_of("explain small products cup").lines() == [
+      "products ('cup') is required by lines (10, 2), which refers to it in (product)",
+      "lines (10, 2) is a child of orders (10), by: children of orders in lines (order_id)",
+      "orders (10) is a child of customers (1), by: children of customers in orders (customer) limit 2",
+      "customers (1) matches: start customers where country = 'PT'",
+    ]
+    expect run_command("explain small lines 12 1") == refusal("lines (12, 1) isn't in small")
+    expect run_command("explain small orders -1") == refusal("orders (-1) isn't in small")
+    expect run_command("explain small lines 10") == refusal("the key of lines is (order_id, line)")
+    expect run_command("explain small orders ten") == refusal("id has to be an int")
+    expect run_command("explain shop orders 10") == refusal("shop isn't a copy")
+  })
+}
+
+test "a copy is a store like any other, and keeps its reasons through a load" with scenarios {
+  with_shop(() => {
+    _ = output_of(extract_ana)
+    before = output_of("explain small customers 4")
+    write_products("products.csv", "a")
+    _ = output_of("load small products.csv")
+    expect output_of("explain small customers 4") == before
+    expect output_of("explain small products a0")
+      == "products ('a0') was loaded after the extraction\n"
+
+    _ = output_of("extract again --from small --plan ana.plan")
+    expect output_of("dump again orders") == output_of("dump small orders")
+  })
+}
+
+test "check notices damage to a copy's reasons" with scenarios {
+  with_shop(() => {
+    _ = output_of(extract_ana)
+    write_file("small/reasons-0.run", "")
+    expect run_command("check small") == refusal("the store is damaged: small/reasons-0.run")
+  })
+}

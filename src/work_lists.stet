@@ -64,5 +64,18 @@ pub fn WorkList.reason(edit self, id: [u8]) -> Reason? {
   bytes.try_decode<Reason>(try @reasons.get(id)) else fail unreadable()
 }
 
+// Reads all the reasons, to find any damage.
+pub fn WorkList.check_reasons(self) {
+  var cursor = @reasons.cursor(), count = 0
+  cursor.seek([])
+  while cursor.has_entry() {
+    if bytes.try_decode<Reason>(cursor.value()) is none { fail unreadable() }
+    count += 1
+    cursor.next()
+  }
+
+  if count != @size { fail unreadable() }
+}
+
 // A finished extraction needs only the reasons.
 pub fn WorkList.drop_queue(edit self) { @queue.clear() }
