@@ -48,6 +48,18 @@ pub fn Block.key(self, at: Int) -> [u8] { @slice(@entries[at].key) }
 
 pub fn Block.value(self, at: Int) -> [u8] { @slice(@entries[at].value) }
 
-pub fn Block.count_below(self, key: [u8]) -> Size {
-  @entries.partition_point(entry => @slice(entry.key) < key)
+// Returns the number of keys below this one. Most seeks come in order, so the answer is often the
+// last one, `guess`, and then two comparisons find it.
+pub fn Block.count_below(self, key: [u8], guess: Size) -> Size {
+  require guess < @count()
+
+  if @key(guess) < key {
+    after = @entries[guess + 1..]
+    if after.is_empty() or key <= @key(guess + 1) { return guess + 1 }
+    guess + 1 + after.partition_point(entry => @slice(entry.key) < key)
+  } else if guess == 0 or @key(guess - 1) < key {
+    guess
+  } else {
+    @entries[..guess].partition_point(entry => @slice(entry.key) < key)
+  }
 }

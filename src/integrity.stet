@@ -1,4 +1,5 @@
 // Checks that a store's keys are unique and that its references lead somewhere.
+import xxh
 import ./cursors { Cursor, DuplicateKey }
 import ./problems { Damaged, Refused }
 import ./rows
@@ -55,14 +56,18 @@ pub fn check_keys_and_references(schema: Schema, tree: Tree) -> ignorable List<I
   counts
 }
 
-// Checks that the index has an entry for each row, and no others.
+// Checks that the index has an entry for each row, and no others. The two are in different orders,
+// so it compares sums of hashes, which takes one pass over each and not a lookup for every row.
 fn check_index(table: Table, index: Index, tree: Tree) {
-  var table_rows = tree.cursor(), entries = tree.cursor()
-  mismatch = Damaged { what: "the index on {table.name} {table.column_list(index)} is wrong" }
-  if entries.count(rows.whole(index)) != table_rows.count(rows.whole(table.key)) { fail mismatch }
-  table_rows.for_each(rows.whole(table.key), (_, stored) => {
-    if not entries.find(rows.entry_of(table, index, rows.decode(table, stored))) { fail mismatch }
+  var cursor = tree.cursor(), difference: u64 = 0
+  cursor.for_each(rows.whole(table.key), (_, stored) => {
+    difference = difference +% xxh.xxh64(rows.entry_of(table, index, rows.decode(table, stored)), 0)
   })
+
+  cursor.for_each(rows.whole(index), (entry, _) => difference = difference -% xxh.xxh64(entry, 0))
+  if difference != 0 {
+    fail Damaged { what: "the index on {table.name} {table.column_list(index)} is wrong" }
+  }
 }
 
 // Checks every row, index and reference, and returns the number of rows in each table.

@@ -61,8 +61,7 @@ pub type Writer {
 pub fn Writer.new(take file: io.File, block_bytes: Size) -> Writer { Writer { file, block_bytes } }
 
 pub fn Writer.add(edit self, key: [u8], value: [u8]) {
-  require @levels.is_empty() or @levels[0].last_key[..] < key
-
+  if @entries > 0 and key <= @levels[0].last_key[..] { panic("a run's keys are added in order") }
   @add_to_level(0, key, value, @entries)
   @entries += 1
 }
@@ -124,7 +123,7 @@ pub fn Writer.finish(take self) -> Run {
   Run { file: take @file, layout }
 }
 
-type Frame { pointer: Pointer, block: Block, at: Size = 0 }
+type Frame { block: Block, entries_before: Size, at: Size = 0 }
 
 // A position in a run, which has to be given the same run at every call. It keeps the blocks from
 // the root down to that position, so seeking to a nearby key reads nothing.
@@ -135,28 +134,31 @@ pub type Position {
 
 pub fn Position.new() -> Position { Position {} }
 
-// Makes this block the path's at that depth.
-fn Position.enter(edit self, run: Run, depth: Size, pointer: Pointer) {
-  if @path.get(depth)?.pointer == pointer { return }
-  @path.truncate(depth)
-  @path.push(Frame { pointer, block: run.read_block(pointer) })
+// Reads the block that the path's last entry points to.
+fn Position.descend(edit self, run: Run) {
+  pointer = match @path.last() {
+    none => run.layout.root
+    some(parent) => decode_pointer(parent.block.value(parent.at)) catch _ { fail run.damage() }
+  }
+
+  @path.push(Frame { block: run.read_block(pointer), entries_before: pointer.entries_before })
 }
 
-fn Position.enter_child(edit self, run: Run, depth: Size) {
-  parent = @path[depth]
-  pointer = decode_pointer(parent.block.value(parent.at)) catch _ { fail run.damage() }
-  @enter(run, depth + 1, pointer)
+// Moves to another entry at this depth, and forgets the blocks below the old one.
+fn Position.move_to(edit self, depth: Size, at: Size) {
+  if @path[depth].at == at { return }
+  @path[depth].at = at
+  @path.truncate(depth + 1)
 }
 
 // Moves to the first entry whose key isn't below this one.
 pub fn Position.seek(edit self, run: Run, key: [u8]) {
   @has_entry = false
-  @enter(run, 0, run.layout.root)
   for depth in 0..=Int(run.layout.height) {
-    edit frame = @path[depth]
-    frame.at = frame.block.count_below(key)
-    if frame.at == frame.block.count() { return }
-    if depth < run.layout.height { @enter_child(run, depth) }
+    if depth == @path.size { @descend(run) }
+    at = @path[depth].block.count_below(key, guess: @path[depth].at)
+    if at == @path[depth].block.count() { return }
+    @move_to(depth, at)
   }
 
   @has_entry = true
@@ -167,12 +169,8 @@ pub fn Position.next(edit self, run: Run) {
 
   @has_entry = false
   turn = @path.find_last_where(frame => frame.at + 1 < frame.block.count()) else return
-  @path[turn].at += 1
-  for depth in turn..run.layout.height {
-    @enter_child(run, depth)
-    @path[depth + 1].at = 0
-  }
-
+  @move_to(turn, @path[turn].at + 1)
+  while @path.size <= run.layout.height { @descend(run) }
   @has_entry = true
 }
 
@@ -188,5 +186,5 @@ pub fn Position.value(self) -> [u8] { @leaf().block.value(@leaf().at) }
 
 // Returns the number of entries before the one that the last seek or step came to.
 pub fn Position.rank(self, run: Run) -> Int {
-  if @has_entry { @leaf().pointer.entries_before + @leaf().at } else { run.layout.entries }
+  if @has_entry { @leaf().entries_before + @leaf().at } else { run.layout.entries }
 }
