@@ -32,6 +32,8 @@ pub fn Catalog.encode(self) -> List<u8> {
   concat([magic, crc.crc32c(0, body).be_bytes(), body])
 }
 
+claim every catalog: Catalog { decode(catalog.encode()) == catalog }
+
 pub fn decode(file: [u8]) -> Catalog? {
   rest = try file.strip_prefix(magic)
   checksum = try rest.be32(0)

@@ -103,6 +103,18 @@ fn finish(edit target: Store, edit done: Progress) {
 
 // Does one batch of work, and returns about how many rows it looked at.
 fn Job.step(edit self, edit target: Store, edit done: Progress) -> Int {
+  // Required parents are listed only in the last stage, which adds no children and never goes back.
+  claim if old done.stage is :copying(_) | :finished {
+    Job.add_children never called and done.stage is :copying(_) | :finished
+  } else {
+    Job.copy_and_add_parents never called
+  }
+
+  // A copy isn't finished until it has passed its check.
+  claim if done.stage is :finished and old done.stage is not :finished {
+    integrity.check_keys_and_references returned _
+  }
+
   match done.stage {
     :starting(number, search) => {
       @find_starts(edit target, edit done, number, search)

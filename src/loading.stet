@@ -31,6 +31,9 @@ fn insert_and_check(edit store: Store, sources: [Source]) -> Int {
 
 // Adds all the rows or none, and returns how many there were.
 pub fn load(take store: Store, sources: [Source]) -> Int {
+  claim before Store.commit(_) { integrity.check_new_rows returned _ }
+  claim if succeeds { Store.commit returned _ }
+
   count = insert_and_check(edit store, sources) catch failure {
     // The first failure is the one to report. The next writer tidies up.
     store.roll_back() catch _ {}

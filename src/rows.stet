@@ -91,6 +91,8 @@ pub fn parent_of_entry(schema: Schema, reference: Reference, entry: [u8]) -> Id?
 
 // Returns the row that this one refers to, if it refers to one.
 pub fn parent_of(schema: Schema, reference: Reference, row: [Value]) -> Id? {
+  require reference.index.columns.all(at => at < row.size)
+
   // A reference is followed unless a part of it is null.
   claim (result is none) == reference.index.columns.any(at => row[at] is :null)
 

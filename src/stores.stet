@@ -18,6 +18,11 @@ pub type Store {
   lock: io.Lock?,
 }
 
+// False only for a copy whose extraction has yet to finish.
+pub spec fn Store.is_finished(self) -> Bool {
+  if @extraction is some(extraction) { extraction.progress.stage is :finished } else { true }
+}
+
 fn catalog_path(folder: Path) -> Path { "{folder}/catalog" }
 
 fn damaged_catalog(folder: Path) -> Damaged { Damaged { what: "{catalog_path(folder)}" } }
@@ -53,6 +58,8 @@ fn open_at(folder: Path, catalog: Catalog, tuning: Tuning, take lock: io.Lock?) 
 }
 
 pub fn open_to_read(folder: Path) -> Store {
+  claim if succeeds { result.is_finished() }
+
   var catalog = read_catalog(folder)
   loop {
     return open_at(folder, catalog, Tuning {}, none) catch io.Error(e) {
@@ -103,6 +110,8 @@ fn open_locked(folder: Path, catalog: Catalog, tuning: Tuning, take lock: io.Loc
 }
 
 pub fn open_to_write(folder: Path, tuning: Tuning) -> Store {
+  claim if succeeds { result.is_finished() }
+
   _ = read_catalog(folder)  // This gives the better message if there's no store to lock.
   lock = take_lock(folder)
   open_locked(folder, read_catalog(folder), tuning, lock)
@@ -135,6 +144,14 @@ pub fn open_copy(folder: Path, source: Store, plan: Str, tuning: Tuning) -> Stor
 // Makes all that has been inserted durable, at one stroke.
 pub fn Store.commit(edit self) {
   require @lock is not none
+
+  // The catalog is saved after the runs that it names, and before any old one is removed.
+  claim before io.save(_, _, _) {
+    Tree.save returned _ and WorkList.save returned _ and io.sync returned _
+  }
+
+  claim before remove_unused_runs(_, _) { io.save returned _ }
+  claim if succeeds { io.save returned _ }
 
   catalog = Catalog {
     schema: @schema.source,

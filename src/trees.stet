@@ -122,6 +122,9 @@ pub fn Tree.flush(edit self) {
 // Returns the first run that's no larger than all the later ones together. Merging from there
 // leaves each run larger than the rest, so the number of runs is logarithmic.
 fn first_to_merge(sizes: [Size]) -> Size? {
+  claim if result is some(first) { first < sizes.size - 1 }
+  claim every at in 0..(result else sizes.size - 1) { sizes[at] > sizes[at + 1..].sum() }
+
   for at in 0..sizes.size - 1 {
     if sizes[at] <= sizes[at + 1..].sum(size => Int(size)) { return at }
   }

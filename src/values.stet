@@ -47,7 +47,33 @@ fn from_unsigned(unsigned: u64) -> Int {
   Int(i128(unsigned) - (1 << 63))
 }
 
+proof fn no_byte_is_0xff(text: Str, at: Int) {
+  require 0 <= at < text.size
+  claim text[at] < 0xff
+
+  prove is_utf8(text.bytes)
+}
+
+spec fn shifted(text: Str) -> [u8] {
+  claim result.size == text.size
+  claim every at in 0..text.size { result[at] == text[at] + 1 }
+
+  prove every at in 0..text.size { text[at] < 0xff } by { no_byte_is_0xff(text, at) }
+
+  text.bytes.map(byte => byte +% 1)
+}
+
+spec fn encoded(value: Value) -> [u8] {
+  match value {
+    :null => [null_tag]
+    :int(number) => [int_tag] + big_endian_bytes(number + (1 << 63), 8)
+    :text(text) => [text_tag] + shifted(text) + [0]
+  }
+}
+
 pub fn Value.encode_to(self, edit out: List<u8>) {
+  claim out == old out + encoded(self)
+
   match self {
     :null => out.push(null_tag)
     :int(number) => {
@@ -58,9 +84,46 @@ pub fn Value.encode_to(self, edit out: List<u8>) {
       out.push(text_tag)
 
       // UTF-8 has no 0xff, so adding one to each byte frees 0 to mark the end, with no escapes.
-      for byte in text.bytes { out.push(byte + 1) }
+      for at, byte in text.bytes {
+        invariant out == old out + [text_tag] + shifted(text)[..at]
+
+        out.push(byte + 1)
+      }
+
       out.push(0)
     }
+  }
+}
+
+// Null is first. The two kinds are never in the same column.
+spec fn is_before(first: Value, second: Value) -> Bool {
+  match (first, second) {
+    (:null, _) => second is not :null
+    (:int(a), :int(b)) => a < b
+    (:text(a), :text(b)) => a < b
+    else => false
+  }
+}
+
+// Keys are in the order of their first values, whatever follows those.
+pub proof fn keys_keep_order(first: Value, second: Value, after_first: [u8], after_second: [u8]) {
+  require is_before(first, second)
+  claim (encoded(first) + after_first).less(encoded(second) + after_second)
+
+  low = encoded(first) + after_first
+  high = encoded(second) + after_second
+  match (first, second) {
+    (:int(a), :int(b)) => {
+      big_endian_order(low[1..9], high[1..9])
+      less_past(low, high, 1)
+      less_before(low[1..], high[1..], 8)
+    }
+    (:text(a), :text(b)) => {
+      shared = a.bytes.common_prefix(b.bytes).size
+      less_past(a.bytes, b.bytes, shared)
+      less_past(low, high, 1 + shared)
+    }
+    else => less_past(low, high, 0)
   }
 }
 
@@ -72,13 +135,30 @@ pub fn encode(values: [Value]) -> List<u8> {
 
 // Returns the first value and the bytes after it.
 fn decode_first(bytes: [u8]) -> (Value, [u8])? {
+  claim every value: Value {
+    if bytes.starts_with(encoded(value)) {
+      result is some((first, rest)) and first == value and rest == bytes[encoded(value).size..]
+    }
+  }
+
   tag = try bytes.first()
   if tag == null_tag { return (:null, bytes[1..]) }
   if tag == int_tag { return (:int(from_unsigned(try bytes.be64(1))), bytes[9..]) }
   if tag != text_tag { return none }
 
-  (shifted, rest) = bytes[1..].cut(0)
-  (:text(try shifted.map(byte => byte - 1).into_text()), try rest)
+  (body, rest) = bytes[1..].cut(0)
+  unshifted = body.map(byte => byte - 1)
+  prove every text: Text {
+    if bytes.starts_with(encoded(:text(text))) { unshifted == text.bytes }
+  } by {
+    if bytes.starts_with(encoded(:text(text))) {
+      prove every at in 0..text.size { bytes[1 + at] == text[at] + 1 }
+      prove bytes[1 + text.size] == 0
+      prove body.size == text.size
+    }
+  }
+
+  (:text(try unshifted.into_text()), try rest)
 }
 
 // Returns none if the bytes aren't a whole number of values.
