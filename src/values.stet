@@ -84,11 +84,7 @@ pub fn Value.encode_to(self, edit out: List<u8>) {
       out.push(text_tag)
 
       // UTF-8 has no 0xff, so adding one to each byte frees 0 to mark the end, with no escapes.
-      for at, byte in text.bytes {
-        invariant out == old out + [text_tag] + shifted(text)[..at]
-
-        out.push(byte + 1)
-      }
+      for byte in text.bytes { out.push(byte + 1) }
 
       out.push(0)
     }
@@ -113,14 +109,9 @@ pub proof fn keys_keep_order(first: Value, second: Value, after_first: [u8], aft
   low = encoded(first) + after_first
   high = encoded(second) + after_second
   match (first, second) {
-    (:int(a), :int(b)) => {
-      big_endian_order(low[1..9], high[1..9])
-      less_past(low, high, 1)
-      less_before(low[1..], high[1..], 8)
-    }
+    (:int(a), :int(b)) => { big_endian_order(low[1..9], high[1..9]) }
     (:text(a), :text(b)) => {
       shared = a.bytes.common_prefix(b.bytes).size
-      less_past(a.bytes, b.bytes, shared)
       less_past(low, high, 1 + shared)
     }
     else => less_past(low, high, 0)
@@ -150,12 +141,6 @@ fn decode_first(bytes: [u8]) -> (Value, [u8])? {
   unshifted = body.map(byte => byte - 1)
   prove every text: Text {
     if bytes.starts_with(encoded(:text(text))) { unshifted == text.bytes }
-  } by {
-    if bytes.starts_with(encoded(:text(text))) {
-      prove every at in 0..text.size { bytes[1 + at] == text[at] + 1 }
-      prove bytes[1 + text.size] == 0
-      prove body.size == text.size
-    }
   }
 
   (:text(try unshifted.into_text()), try rest)
