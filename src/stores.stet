@@ -163,7 +163,9 @@ pub fn Store.commit(edit self) {
   io.sync(@folder)
   io.save(catalog_path(@folder), catalog.encode())
   @committed_rows = catalog.rows
-  remove_unused_runs(@folder, catalog)
+
+  // The commit has happened, so this can't fail it. The next writer removes whatever is left.
+  remove_unused_runs(@folder, catalog) catch _ {}
 }
 
 // Gives back the space of what has been inserted since the last commit. This mustn't follow a
