@@ -17,3 +17,21 @@
 5. Every row of my copy has a true explanation, which leads back to one of my starting conditions.
 6. My data is never lost or quietly wrong: an extraction doesn't change its source, a load happens
    completely or not at all, and a damaged file is reported.
+
+## Other rules
+- A reference of several columns refers to nothing if any of them is null.
+- No comparison accepts a null, not even `!=`. Texts are compared by their UTF-8 bytes.
+- A plan may list a relationship only once. `limit 0` brings in no children.
+- A new store or copy needs a folder that's missing or empty. Nothing is ever overwritten.
+- An extraction resumes only with the same plan, apart from comments and spacing, and an unchanged
+  source. Otherwise it's refused, and you remove the folder to start over. Running a finished one
+  again prints its summary and changes no rows.
+- A row may have several reasons to be in a copy. `explain` gives the first that was found, which
+  can depend on `--batch`. A chosen row is never explained as a required one.
+- A finished copy is an ordinary store, with the source's whole schema. It can be loaded into and
+  extracted from.
+- A CSV header has to name every column of its table, in any order. `dump` prints in order of key.
+- One command at a time may write a store, and another is refused at once. Readers never wait, and
+  see the store as it was at one commit.
+- A command that's killed or fails while it commits may or may not have taken effect, and a power
+  cut may still undo it. One that has reported success is durable.
