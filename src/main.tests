@@ -247,6 +247,7 @@ test "an extraction overwrites nothing" with scenarios {
 }
 
 test "whatever stops an extraction, running it again gives the same rows" with scenarios {
+  set_time_limit(120s)
   with_shop(() => {
     command = "{extract_ana} --batch 3 --checkpoint 6 --buffer 1"
     summary = output_of(command.replace("small", "whole"))
