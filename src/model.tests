@@ -138,3 +138,11 @@ pub fn World.expected_copy(self) -> List<List<Row>> {
 
   tables
 }
+
+// True if some row has a reference with no null in it, which leads to no row.
+pub fn has_dangling_reference(tables: [List<Row>]) -> Bool {
+  Link.all.any(link => tables[link.child].any(child => {
+    not child[link.first..link.first + link.width].has(:null)
+      and not tables[link.parent].any(parent => link.joins(child, parent))
+  }))
+}
