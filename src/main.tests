@@ -1,7 +1,7 @@
 // These tests run the real main on a simulated machine.
 import server/scenarios {
   CommandResult, check_all_or_nothing, check_concurrent, main_host, power_loss, read_file,
-  read_file_bytes, run_command, write_file,
+  read_file_bytes, run_command, set_disk_fault, start_command, wait_for, write_file,
 }
 
 const example = embed "../example/"
@@ -268,6 +268,50 @@ test "whatever stops an extraction, running it again gives the same rows" with s
     expect output_of(command) == summary
     power_loss()
     expect dumps_of("small").map(output_of) == expected
+  })
+}
+
+// Kills a command once it has replaced small's catalog this many times.
+fn kill_after_commits(command: Str, count: Int) {
+  set_disk_fault(:slow(1s))  // This leaves time to see each one.
+  process = start_command(command)
+  for _ in 0..count {
+    before = read_file_bytes("small/catalog")
+    wait_for(1m, () => read_file_bytes("small/catalog") != before)
+  }
+
+  process.signal(:kill)
+  expect process.wait_for_exit(1m) != 0
+  set_disk_fault(:ok)
+}
+
+// Finishes an extraction a batch at a time, and returns how many that took.
+fn batches_left(command: Str) -> Int {
+  var count = 1
+  while run_command("{command} --stop-after 1").exit_code == 3 { count += 1 }
+  expect output_of("{command} --stop-after 1").starts_with("copied")
+  count
+}
+
+const ana_and_orders = "start customers where id = 1 children of customers in orders (customer)"
+
+test "a killed extraction keeps its work up to its last checkpoint" with scenarios {
+  // Each of the four products takes a batch in each of the three stages. Ana's second batch finds
+  // her three orders, which count as work too.
+  (plan, checkpoints, kept) = each(
+    ("start products", 0, 0),
+    ("start products", 1, 3),
+    ("start products", 2, 6),
+    ("start products", 3, 9),
+    (ana_and_orders, 1, 2),
+  )
+  with_shop(() => {
+    write_file("ana.plan", plan)
+    command = "{extract_ana} --batch 1 --checkpoint 3"
+    total = batches_left(command.replace("small", "whole"))
+    kill_after_commits(command, 1 + checkpoints)  // The first commit begins the copy.
+    expect batches_left(command) == total - kept
+    expect dumps_of("small").map(output_of) == dumps_of("whole").map(output_of)
   })
 }
 

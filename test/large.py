@@ -6,6 +6,7 @@ number of customers. Each has five orders on average, and each order has two lin
 """
 import os
 import random
+import re
 import subprocess
 import sys
 import time
@@ -103,6 +104,12 @@ def kill_after_a_commit(arguments):
     return process.wait()
 
 
+def rows_after_one_batch(arguments):
+    process = subprocess.run([PROGRAM, *arguments, "--stop-after", "1"], stdout=subprocess.PIPE)
+    assert process.returncode in (0, 3)
+    return int(re.search(rb"[\d,]+", process.stdout).group().replace(b",", b""))
+
+
 everything = expected_keys(range(CUSTOMERS), ORDERS)
 for table, header in HEADERS.items():
     keys = sorted(everything[table])
@@ -125,5 +132,9 @@ expect_copy("whole", everything)
 command = write_plan("killed", "where country = 'c7'", 3) + ["--checkpoint", "1000"]
 exit_codes = [kill_after_a_commit(command) for _ in range(12)]
 assert -9 in exit_codes and set(exit_codes) <= {-9, 0}, exit_codes
+
+# The killed runs kept their work, so one more batch is far ahead of a new extraction's first.
+resumed = rows_after_one_batch(command)
+assert resumed > rows_after_one_batch(write_plan("new", "where country = 'c7'", 3)) + 1000, resumed
 run(*command)
 expect_copy("killed", expected_keys(range(7, CUSTOMERS, 200), 3))
