@@ -236,6 +236,25 @@ test "a paused copy can't be used, and resumes only from the same source and pla
   })
 }
 
+test "a copy doesn't resume from a source with the same rows and another schema" with scenarios {
+  with_shop(() => {
+    schema = read_file("shop.schema") else panic("the example has that file")
+    write_file(
+      "loose.schema",
+      schema.replace("reference (referrer) to customers", "index (referrer)"),
+    )
+    _ = output_of("create loose loose.schema")
+    _ = output_of(load_shop.replace("shop", "loose"))
+    expect read_file_bytes("loose/rows-0.run") == read_file_bytes("shop/rows-0.run")
+
+    (first, second) = each(("loose", "shop"), ("shop", "loose"))
+    expect run_command("extract small --from {first} --plan ana.plan --stop-after 5").exit_code == 3
+    expect run_command("extract small --from {second} --plan ana.plan")
+      == refusal("small was begun from another source, or the source has changed")
+    expect run_command("extract small --from {first} --plan ana.plan").exit_code == 0
+  })
+}
+
 test "an extraction overwrites nothing" with scenarios {
   with_shop(() => {
     write_file("small/rows-0.run", "This is mine.")

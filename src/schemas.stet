@@ -146,6 +146,8 @@ fn Schema.add_reference(edit self, input: Scanner, child: Size, names: [Name], t
 }
 
 pub fn parse(source: Str) -> Schema {
+  claim if succeeds { result.source == source }
+
   var input = syntax.scanner(source)
   var drafts: List<Draft> = [parse_draft(edit input)]
   while syntax.has_more(edit input) { drafts.push(parse_draft(edit input)) }

@@ -7,6 +7,7 @@ import ./problems { Damaged, Refused }
 import ./schemas { Schema, Table }
 import ./trees { Tree, Tuning }
 import ./work_lists { WorkList }
+import ./progress { Progress }
 
 pub type Store {
   pub readonly folder: Path,
@@ -117,9 +118,28 @@ pub fn open_to_write(folder: Path, tuning: Tuning) -> Store {
   open_locked(folder, read_catalog(folder), tuning, lock)
 }
 
+spec fn Store.carries_on_from(self, found: Catalog?) -> Bool {
+  match found {
+    none => @work.size == 0 and @extraction?.progress == Progress {}
+    some(catalog) => @work.size == catalog.work.size and @extraction == catalog.extraction
+  }
+}
+
 // Begins a copy in a folder that's missing or empty, or opens the one that was begun there from the
 // same source and plan.
 pub fn open_copy(folder: Path, source: Store, plan: Str, tuning: Tuning) -> Store {
+  // The copy has the source's schema, and was begun from these same runs with this same plan.
+  claim if succeeds {
+    result.schema.source == source.schema.source
+      and result.extraction is some(begun)
+      and begun.origin == Origin { source: source.committed_rows, plan }
+  }
+
+  // It's either at its beginning, or just where its catalog says.
+  claim if succeeds {
+    any find_catalog(read) returned found { read == folder and result.carries_on_from(found) }
+  }
+
   io.make_folders(folder)
   lock = take_lock(folder)
   origin = Origin { source: source.committed_rows, plan }
