@@ -25,3 +25,31 @@ test "each row is listed once, with its first reason, and stays in its place" (s
   work = open(".", work.save(), tuning)
   for key in 0..12 { expect work.reason([u8(key)]) == model.get([u8(key)]) }
 }
+
+fn list_of(count: Size) -> WorkList {
+  var work = open(".", Saved {}, Tuning {})
+  work.add(List.filled_by(count, key => Found { id: [u8(key)], reason: :start(0) }))
+  work
+}
+
+test "a list has to have a reason for each of its rows, and no others" {
+  (count, size) = (each(0..4), each(0..4))
+  var written = list_of(count)
+  var work = open(".", Saved { ..written.save(), size }, Tuning {})
+  if size == count {
+    expect work.check_reasons() succeeds
+  } else {
+    expect work.check_reasons() fails Damaged { .. }
+  }
+
+  if size > count { expect work.batch(0, size) fails Damaged { .. } }
+}
+
+test "a reason that can't be read is damage" {
+  var work = list_of(2)
+  work.reasons.insert([9], [0xff])
+  work.size += 1
+  _ = work.save()
+  expect work.check_reasons() fails Damaged { .. }
+  expect work.reason([9]) fails Damaged { .. }
+}
