@@ -96,7 +96,7 @@ fn Job.copy_and_add_parents(edit self, edit target: Store, edit done: Progress, 
 // Checks the copy by itself, without relying on how it was made.
 fn finish(edit target: Store, edit done: Progress) {
   target.rows.flush()
-  integrity.check_keys_and_references(target.schema, target.rows)
+  integrity.check_all(target.schema, target.rows)
   target.work.drop_queue()
   done.stage = :finished
 }
@@ -112,7 +112,7 @@ fn Job.step(edit self, edit target: Store, edit done: Progress) -> Int {
 
   // A copy isn't finished until it has passed its check.
   claim if done.stage is :finished and old done.stage is not :finished {
-    integrity.check_keys_and_references returned _
+    integrity.check_all returned _
   }
 
   match done.stage {

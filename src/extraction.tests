@@ -1,7 +1,7 @@
 import random
 import system { FakeDisk }
 import ./model { Link, Place, World }
-import ./problems { Refused }
+import ./problems { Damaged, Refused }
 import ./values { Row }
 
 with Fs, Disk, FileInfo, FileControl = FakeDisk.new()
@@ -95,4 +95,35 @@ test "pausing after every batch, and changing its size, gives the same rows" (se
   }
 
   expect_right_copy(world)
+}
+
+test "a copy with a dangling reference is never finished, whether or not its index shows it" {
+  source = make_source(World { tables: [[], [], []], starts: [], limits: Map() })
+  plan = plans.parse("start a", source.schema)
+  table = source.schema.tables[2]
+  stray: Row = [:text("nowhere"), :int(0), :int(0)]
+  is_indexed = each(true, false)
+  {
+    var target = stores.open_copy("copy", source, plan.text(source.schema), tiny)
+    if is_indexed {
+      rows.insert(edit target.rows, table, stray)
+    } else {
+      target.rows.insert(rows.id_of(table, stray), values.encode(stray))
+    }
+
+    target.commit()
+  }
+
+  pace = Pace { batch_size: 1, checkpoint_rows: 1 }
+  if is_indexed {
+    expect extract(source, plan, "copy", tiny, pace) fails Refused {
+      message: "c ('nowhere', 0) refers to b ('nowhere'), which isn't there",
+    }
+  } else {
+    expect extract(source, plan, "copy", tiny, pace) fails Damaged {
+      what: "the index on c (b_id) is wrong",
+    }
+  }
+
+  expect stores.open_to_read("copy") fails Refused { .. }
 }

@@ -3,7 +3,7 @@ import xxh
 import ./cursors { Cursor, DuplicateKey }
 import ./problems { Damaged, Refused }
 import ./rows
-import ./schemas { Index, Schema, Table }
+import ./schemas { Schema, Table }
 import ./trees { Tree }
 
 // Checks the references of the rows in `children`. Each index is in order of parent, so this goes
@@ -33,49 +33,41 @@ pub fn check_new_rows(schema: Schema, tree: Tree) {
   check_references(schema, edit added, edit all)
 }
 
-// Checks that the rows are under their own keys, and returns how many there are.
-fn check_rows(table: Table, edit cursor: Cursor) -> Int {
-  var count = 0
+// Checks that the rows are under their own keys, and that each index has an entry for each row and
+// no others. An index is in another order than the rows, so this compares sums of hashes, which
+// takes one pass over each and not a lookup for every row. Returns the number of rows.
+fn check_table(table: Table, edit cursor: Cursor) -> Int {
+  var count = 0, expected_sums = List.filled(table.indexes.size, u64(0))
   cursor.for_each(rows.whole(table.key), (id, stored) => {
-    if rows.id_of(table, rows.decode(table, stored)) != id {
+    row = rows.decode(table, stored)
+    if rows.id_of(table, row) != id {
       fail Damaged { what: "a row of {table.name} is under the wrong key" }
+    }
+
+    for at, index in table.indexes {
+      expected_sums[at] +%= xxh.xxh64(rows.entry_of(table, index, row), 0)
     }
 
     count += 1
   })
 
+  for at, index in table.indexes {
+    var sum: u64 = 0
+    cursor.for_each(rows.whole(index), (entry, _) => sum +%= xxh.xxh64(entry, 0))
+    if sum != expected_sums[at] {
+      fail Damaged { what: "the index on {table.name} {table.column_list(index)} is wrong" }
+    }
+  }
+
   count
 }
 
-// Checks that no row is there twice, and that every reference leads to a row. Returns the number of
-// rows in each table.
-pub fn check_keys_and_references(schema: Schema, tree: Tree) -> ignorable List<Int> {
+// Checks that no row is there twice, and that every reference leads to a row. The references are
+// read from the indexes, so those are first compared with the rows. Returns the number of rows in
+// each table.
+pub fn check_all(schema: Schema, tree: Tree) -> ignorable List<Int> {
   var cursor = tree.cursor(), parents = tree.cursor()
-  counts = schema.tables.map(table => check_rows(table, edit cursor))
+  counts = schema.tables.map(table => check_table(table, edit cursor))
   check_references(schema, edit cursor, edit parents)
-  counts
-}
-
-// Checks that the index has an entry for each row, and no others. The two are in different orders,
-// so it compares sums of hashes, which takes one pass over each and not a lookup for every row.
-fn check_index(table: Table, index: Index, tree: Tree) {
-  var cursor = tree.cursor(), difference: u64 = 0
-  cursor.for_each(rows.whole(table.key), (_, stored) => {
-    difference = difference +% xxh.xxh64(rows.entry_of(table, index, rows.decode(table, stored)), 0)
-  })
-
-  cursor.for_each(rows.whole(index), (entry, _) => difference = difference -% xxh.xxh64(entry, 0))
-  if difference != 0 {
-    fail Damaged { what: "the index on {table.name} {table.column_list(index)} is wrong" }
-  }
-}
-
-// Checks every row, index and reference, and returns the number of rows in each table.
-pub fn check_all(schema: Schema, tree: Tree) -> List<Int> {
-  counts = check_keys_and_references(schema, tree)
-  for table in schema.tables {
-    for index in table.indexes { check_index(table, index, tree) }
-  }
-
   counts
 }
