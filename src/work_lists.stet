@@ -38,26 +38,81 @@ pub fn remove_unused_runs(folder: Path, saved: Saved) {
   trees.remove_unused_runs(folder, "queue", saved.queue)
 }
 
-// Adds the rows that aren't on the list yet. A row keeps the first reason that it's given.
-pub fn WorkList.add(edit self, take found: List<Found>) {
-  found.sort_by(each => each.id[..])  // Lookups in order of key share their blocks.
-  for each in found {
-    if @reasons.get(each.id) is not none { continue }
-    @reasons.insert(each.id, bytes.encode(each.reason))
-    @queue.insert(u64(@size).be_bytes(), each.id)
-    @size += 1
-  }
+fn unreadable() -> Damaged { Damaged { what: "the list of included rows can't be read" } }
+
+fn WorkList.has(edit self, id: [u8]) -> Bool { @reasons.get(id) is not none }
+
+fn WorkList.id_at(edit self, at: Size) -> Id {
+  require at < @size
+
+  @queue.get(u64(at).be_bytes()) else fail unreadable()
 }
 
-fn unreadable() -> Damaged { Damaged { what: "the list of included rows can't be read" } }
+fn WorkList.push(edit self, each: Found) {
+  @reasons.insert(each.id, bytes.encode(each.reason))
+  @queue.insert(u64(@size).be_bytes(), each.id)
+  @size += 1
+}
+
+// Where the row first appears in the list, or the list's size if it doesn't.
+pub spec fn place(list: [Found], id: [u8]) -> Int {
+  opaque
+
+  claim 0 <= result <= list.size
+  claim result == list.size or list[result].id == id
+  claim every at in 0..result { list[at].id != id }
+
+  list.find_where(each => each.id == id) else list.size
+}
+
+// What the proofs assume of the trees: that the three methods above have so far acted as they would
+// on a plain list. A work list only grows, so `list` can be all that it ever holds, of which it now
+// has the first `size` rows.
+pub spec fn holds(list: [Found]) -> Bool {
+  (every WorkList.has(work, id) returned is_listed { is_listed == (place(list, id) < work.size) })
+    and (every WorkList.id_at(_, at) returned id { at < list.size and list[at].id == id })
+    and (every WorkList.push(work, each) returned _ { list.get(work.size - 1) == each })
+}
+
+// True if the list went from one size to the other by gaining those of `found` that it lacked.
+pub spec fn adds(list: [Found], before: Size, after: Size, found: [Found]) -> Bool {
+  before <= after <= list.size
+    and (every each in found { place(list, each.id) < after })
+    and every at in before..after { found.has(list[at]) and place(list, list[at].id) == at }
+}
+
+// Adds the rows that aren't on the list yet. A row keeps the first reason that it's given.
+pub fn WorkList.add(edit self, take found: List<Found>) {
+  // Each of these rows is then listed. Nothing else is added, and no row is added a second time.
+  claim @size >= old @size
+  claim every list: List<Found> {
+    if succeeds and holds(list) and old @size <= list.size { adds(list, old @size, @size, found) }
+  }
+
+  found.sort_by(each => each.id[..])  // Lookups in order of key share their blocks.
+  for done, each in found {
+    invariant @size >= old @size
+    invariant every list: List<Found> {
+      if holds(list) and old @size <= list.size { adds(list, old @size, @size, found[..done]) }
+    }
+
+    if not @has(each.id) { @push(each) }
+  }
+}
 
 // Returns up to `count` rows, beginning with the one at `first`.
 pub fn WorkList.batch(edit self, first: Size, count: Size) -> List<Id> {
   require first <= @size
 
-  List.filled_by(min(count, @size - first), offset => {
-    @queue.get(u64(first + offset).be_bytes()) else fail unreadable()
-  })
+  claim @size == old @size
+  claim if succeeds { result.size == min(count, @size - first) }
+  claim every list: List<Found> {
+    if succeeds and holds(list) {
+      every offset, id in result { first + offset < list.size and list[first + offset].id == id }
+    }
+  }
+
+  List.filled_by(min(count, @size - first), offset => @id_at(first + offset))
 }
 
 pub fn WorkList.reason(edit self, id: [u8]) -> Reason? {

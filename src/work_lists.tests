@@ -53,3 +53,32 @@ test "a reason that can't be read is damage" {
   expect work.check_reasons() fails Damaged { .. }
   expect work.reason([9]) fails Damaged { .. }
 }
+
+fn take_steps(steps: [Step], _list: [Found]) {
+  tested claim holds(_list)
+
+  tuning = Tuning { buffer_bytes: 400, block_bytes: 30 }
+  var work = open(".", Saved {}, tuning)
+  for number, step in steps {
+    match step {
+      :add(keys) => work.add(keys.map(key => Found { id: [key], reason: :start(number) }))
+      :reopen => work = open(".", work.save(), tuning)
+    }
+
+    _ = work.batch(0, work.size)
+  }
+}
+
+test "the trees act as the proofs assume" (steps: List<Step>) {
+  var list = List<Found>()
+  for number, step in steps {
+    :add(keys) = step else continue
+    for key in keys.sorted() {
+      if list.all(each => each.id != [key]) {
+        list.push(Found { id: [key], reason: :start(number) })
+      }
+    }
+  }
+
+  take_steps(steps, list)
+}
