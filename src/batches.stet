@@ -2,7 +2,7 @@
 import ./cursors { Cursor, Range }
 import ./problems { Damaged }
 import ./rows { Id }
-import ./schemas { Table }
+import ./schemas { Reference, Schema, Table }
 import ./values { Row }
 
 pub type Method = lookups | scan
@@ -10,58 +10,63 @@ pub type Method = lookups | scan
 // A lookup costs about as much as stepping over this many entries.
 pub const lookup_cost = 8
 
-fn choose_method(edit cursor: Cursor, prefixes: [List<u8>]) -> Method {
+// Chooses how to read the entries that begin with these sorted prefixes. They then have to be read
+// in order, each once, with nothing else moving the cursor.
+fn begin(edit cursor: Cursor, prefixes: [List<u8>]) -> Method {
   if prefixes.size < 2 { return :lookups }
   span = Range { low: prefixes[0], high: rows.starting_with(prefixes[prefixes.size - 1]).high }
+
+  // Counting leaves the cursor where a scan starts.
   if cursor.count(span) <= prefixes.size * lookup_cost { :scan } else { :lookups }
 }
 
-fn read_by<E>(
+fn move_to(edit cursor: Cursor, method: Method, prefix: [u8]) {
+  if method is :lookups { cursor.seek(prefix) }
+  while cursor.is_below(prefix) { cursor.next() }
+}
+
+// Prepares to read the children of each of these sorted parents in turn.
+pub fn begin_children(edit cursor: Cursor, reference: Reference, parents: [Id]) -> Method {
+  proved require parents.is_sorted()
+
+  begin(edit cursor, parents.map(parent => rows.children_prefix(reference, parent)))
+}
+
+// Returns the parent's next child in order of key. `taken` counts those that have been returned.
+pub fn read_child(
+  edit cursor: Cursor,
   method: Method,
-  edit cursor: Cursor,
-  prefixes: [List<u8>],
-  limit: Size?,
-  visit: fn(Size, [u8], [u8]) fails E,
-) {
-  for at, prefix in prefixes {
-    if method is :lookups or at == 0 { cursor.seek(prefix) }
-    while cursor.is_below(prefix) { cursor.next() }
+  schema: Schema,
+  reference: Reference,
+  parent: Id,
+  taken: Size,
+) -> Id? {
+  prefix = rows.children_prefix(reference, parent)
+  if taken == 0 { move_to(edit cursor, method, prefix) } else { cursor.next() }
+  if not cursor.is_at_prefix(prefix) { return none }
+  rows.id_of_entry(schema.tables[reference.child], cursor.key())
+}
 
-    var taken = 0
-    while taken != limit and cursor.is_at_prefix(prefix) {
-      visit(at, cursor.key(), cursor.value())
-      taken += 1
-      cursor.next()
-    }
+// The id came from the store itself, so the row has to be there.
+fn read_row(edit cursor: Cursor, method: Method, table: Table, id: Id) -> Row {
+  move_to(edit cursor, method, id)
+  if not cursor.has_entry() or cursor.key() != id {
+    fail Damaged { what: "a row of {table.name} is missing" }
   }
+
+  rows.decode(table, cursor.value())
 }
 
-// Visits the first `limit` entries that begin with each prefix, and gives the prefix's position
-// with each. The prefixes have to be sorted and different, and have the same number of values.
-pub fn read<E>(
-  edit cursor: Cursor,
-  prefixes: [List<u8>],
-  limit: Size?,
-  visit: fn(Size, [u8], [u8]) fails E,
-) -> Method {
-  method = choose_method(edit cursor, prefixes)
-  read_by(method, edit cursor, prefixes, limit, visit)
-  method
-}
-
-// Visits the rows with these sorted ids. They came from the store itself, so all have to be there.
+// Visits the rows with these sorted ids.
 pub fn read_rows<E>(
   edit cursor: Cursor,
   table: Table,
   ids: [Id],
   visit: fn(Id, Row) fails E,
 ) -> Method {
-  var found = 0
-  method = read(edit cursor, ids, 1, (at, _, stored) => {
-    visit(ids[at], rows.decode(table, stored))
-    found += 1
-  })
+  proved require ids.is_sorted()
 
-  if found != ids.size { fail Damaged { what: "a row of {table.name} is missing" } }
+  method = begin(edit cursor, ids)
+  for id in ids { visit(id, read_row(edit cursor, method, table, id)) }
   method
 }

@@ -18,26 +18,31 @@ fn tree_of(keys: [List<u8>]) -> Tree {
   tree
 }
 
+const family =
+  `table p { id: int key (id) } table c { p: int n: int key (p, n) reference (p) to p }`
+
 test "lookups and a scan both find each parent's first children" (
   entries: Set<(Small, Small)>,
   wanted: Set<Small>,
   limit: Small?,
 ) {
-  tree = tree_of(entries.map(((parent, child)) => key_of([parent, child])))
-  parents = wanted.keys().sorted()
-  var expected = List<(Int, List<u8>)>()
-  for parent in parents {
-    children = entries.keys().filter(entry => entry.0 == parent).sorted()
-    for (_, child) in children.first_items(limit else children.size) {
-      expected.push((parent, key_of([parent, child])))
-    }
-  }
-
+  schema = schemas.parse(family)
+  (table, reference) = (schema.tables[1], schema.references[0])
+  tree = tree_of(entries.map(((p, n)) => rows.entry_of(table, reference.index, [:int(p), :int(n)])))
   for method in [Method.lookups, :scan] {
-    var cursor = tree.cursor(), found = List<(Int, List<u8>)>()
-    prefixes = parents.map(parent => key_of([parent]))
-    read_by(method, edit cursor, prefixes, limit, (at, key, _) => found.push((parents[at], key)))
-    expect found == expected
+    var cursor = tree.cursor()
+    cursor.seek([])
+    for parent in wanted.keys().sorted() {
+      var found = List<Id>()
+      while found.size != limit {
+        child = read_child(edit cursor, method, schema, reference, key_of([parent]), found.size)
+        found.push(child else break)
+      }
+
+      children = entries.keys().filter(entry => entry.0 == parent).sorted()
+      expected = children.first_items(limit else children.size)
+      expect found == expected.map(((p, n)) => rows.id_of(table, [:int(p), :int(n)]))
+    }
   }
 }
 
@@ -48,7 +53,9 @@ test "keys that are close together are scanned, and a missing row is damage" {
   expect read_rows(edit cursor, table, [40, 43, 47].map(id => key_of([id])), (_, _) => {}) == :scan
   expect read_rows(edit cursor, table, [0, 43, 99].map(id => key_of([id])), (_, _) => {})
     == :lookups
-  expect read_rows(edit cursor, table, [key_of([100])], (_, _) => {}) fails Damaged {
+  gaps: List<List<Int>> = [[100], [-1], [-1, 0, 1], [98, 99, 100]]
+  missing = gaps[each(0..gaps.size)].map(id => key_of([id]))
+  expect read_rows(edit cursor, table, missing, (_, _) => {}) fails Damaged {
     what: "a row of t is missing",
   }
 }

@@ -8,18 +8,19 @@
 //
 // No required parent is listed until stage 2 is over, so none can bring in children. No row is
 // listed twice, so each stage ends, even if the references go in circles.
-import ./batches
+import ./batches { Method }
 import ./catalogs { Extraction, Origin }
 import ./cursors { Cursor }
 import ./integrity
 import ./plans { Plan }
-import ./progress { Progress }
+import ./progress { Progress, Stage }
 import ./rows { Id }
 import ./schemas { Schema }
 import ./searches { Search }
 import ./stores { Store }
 import ./trees { Tuning }
-import ./work_lists { Found }
+import ./values { Row }
+import ./work_lists { Found, WorkList }
 
 pub type Count = Int where 1 <= it <= 1 << 56
 
@@ -28,20 +29,23 @@ pub data Pace { batch_size: Count, checkpoint_rows: Count, stop_after: Count? = 
 
 type Job { schema: read Schema, plan: read Plan, source: Cursor, batch_size: Count }
 
-fn Job.find_starts(
-  edit self,
-  edit target: Store,
-  edit done: Progress,
-  number: Size,
-  begun: Search?,
-) {
+// One batch of a search: the rows that matched, and what's left of the search.
+data Searched { matches: List<Id>, rest: Search }
+
+fn Job.search(edit self, number: Size, begun: Search?) -> Searched {
   start = @plan.starts[number]
   table = @schema.tables[start.table]
   var search = begun else searches.choose(edit @source, table, start.conditions)
   matches = search.advance(edit @source, table, start.conditions, @batch_size)
-  target.work.add(matches.map(id => Found { id, reason: :start(number) }))
-  done.stage = if not search.is_finished() {
-    :starting(number, search)
+  Searched { matches, rest: search }
+}
+
+// Returns the next stage.
+fn Job.find_starts(edit self, edit work: WorkList, number: Size, begun: Search?) -> Stage {
+  searched = @search(number, begun)
+  work.add(searched.matches.map(id => Found { id, reason: :start(number) }))
+  if not searched.rest.is_finished() {
+    :starting(number, searched.rest)
   } else if number + 1 < @plan.starts.size {
     :starting(number + 1, none)
   } else {
@@ -51,26 +55,61 @@ fn Job.find_starts(
 
 // Groups the ids by table, and sorts each group.
 fn by_table(schema: Schema, ids: [Id]) -> Map<Size, List<Id>> {
-  ids.sorted().group_by(id => rows.table_of(schema, id))
+  claim if succeeds {
+    every _, group in result { group.is_sorted() }
+  }
+
+  in_order = ids.sorted()
+  var groups = Map<Size, List<Id>>()
+  for at, id in in_order {
+    invariant every _, group in groups {
+      group.is_sorted() and every member in group { at > 0 and member <= in_order[at - 1] }
+    }
+
+    groups.get_or_insert(rows.table_of(schema, id), []).push(id)
+  }
+
+  groups
 }
 
-fn Job.add_children(edit self, edit target: Store, edit done: Progress, batch: [Id]) {
-  parents_by_table = by_table(@schema, batch)
-  for number, rule in @plan.children {
-    reference = @schema.references[rule.reference]
-    parents = parents_by_table.get(reference.parent) else continue
-    prefixes = parents.map(parent => rows.children_prefix(reference, parent))
-    var found = List<Found>()
-    method = batches.read(edit @source, prefixes, rule.limit, (at, entry, _) => {
-      id = rows.id_of_entry(@schema.tables[reference.child], entry)
-      found.push(Found { id, reason: :child(number, parents[at]) })
+// Adds the children that one of the plan's rules chooses for these parents.
+fn Job.apply_rule(edit self, edit work: WorkList, number: Size, parents: [Id]) -> Method {
+  proved require parents.is_sorted()
+
+  rule = @plan.children[number]
+  reference = @schema.references[rule.reference]
+  method = batches.begin_children(edit @source, reference, parents)
+  var found = List<Found>()
+  for parent in parents {
+    var taken: Size = 0
+    while taken != rule.limit {
+      id = batches.read_child(edit @source, method, @schema, reference, parent, taken) else break
+      found.push(Found { id, reason: :child(number, parent) })
+      taken += 1
 
       // One parent may have more children than fit in memory.
-      if found.size == @batch_size { target.work.add(found.take()) }
-    })
+      if found.size == @batch_size { work.add(found.take()) }
+    }
+  }
 
-    target.work.add(found)
-    done.count_read(method)
+  work.add(found)
+  method
+}
+
+fn Job.add_children(edit self, edit work: WorkList, edit done: Progress, batch: [Id]) {
+  parents_by_table = by_table(@schema, batch)
+  for number, rule in @plan.children {
+    parents = parents_by_table.get(@schema.references[rule.reference].parent) else continue
+    done.count_read(@apply_rule(edit work, number, parents))
+  }
+}
+
+// Notes the rows that this one refers to. `position` is its table's.
+fn find_parents(schema: Schema, position: Size, id: Id, row: Row, edit found: List<Found>) {
+  for number, reference in schema.references {
+    if reference.child != position { continue }
+    parent = rows.parent_of(schema, reference, row) else continue
+    found.push(Found { id: parent, reason: :parent(number, id) })
   }
 }
 
@@ -80,11 +119,7 @@ fn Job.copy_and_add_parents(edit self, edit target: Store, edit done: Progress, 
     table = @schema.tables[position]
     method = batches.read_rows(edit @source, table, ids, (id, row) => {
       rows.insert(edit target.rows, table, row)
-      for number, reference in @schema.references {
-        if reference.child != position { continue }
-        parent = rows.parent_of(@schema, reference, row) else continue
-        found.push(Found { id: parent, reason: :parent(number, id) })
-      }
+      find_parents(@schema, position, id, row, edit found)
     })
 
     done.count_read(method)
@@ -117,13 +152,13 @@ fn Job.step(edit self, edit target: Store, edit done: Progress) -> Int {
 
   match done.stage {
     :starting(number, search) => {
-      @find_starts(edit target, edit done, number, search)
+      done.stage = @find_starts(edit target.work, number, search)
       @batch_size
     }
     :adding_children(next) => {
       batch = target.work.batch(next, @batch_size)
       size_before = target.work.size
-      @add_children(edit target, edit done, batch)
+      @add_children(edit target.work, edit done, batch)
       reached = next + batch.size
       done.stage = if reached < target.work.size { :adding_children(reached) } else { :copying(0) }
       batch.size + target.work.size - size_before
