@@ -29,23 +29,12 @@ pub data Pace { batch_size: Count, checkpoint_rows: Count, stop_after: Count? = 
 
 type Job { schema: read Schema, plan: read Plan, source: Cursor, batch_size: Count }
 
-// One batch of a search: the rows that matched, and what's left of the search.
-data Searched { matches: List<Id>, rest: Search }
-
-fn Job.search(edit self, number: Size, begun: Search?) -> Searched {
-  start = @plan.starts[number]
-  table = @schema.tables[start.table]
-  var search = begun else searches.choose(edit @source, table, start.conditions)
-  matches = search.advance(edit @source, table, start.conditions, @batch_size)
-  Searched { matches, rest: search }
-}
-
 // Returns the next stage.
 fn Job.find_starts(edit self, edit work: WorkList, number: Size, begun: Search?) -> Stage {
-  searched = @search(number, begun)
-  work.add(searched.matches.map(id => Found { id, reason: :start(number) }))
-  if not searched.rest.is_finished() {
-    :starting(number, searched.rest)
+  batch = searches.next_batch(edit @source, @schema, @plan.starts[number], begun, @batch_size)
+  work.add(batch.matches.map(id => Found { id, reason: :start(number) }))
+  if not batch.rest.is_finished() {
+    :starting(number, batch.rest)
   } else if number + 1 < @plan.starts.size {
     :starting(number + 1, none)
   } else {
@@ -66,7 +55,7 @@ fn by_table(schema: Schema, ids: [Id]) -> Map<Size, List<Id>> {
       group.is_sorted() and every member in group { at > 0 and member <= in_order[at - 1] }
     }
 
-    groups.get_or_insert(rows.table_of(schema, id), []).push(id)
+    groups.get_or_insert(rows.table_of_id(schema, id), []).push(id)
   }
 
   groups

@@ -2,6 +2,7 @@ import random
 import system { FakeDisk }
 import ./model { Link, Place, World }
 import ./problems { Damaged, Refused }
+import ./requests { Request }
 import ./values { Row }
 
 with Fs, Disk, FileInfo, FileControl = FakeDisk.new()
@@ -81,6 +82,24 @@ test "a copy has just the rows that the model says" (seed: u64, batch_size: Batc
   })
 
   expect_right_copy(world)
+}
+
+fn extract_as_assumed(source: Store, plan: Plan, pace: Pace, _rows: Map<Id, Row>) {
+  tested claim Request { schema: source.schema, plan, source: _rows }.was_read_rightly()
+
+  _ = extract(source, plan, "copy", tiny, pace)
+}
+
+test "the source is read as the proofs assume" (seed: u64, batch_size: BatchSize) {
+  world = model.random_world(seed)
+  source = make_source(world)
+  var by_id = Map<Id, Row>()
+  for at, table in source.schema.tables {
+    for row in world.tables[at] { by_id[rows.id_of(table, row)] = row }
+  }
+
+  pace = Pace { batch_size, checkpoint_rows: 50 }
+  extract_as_assumed(source, plan_of(world, source), pace, by_id)
 }
 
 test "pausing after every batch, and changing its size, gives the same rows" (seed: u64) {

@@ -30,7 +30,26 @@ pub fn starting_with(start: [u8]) -> Range {
 
 pub fn whole(index: Index) -> Range { starting_with(prefix(index, [])) }
 
+// The key that has these columns of the row, in this space.
+pub spec fn laid_out(space: u32, row: [Value], columns: [Size]) -> [u8] {
+  opaque
+  big_endian_bytes(space, space_bytes)
+    + columns.flat_map(at => values.encoded(row.get(at) else :null))
+}
+
+// The id is that of a row of the table at this position.
+pub spec fn is_in(id: [u8], table: Int) -> Bool { id.be32(0) is some(space) and space == table }
+
+// A reference is followed unless a part of it is null. Its columns then hold the parent's key.
+pub spec fn refers_to(schema: Schema, reference: Reference, row: [Value], parent: [u8]) -> Bool {
+  table = schema.tables.get(reference.parent) else return false
+  (every at in reference.index.columns { row.get(at) != Value.null })
+    and parent == laid_out(table.key.space, row, reference.index.columns)
+}
+
 fn key_of(space: u32, row: [Value], first: [Size], second: [Size] = []) -> List<u8> {
+  claim result == laid_out(space, row, first + second)
+
   var key = List<u8>()
   key.put_be32(space)
   for at in first { row[at].encode_to(edit key) }
@@ -69,6 +88,14 @@ pub fn table_of(schema: Schema, key: [u8]) -> Size {
     else fail unreadable_key()
 }
 
+// Like `table_of`, for what has to be an id.
+pub fn table_of_id(schema: Schema, id: [u8]) -> Size {
+  claim if succeeds { is_in(id, result) }
+
+  if id.be32(0) is some(space) and space < schema.tables.size { return space }
+  fail unreadable_key()
+}
+
 // Returns the row that an entry of one of the table's indexes stands for.
 pub fn id_of_entry(table: Table, entry: [u8]) -> Id {
   prefix(table.key, values_in(entry).last_items(table.key.columns.size))
@@ -95,6 +122,9 @@ pub fn parent_of(schema: Schema, reference: Reference, row: [Value]) -> Id? {
 
   // A reference is followed unless a part of it is null.
   claim (result is none) == reference.index.columns.any(at => row[at] is :null)
+  claim every parent: Id {
+    (result == parent) == refers_to(schema, reference, row, parent)
+  }
 
   if reference.index.columns.any(at => row[at] is :null) { return none }
   key_of(schema.tables[reference.parent].key.space, row, reference.index.columns)

@@ -3,8 +3,9 @@
 import ./batches
 import ./conditions { Condition, Test }
 import ./cursors { Cursor, Range }
+import ./plans { Start }
 import ./rows { Id }
-import ./schemas { Index, Table }
+import ./schemas { Index, Schema, Table }
 import ./values { Row, Value }
 
 // A search that's under way. `index` is a position in the table's indexes, or none for a scan.
@@ -79,7 +80,7 @@ pub fn Search.text(self, edit cursor: Cursor, table: Table) -> Text {
 pub fn Search.is_finished(self) -> Bool { @remaining.is_empty() }
 
 // Tests up to `batch_size` more rows, and returns those that match.
-pub fn Search.advance(
+fn Search.advance(
   edit self,
   edit cursor: Cursor,
   table: Table,
@@ -106,4 +107,21 @@ pub fn Search.advance(
   })
 
   matches
+}
+
+// The rows that matched in one batch, and what's left of the search.
+pub data Batch { matches: List<Id>, rest: Search }
+
+// Begins the search for a start's rows, or goes on with it.
+pub fn next_batch(
+  edit cursor: Cursor,
+  schema: Schema,
+  start: Start,
+  begun: Search?,
+  batch_size: Size,
+) -> Batch {
+  table = schema.tables[start.table]
+  var search = begun else choose(edit cursor, table, start.conditions)
+  matches = search.advance(edit cursor, table, start.conditions, batch_size)
+  Batch { matches, rest: search }
 }

@@ -63,7 +63,7 @@ spec fn shifted(text: Str) -> [u8] {
   text.bytes.map(byte => byte +% 1)
 }
 
-spec fn encoded(value: Value) -> [u8] {
+pub spec fn encoded(value: Value) -> [u8] {
   match value {
     :null => [null_tag]
     :int(number) => [int_tag] + big_endian_bytes(number + (1 << 63), 8)

@@ -1,0 +1,81 @@
+// What a plan asks of a source, in words for the proofs. Nothing here is built into the program.
+import ./batches
+import ./plans { Children, Plan, Start }
+import ./rows { Id }
+import ./schemas { Reference, Schema }
+import ./searches { Search }
+import ./values { Row }
+
+// `source` has every row of the source, under its id.
+pub spec data Request { schema: Schema, plan: Plan, source: Map<Id, Row> }
+
+// The row is in the start's table, and meets all its conditions.
+pub spec fn Request.matches(self, start: Start, id: Id) -> Bool {
+  opaque
+  row = @source.get(id) else return false
+  rows.is_in(id, start.table) and every condition in start.conditions {
+    row.get(condition.column) is some(value) and condition.test.accepts(value)
+  }
+}
+
+pub spec fn Request.refers(self, reference: Reference, child: Id, parent: Id) -> Bool {
+  row = @source.get(child) else return false
+  rows.is_in(child, reference.child) and rows.refers_to(@schema, reference, row, parent)
+}
+
+// The rows that refer to this one, in order of key.
+pub spec fn Request.children(self, reference: Reference, parent: Id) -> [Id] {
+  opaque
+  @source.keys().filter(child => @refers(reference, child, parent)).sorted()
+}
+
+// The rule chooses this child, if the parent is chosen.
+pub spec fn Request.brings_in(self, rule: Children, parent: Id, child: Id) -> Bool {
+  opaque
+  reference = @schema.references.get(rule.reference) else return false
+  children = @children(reference, parent)
+  rows.is_in(parent, reference.parent) and any rank in 0..children.size {
+    children[rank] == child and rank < (rule.limit else rank + 1)
+  }
+}
+
+// The search has yet to come to this row. One that hasn't begun is none.
+pub spec fn Request.is_ahead(self, start: Start, search: Search?, id: Id) -> Bool {
+  begun = search else return true
+  begun.remaining.has(@searched_key(start, begun.index, id))
+}
+
+// A scan goes through the rows' ids, and any other search through the entries of an index.
+spec fn Request.searched_key(self, start: Start, position: Size?, id: Id) -> [u8] {
+  opaque
+  at = position else return id
+  table = @schema.tables.get(start.table) else return id
+  index = table.indexes.get(at) else return id
+  rows.laid_out(index.space, @source.get(id) else [], index.columns + table.key.columns)
+}
+
+// What the proofs assume of the source: that each read so far has agreed with its rows.
+pub spec fn Request.was_read_rightly(self) -> Bool {
+  @had_right_rows() and @had_right_children() and @had_right_matches()
+}
+
+spec fn Request.had_right_rows(self) -> Bool {
+  every batches.read_row(_, _, _, id) returned row { @source.get(id) == row }
+}
+
+spec fn Request.had_right_children(self) -> Bool {
+  every batches.read_child(_, _, _, reference, parent, taken) returned child {
+    child == @children(reference, parent).get(taken)
+  }
+}
+
+// A search returns only rows that match, and passes over none that do.
+spec fn Request.had_right_matches(self) -> Bool {
+  every searches.next_batch(_, _, start, begun, _) returned batch {
+    (every id in batch.matches { @matches(start, id) }) and every id in @source.keys() {
+      if @matches(start, id) and @is_ahead(start, begun, id) {
+        batch.matches.has(id) or @is_ahead(start, batch.rest, id)
+      }
+    }
+  }
+}
