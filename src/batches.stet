@@ -47,26 +47,19 @@ pub fn read_child(
   rows.id_of_entry(schema.tables[reference.child], cursor.key())
 }
 
+// Prepares to read each of these rows in turn.
+pub fn begin_rows(edit cursor: Cursor, ids: [Id]) -> Method {
+  proved require ids.is_sorted()
+
+  begin(edit cursor, ids)
+}
+
 // The id came from the store itself, so the row has to be there.
-fn read_row(edit cursor: Cursor, method: Method, table: Table, id: Id) -> Row {
+pub fn read_row(edit cursor: Cursor, method: Method, table: Table, id: Id) -> Row {
   move_to(edit cursor, method, id)
   if not cursor.has_entry() or cursor.key() != id {
     fail Damaged { what: "a row of {table.name} is missing" }
   }
 
   rows.decode(table, cursor.value())
-}
-
-// Visits the rows with these sorted ids.
-pub fn read_rows<E>(
-  edit cursor: Cursor,
-  table: Table,
-  ids: [Id],
-  visit: fn(Id, Row) fails E,
-) -> Method {
-  proved require ids.is_sorted()
-
-  method = begin(edit cursor, ids)
-  for id in ids { visit(id, read_row(edit cursor, method, table, id)) }
-  method
 }

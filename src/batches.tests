@@ -46,16 +46,19 @@ test "lookups and a scan both find each parent's first children" (
   }
 }
 
+fn read_rows(edit cursor: Cursor, table: Table, ids: [Id]) -> Method {
+  method = begin_rows(edit cursor, ids)
+  for id in ids { _ = read_row(edit cursor, method, table, id) }
+  method
+}
+
 test "keys that are close together are scanned, and a missing row is damage" {
   table = schemas.parse(`table t { id: int key (id) }`).tables[0]
   tree = tree_of(List.filled_by(100, id => key_of([id])))
   var cursor = tree.cursor()
-  expect read_rows(edit cursor, table, [40, 43, 47].map(id => key_of([id])), (_, _) => {}) == :scan
-  expect read_rows(edit cursor, table, [0, 43, 99].map(id => key_of([id])), (_, _) => {})
-    == :lookups
+  expect read_rows(edit cursor, table, [40, 43, 47].map(id => key_of([id]))) == :scan
+  expect read_rows(edit cursor, table, [0, 43, 99].map(id => key_of([id]))) == :lookups
   gaps: List<List<Int>> = [[100], [-1], [-1, 0, 1], [98, 99, 100]]
   missing = gaps[each(0..gaps.size)].map(id => key_of([id]))
-  expect read_rows(edit cursor, table, missing, (_, _) => {}) fails Damaged {
-    what: "a row of t is missing",
-  }
+  expect read_rows(edit cursor, table, missing) fails Damaged { what: "a row of t is missing" }
 }

@@ -11,14 +11,16 @@
 import ./batches { Method }
 import ./catalogs { Extraction, Origin }
 import ./cursors { Cursor }
+import ./histories { History }
 import ./integrity
 import ./plans { Plan }
 import ./progress { Progress, Stage }
+import ./requests { Request }
 import ./rows { Id }
 import ./schemas { Schema }
 import ./searches { Search }
 import ./stores { Store }
-import ./trees { Tuning }
+import ./trees { Tree, Tuning }
 import ./values { Row }
 import ./work_lists { Found, WorkList }
 
@@ -29,10 +31,37 @@ pub data Pace { batch_size: Count, checkpoint_rows: Count, stop_after: Count? = 
 
 type Job { schema: read Schema, plan: read Plan, source: Cursor, batch_size: Count }
 
+// The history is of this job's schema and plan, and agrees with all that has been read and listed.
+// The claims below hold of every such history.
+spec fn Job.fits(self, history: History) -> Bool {
+  history.request.is_for(@schema) and identical(history.request.plan, @plan) and history.is_real()
+}
+
 // Returns the next stage.
 fn Job.find_starts(edit self, edit work: WorkList, number: Size, begun: Search?) -> Stage {
+  spec size = old work.size
+  claim if succeeds { result is :starting(_, _) | :adding_children(_) }
+  claim every history: History {
+    if succeeds and @fits(history) and history.is_right_at(:starting(number, begun), size) {
+      history.is_right_at(result, work.size)
+    }
+  }
+
   batch = searches.next_batch(edit @source, @schema, @plan.starts[number], begun, @batch_size)
-  work.add(batch.matches.map(id => Found { id, reason: :start(number) }))
+  found = batch.matches.map(id => Found { id, reason: :start(number) })
+  spec matches = found
+  work.add(found)
+  prove every history: History {
+    if @fits(history) and history.is_right_at(:starting(number, begun), size) {
+      history.is_right_at(:starting(number, batch.rest), work.size)
+    }
+  } by {
+    prove history.is_adding(size, size, matches, false)
+    prove every id in batch.matches { history.is_found(id, size, matches) }
+    prove every id in batch.matches { history.is_listed(id, work.size) }
+    histories.search_goes_on(history, number, begun, batch.rest, size, work.size)
+  }
+
   if not batch.rest.is_finished() {
     :starting(number, batch.rest)
   } else if number + 1 < @plan.starts.size {
@@ -42,17 +71,25 @@ fn Job.find_starts(edit self, edit work: WorkList, number: Size, begun: Search?)
   }
 }
 
+spec fn are_grouped(ids: [Id], groups: Map<Size, List<Id>>) -> Bool {
+  (every position, group in groups {
+    group.is_sorted() and every id in group { ids.has(id) and rows.is_in(id, position) }
+  })
+    and every id in ids {
+      id.be32(0) is some(space) and groups.get(space) is some(group) and group.has(id)
+    }
+}
+
 // Groups the ids by table, and sorts each group.
 fn by_table(schema: Schema, ids: [Id]) -> Map<Size, List<Id>> {
-  claim if succeeds {
-    every _, group in result { group.is_sorted() }
-  }
+  claim if succeeds { are_grouped(ids, result) }
 
   in_order = ids.sorted()
   var groups = Map<Size, List<Id>>()
   for at, id in in_order {
+    invariant are_grouped(in_order[..at], groups)
     invariant every _, group in groups {
-      group.is_sorted() and every member in group { at > 0 and member <= in_order[at - 1] }
+      every member in group { at > 0 and member <= in_order[at - 1] }
     }
 
     groups.get_or_insert(rows.table_of_id(schema, id), []).push(id)
@@ -63,15 +100,44 @@ fn by_table(schema: Schema, ids: [Id]) -> Map<Size, List<Id>> {
 
 // Adds the children that one of the plan's rules chooses for these parents.
 fn Job.apply_rule(edit self, edit work: WorkList, number: Size, parents: [Id]) -> Method {
+  spec size = old work.size
   proved require parents.is_sorted()
+
+  claim every history: History {
+    if succeeds and @fits(history) and history.suit_rule(number, parents, size) {
+      history.grew(size, work.size, false)
+        and history.finds_children(number, parents, work.size, [])
+    }
+  }
 
   rule = @plan.children[number]
   reference = @schema.references[rule.reference]
   method = batches.begin_children(edit @source, reference, parents)
   var found = List<Found>()
-  for parent in parents {
+  for at, parent in parents {
+    invariant every history: History {
+      if @fits(history) and history.suit_rule(number, parents, size) {
+        history.is_adding(size, work.size, found, false)
+          and history.finds_children(number, parents[..at], work.size, found)
+      }
+    }
+
     var taken: Size = 0
     while taken != rule.limit {
+      invariant taken <= (rule.limit else taken)
+      invariant every history: History {
+        if @fits(history) and history.suit_rule(number, parents, size) {
+          history.is_adding(size, work.size, found, false)
+            and history.finds_children(number, parents[..at], work.size, found)
+            and history.finds_first(
+              history.request.children(reference, parent),
+              taken,
+              work.size,
+              found,
+            )
+        }
+      }
+
       id = batches.read_child(edit @source, method, @schema, reference, parent, taken) else break
       found.push(Found { id, reason: :child(number, parent) })
       taken += 1
@@ -86,39 +152,131 @@ fn Job.apply_rule(edit self, edit work: WorkList, number: Size, parents: [Id]) -
 }
 
 fn Job.add_children(edit self, edit work: WorkList, edit done: Progress, batch: [Id]) {
+  spec size = old work.size
+  claim every history: History {
+    if succeeds and @fits(history) and history.are_chosen(batch, size) {
+      history.grew(size, work.size, false)
+        and history.lists_children(@plan.children.size, batch, work.size)
+    }
+  }
+
   parents_by_table = by_table(@schema, batch)
   for number, rule in @plan.children {
+    invariant every history: History {
+      if @fits(history) and history.are_chosen(batch, size) {
+        history.grew(size, work.size, false) and history.lists_children(number, batch, work.size)
+      }
+    }
+
     parents = parents_by_table.get(@schema.references[rule.reference].parent) else continue
     done.count_read(@apply_rule(edit work, number, parents))
   }
 }
 
-// Notes the rows that this one refers to. `position` is its table's.
-fn find_parents(schema: Schema, position: Size, id: Id, row: Row, edit found: List<Found>) {
+// Returns the rows that this one refers to. `position` is its table's.
+fn parents_of(schema: Schema, position: Size, id: Id, row: Row) -> List<Found> {
+  claim every request: Request {
+    if request.is_for(schema) and request.has_row(position, id, row) {
+      request.are_required_by([id], schema.references.size, result)
+    }
+  }
+
+  var found = List<Found>()
   for number, reference in schema.references {
+    invariant every request: Request {
+      if request.is_for(schema) and request.has_row(position, id, row) {
+        request.are_required_by([id], number, found)
+      }
+    }
+
     if reference.child != position { continue }
     parent = rows.parent_of(schema, reference, row) else continue
     found.push(Found { id: parent, reason: :parent(number, id) })
   }
+
+  found
+}
+
+// Copies these rows of one table, and returns the rows that they refer to.
+fn Job.copy_rows(
+  edit self,
+  edit tree: Tree,
+  edit done: Progress,
+  position: Size,
+  ids: [Id],
+) -> List<Found> {
+  proved require ids.is_sorted(), every id in ids { rows.is_in(id, position) }
+
+  claim every history: History {
+    if succeeds and @fits(history) {
+      history.request.are_required_by(ids, @schema.references.size, result)
+    }
+  }
+
+  table = @schema.tables[position]
+  method = batches.begin_rows(edit @source, ids)
+  var found = List<Found>()
+  for at, id in ids {
+    invariant every history: History {
+      if @fits(history) {
+        history.request.are_required_by(ids[..at], @schema.references.size, found)
+      }
+    }
+
+    row = batches.read_row(edit @source, method, table, id)
+    rows.insert(edit tree, table, row)
+    found.append(parents_of(@schema, position, id, row))
+  }
+
+  done.count_read(method)
+  found
 }
 
 fn Job.copy_and_add_parents(edit self, edit target: Store, edit done: Progress, batch: [Id]) {
-  var found = List<Found>()
-  for position, ids in by_table(@schema, batch) {
-    table = @schema.tables[position]
-    method = batches.read_rows(edit @source, table, ids, (id, row) => {
-      rows.insert(edit target.rows, table, row)
-      find_parents(@schema, position, id, row, edit found)
-    })
-
-    done.count_read(method)
+  spec size = old target.work.size
+  claim every history: History {
+    if succeeds and @fits(history) and history.are_listed(batch, size) {
+      history.grew(size, target.work.size, true) and history.lists_parents(batch, target.work.size)
+    }
   }
 
+  var found = List<Found>()
+  groups = by_table(@schema, batch)
+  spec var copied = List<Id>()
+  for position, ids in groups {
+    invariant every id in copied { batch.has(id) }
+    invariant every each, group in groups {
+      _rest.has(each) or every id in group { copied.has(id) }
+    }
+
+    invariant every history: History {
+      if @fits(history) {
+        history.request.are_required_by(copied, @schema.references.size, found)
+      }
+    }
+
+    found.append(@copy_rows(edit target.rows, edit done, position, ids))
+    spec copied += ids
+  }
+
+  spec parents = found
   target.work.add(found)
+  prove every id in batch { copied.has(id) }
+  prove every history: History {
+    if @fits(history) and history.are_listed(batch, size) {
+      history.grew(size, target.work.size, true) and history.lists_parents(batch, target.work.size)
+    }
+  } by {
+    histories.parents_are_listed(history, batch, copied, parents, size, target.work.size)
+  }
 }
 
 // Checks the copy by itself, without relying on how it was made.
 fn finish(edit target: Store, edit done: Progress) {
+  claim target.work.size == old target.work.size
+  claim if succeeds { done.stage is :finished and integrity.check_all returned _ }
+  claim if fails { done.stage == old done.stage }
+
   target.rows.flush()
   integrity.check_all(target.schema, target.rows)
   target.work.drop_queue()
@@ -127,6 +285,13 @@ fn finish(edit target: Store, edit done: Progress) {
 
 // Does one batch of work, and returns about how many rows it looked at.
 fn Job.step(edit self, edit target: Store, edit done: Progress) -> Int {
+  // Whatever the batch size, a list that's right for its stage is still right after a step.
+  claim every history: History {
+    if succeeds and @fits(history) and history.is_right_at(old done.stage, old target.work.size) {
+      history.is_right_at(done.stage, target.work.size)
+    }
+  }
+
   // Required parents are listed only in the last stage, which adds no children and never goes back.
   claim if old done.stage is :copying(_) | :finished {
     Job.add_children never called and done.stage is :copying(_) | :finished
@@ -150,6 +315,14 @@ fn Job.step(edit self, edit target: Store, edit done: Progress) -> Int {
       @add_children(edit target.work, edit done, batch)
       reached = next + batch.size
       done.stage = if reached < target.work.size { :adding_children(reached) } else { :copying(0) }
+      prove every history: History {
+        if @fits(history) and history.is_right_at(:adding_children(next), size_before) {
+          history.is_right_at(done.stage, target.work.size)
+        }
+      } by {
+        histories.children_were_added(history, next, batch, size_before, target.work.size)
+      }
+
       batch.size + target.work.size - size_before
     }
     :copying(next) => {
@@ -158,6 +331,15 @@ fn Job.step(edit self, edit target: Store, edit done: Progress) -> Int {
       reached = next + batch.size
       done.stage = :copying(reached)
       if reached == target.work.size { finish(edit target, edit done) }
+      prove every history: History {
+        if @fits(history) and history.is_right_at(:copying(next), old target.work.size) {
+          history.is_right_at(done.stage, target.work.size)
+        }
+      } by {
+        prove history.has_batch(next, batch, old target.work.size)
+        histories.parents_were_added(history, next, batch, old target.work.size, target.work.size)
+      }
+
       batch.size
     }
     :finished => 0

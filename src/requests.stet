@@ -1,13 +1,20 @@
 // What a plan asks of a source, in words for the proofs. Nothing here is built into the program.
 import ./batches
-import ./plans { Children, Plan, Start }
+import ./plans { Plan, Start }
 import ./rows { Id }
 import ./schemas { Reference, Schema }
 import ./searches { Search }
 import ./values { Row }
+import ./work_lists { Found }
 
 // `source` has every row of the source, under its id.
-pub spec data Request { schema: Schema, plan: Plan, source: Map<Id, Row> }
+pub data Request { schema: Schema, plan: Plan, source: Map<Id, Row> }
+
+pub spec fn Request.is_for(self, schema: Schema) -> Bool { identical(@schema, schema) }
+
+pub spec fn Request.has_row(self, table: Size, id: Id, row: Row) -> Bool {
+  rows.is_in(id, table) and @source.get(id) == row
+}
 
 // The row is in the start's table, and meets all its conditions.
 pub spec fn Request.matches(self, start: Start, id: Id) -> Bool {
@@ -29,14 +36,43 @@ pub spec fn Request.children(self, reference: Reference, parent: Id) -> [Id] {
   @source.keys().filter(child => @refers(reference, child, parent)).sorted()
 }
 
-// The rule chooses this child, if the parent is chosen.
-pub spec fn Request.brings_in(self, rule: Children, parent: Id, child: Id) -> Bool {
+// The row matches the plan's start that has this number.
+pub spec fn Request.starts_at(self, number: Size, id: Id) -> Bool {
+  @plan.starts.get(number) is some(start) and @matches(start, id)
+}
+
+// The plan's rule that has this number chooses the child, if the parent is chosen.
+pub spec fn Request.chooses(self, number: Size, parent: Id, child: Id) -> Bool {
   opaque
+  rule = @plan.children.get(number) else return false
   reference = @schema.references.get(rule.reference) else return false
   children = @children(reference, parent)
   rows.is_in(parent, reference.parent) and any rank in 0..children.size {
-    children[rank] == child and rank < (rule.limit else rank + 1)
+    children[rank] == child and rank < (rule.limit else children.size)
   }
+}
+
+// The child refers to the parent, by the schema's reference that has this number.
+pub spec fn Request.requires(self, number: Size, child: Id, parent: Id) -> Bool {
+  opaque
+  @schema.references.get(number) is some(reference) and @refers(reference, child, parent)
+}
+
+// These rows are in the source, and `found` is just what they refer to by the schema's first
+// `count` references, each with its reason.
+pub spec fn Request.are_required_by(self, children: [Id], count: Int, found: [Found]) -> Bool {
+  (every each in found {
+    each.reason is :parent(number, child)
+      and children.has(child)
+      and @requires(number, child, each.id)
+  })
+    and every child in children {
+      @source.has(child) and every number: Size, parent: Id {
+        if number < count and @requires(number, child, parent) {
+          any each in found { each.id == parent }
+        }
+      }
+    }
 }
 
 // The search has yet to come to this row. One that hasn't begun is none.

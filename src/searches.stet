@@ -102,9 +102,11 @@ fn Search.advance(
 
   @remaining.low = if cursor.is_below(@remaining.high) { cursor.key() } else { @remaining.high }
   candidates.sort()
-  _ = batches.read_rows(edit cursor, table, candidates, (id, row) => {
+  method = batches.begin_rows(edit cursor, candidates)
+  for id in candidates {
+    row = batches.read_row(edit cursor, method, table, id)
     if conditions.all_hold(tests, row) { matches.push(id) }
-  })
+  }
 
   matches
 }

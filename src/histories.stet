@@ -1,0 +1,107 @@
+// What a work list has to hold at each stage of an extraction, in words for the proofs. Nothing
+// here is built into the program.
+part proofs/histories
+
+import ./progress { Stage }
+import ./requests { Request }
+import ./rows { Id }
+import ./searches { Search }
+import ./work_lists { Found }
+
+// `list` is all that the work list ever holds, through any number of runs. At each moment it has
+// the first `size` rows of that.
+pub data History { request: Request, list: List<Found> }
+
+// What the proofs assume: that the source and the work list have so far answered as this says.
+pub spec fn History.is_real(self) -> Bool {
+  @request.was_read_rightly() and work_lists.holds(@list)
+}
+
+pub spec fn History.is_listed(self, id: Id, size: Int) -> Bool {
+  work_lists.place(@list, id) < size <= @list.size
+}
+
+// The row is listed, and not just as a required parent.
+pub spec fn History.is_chosen(self, id: Id, size: Int) -> Bool {
+  @is_listed(id, size) and @list[work_lists.place(@list, id)].reason is not :parent(_, _)
+}
+
+// The reason is true, and any row that it names is among the first `size`. Only a chosen row can be
+// the reason for a child.
+pub spec fn History.is_true(self, found: Found, size: Int) -> Bool {
+  match found.reason {
+    :start(number) => @request.starts_at(number, found.id)
+    :child(number, parent) =>
+      @request.chooses(number, parent, found.id) and @is_chosen(parent, size)
+    :parent(number, child) => @request.requires(number, child, found.id) and @is_listed(child, size)
+  }
+}
+
+// No row is listed twice, and each has a true reason that names only an earlier row.
+pub spec fn History.is_explained(self, size: Size) -> Bool {
+  size <= @list.size and every at in 0..size {
+    work_lists.place(@list, @list[at].id) == at and @is_true(@list[at], at)
+  }
+}
+
+// The rows from `first` on are all required parents, or else none is.
+pub spec fn History.are_required(self, first: Size, size: Size, is_required: Bool) -> Bool {
+  size <= @list.size
+    and every at in first..size { (@list[at].reason is :parent(_, _)) == is_required }
+}
+
+// The rows that match the plan's first `count` starts are chosen.
+pub spec fn History.has_starts(self, count: Int, size: Size) -> Bool {
+  every number: Size, id: Id {
+    if number < count and @request.starts_at(number, id) { @is_chosen(id, size) }
+  }
+}
+
+// Each chosen row among the first `count` has had its children chosen.
+pub spec fn History.has_children(self, count: Size, size: Size) -> Bool {
+  every number: Size, parent: Id, child: Id {
+    if @is_chosen(parent, count) and @request.chooses(number, parent, child) {
+      @is_chosen(child, size)
+    }
+  }
+}
+
+// Each of the first `count` rows is in the source, and each row that it refers to is listed.
+pub spec fn History.has_parents(self, count: Size, size: Size) -> Bool {
+  (every id: Id {
+    if @is_listed(id, count) { @request.source.has(id) }
+  })
+    and every number: Size, child: Id, parent: Id {
+      if @is_listed(child, count) and @request.requires(number, child, parent) {
+        @is_listed(parent, size)
+      }
+    }
+}
+
+// The list has all that it should at this stage, and nothing that it shouldn't.
+pub spec fn History.is_right_at(self, stage: Stage, size: Size) -> Bool {
+  opaque
+
+  claim if result { size <= @list.size }
+
+  start_count = @request.plan.starts.size
+  @is_explained(size) and match stage {
+    :starting(number, search) => @are_required(0, size, false)
+      and @has_starts(number, size)
+      and every id: Id {
+        if @request.starts_at(number, id) {
+          @is_chosen(id, size) or @request.is_ahead(@request.plan.starts[number], search, id)
+        }
+      }
+    :adding_children(next) => next <= size
+      and @are_required(0, size, false)
+      and @has_starts(start_count, size)
+      and @has_children(next, size)
+    :copying(next) => next <= size
+      and @has_starts(start_count, size)
+      and @has_children(size, size)
+      and @has_parents(next, size)
+    :finished =>
+      @has_starts(start_count, size) and @has_children(size, size) and @has_parents(size, size)
+  }
+}
