@@ -349,14 +349,46 @@ fn Job.step(edit self, edit target: Store, edit done: Progress) -> Int {
 // Commits the copied rows, the work list and the progress together. This happens only between
 // batches, so a resumed run does just what this one would have done next.
 fn checkpoint(edit target: Store, origin: Origin, done: Progress) {
+  claim target.work.size == old target.work.size
+
   target.extraction = Extraction { origin, progress: done }
   target.commit()
 }
 
 pub data Outcome { rows: Size, progress: Progress }
 
+spec fn is_right(history: History, store: Store) -> Bool {
+  store.extraction is some(extraction)
+    and history.is_right_at(extraction.progress.stage, store.work.size)
+}
+
+spec fn began_rightly(history: History, schema: Schema, plan: Plan) -> Bool {
+  history.request.is_for(schema)
+    and identical(history.request.plan, plan)
+    and history.is_real()
+    and every stores.open_copy(_, _, _, _) returned opened { is_right(history, opened) }
+}
+
 // Begins or resumes the extraction into this folder.
 pub fn extract(source: Store, plan: Plan, folder: Path, tuning: Tuning, pace: Pace) -> Outcome {
+  // If the copy is right when it's opened, so is all that's committed, wherever this run stops.
+  claim before Store.commit(saved) {
+    every history: History {
+      if began_rightly(history, source.schema, plan) { is_right(history, saved) }
+    }
+  }
+
+  // What it reports is right too, and no step is left uncommitted.
+  claim if succeeds {
+    after Job.step(_, _, _) returned _ { Store.commit returned _ }
+  }
+
+  claim every history: History {
+    if succeeds and began_rightly(history, source.schema, plan) {
+      history.is_right_at(result.progress.stage, result.rows)
+    }
+  }
+
   var target = stores.open_copy(folder, source, plan.text(source.schema), tuning)
   begun = target.extraction else panic("a copy has an extraction")
   var job = Job {
@@ -368,6 +400,14 @@ pub fn extract(source: Store, plan: Plan, folder: Path, tuning: Tuning, pace: Pa
 
   var done = begun.progress, batch_count = 0, unsaved_rows = 0, is_over = done.stage is :finished
   while not is_over {
+    invariant every history: History {
+      if began_rightly(history, source.schema, plan) {
+        history.is_right_at(done.stage, target.work.size)
+      }
+    }
+
+    invariant identical(job.schema, source.schema) and identical(job.plan, plan)
+
     unsaved_rows += job.step(edit target, edit done)
     batch_count += 1
     is_over = done.stage is :finished or batch_count == pace.stop_after

@@ -2,7 +2,6 @@ import random
 import system { FakeDisk }
 import ./model { Link, Place, World }
 import ./problems { Damaged, Refused }
-import ./requests { Request }
 import ./values { Row }
 
 with Fs, Disk, FileInfo, FileControl = FakeDisk.new()
@@ -84,22 +83,34 @@ test "a copy has just the rows that the model says" (seed: u64, batch_size: Batc
   expect_right_copy(world)
 }
 
-fn extract_as_assumed(source: Store, plan: Plan, pace: Pace, _rows: Map<Id, Row>) {
-  tested claim Request { schema: source.schema, plan, source: _rows }.was_read_rightly()
-
-  _ = extract(source, plan, "copy", tiny, pace)
-}
-
-test "the source is read as the proofs assume" (seed: u64, batch_size: BatchSize) {
-  world = model.random_world(seed)
-  source = make_source(world)
-  var by_id = Map<Id, Row>()
-  for at, table in source.schema.tables {
-    for row in world.tables[at] { by_id[rows.id_of(table, row)] = row }
+// Pauses an extraction after every batch, to note what its work list has gained. The last batch
+// adds nothing. A proof would say nothing if no real run met its conditions, so this checks them.
+fn history_of(seed: u64, batch_size: BatchSize) -> History {
+  tested claim if succeeds {
+    began_rightly(result, result.request.schema, result.request.plan)
   }
 
-  pace = Pace { batch_size, checkpoint_rows: 50 }
-  extract_as_assumed(source, plan_of(world, source), pace, by_id)
+  world = model.random_world(seed)
+  source = make_source(world)
+  plan = plan_of(world, source)
+  var request = Request { schema: source.schema, plan, source: Map() }, list = List<Found>()
+  for at, table in source.schema.tables {
+    for row in world.tables[at] { request.source[rows.id_of(table, row)] = row }
+  }
+
+  pace = Pace { batch_size, checkpoint_rows: 50, stop_after: 1 }
+  while extract(source, plan, "copy", tiny, pace).progress.stage is not :finished {
+    var paused = stores.open_copy("copy", source, plan.text(source.schema), tiny)
+    for id in paused.work.batch(list.size, paused.work.size) {
+      list.push(Found { id, reason: paused.work.reason(id) else panic("each row has a reason") })
+    }
+  }
+
+  History { request, list }
+}
+
+test "each run of an extraction is as the proofs assume" (seed: u64, batch_size: BatchSize) {
+  expect history_of(seed, batch_size).list.size == stores.open_to_read("copy").work.size
 }
 
 test "pausing after every batch, and changing its size, gives the same rows" (seed: u64) {

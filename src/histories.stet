@@ -2,7 +2,7 @@
 // here is built into the program.
 part proofs/histories
 
-import ./progress { Stage }
+import ./progress { Progress, Stage }
 import ./requests { Request }
 import ./rows { Id }
 import ./searches { Search }
@@ -104,4 +104,47 @@ pub spec fn History.is_right_at(self, stage: Stage, size: Size) -> Bool {
     :finished =>
       @has_starts(start_count, size) and @has_children(size, size) and @has_parents(size, size)
   }
+}
+
+// A new copy's list is right, so by the claims of `extraction.extract`, each one that's committed
+// is.
+pub proof fn empty_list_is_right(history: History) {
+  claim history.is_right_at(Progress {}.stage, 0)
+}
+
+// A finished list has no row twice. Each of its rows is in the source, and refers only to its rows.
+pub proof fn finished_list_is_consistent(history: History, size: Size) {
+  require history.is_right_at(:finished, size)
+
+  spec ids = history.list[..size].map(each => each.id)
+  claim every later in 0..size {
+    every at in 0..later { ids[at] != ids[later] }
+  }
+
+  claim every child in ids {
+    history.request.source.has(child) and every reference in history.request.schema.references {
+      every parent: Id {
+        if history.request.refers(reference, child, parent) { ids.has(parent) }
+      }
+    }
+  }
+}
+
+// Two extractions of one plan from one source end with the same rows, however their work was split
+// into batches and runs, and in whatever order they found them.
+pub proof fn finished_lists_agree(
+  first: History,
+  first_size: Size,
+  second: History,
+  second_size: Size,
+) {
+  require identical(first.request, second.request)
+  require first.is_right_at(:finished, first_size), second.is_right_at(:finished, second_size)
+
+  claim every id: Id {
+    first.is_listed(id, first_size) == second.is_listed(id, second_size)
+  }
+
+  has_no_extra_rows(first, first_size, second, second_size)
+  has_no_extra_rows(second, second_size, first, first_size)
 }

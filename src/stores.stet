@@ -173,6 +173,15 @@ pub fn Store.commit(edit self) {
   claim before remove_unused_runs(_, _) { io.save returned _ }
   claim if succeeds { io.save returned _ }
 
+  // The catalog records the extraction's progress together with its work list's size.
+  claim before io.save(_, _, _) {
+    last Catalog.encode(catalog) returned _
+      and catalog.extraction == old @extraction
+      and catalog.work.size == old @work.size
+  }
+
+  claim @work.size == old @work.size
+
   catalog = Catalog {
     schema: @schema.source,
     rows: @rows.save(),

@@ -54,31 +54,28 @@ test "a reason that can't be read is damage" {
   expect work.reason([9]) fails Damaged { .. }
 }
 
-fn take_steps(steps: [Step], _list: [Found]) {
-  tested claim holds(_list)
+// Takes the steps, and returns what a plain list would then hold.
+fn list_after(steps: [Step]) -> List<Found> {
+  tested claim if succeeds { holds(result) }
 
   tuning = Tuning { buffer_bytes: 400, block_bytes: 30 }
-  var work = open(".", Saved {}, tuning)
+  var work = open(".", Saved {}, tuning), list = List<Found>()
   for number, step in steps {
     match step {
-      :add(keys) => work.add(keys.map(key => Found { id: [key], reason: :start(number) }))
+      :add(keys) => {
+        found = keys.sorted().map(key => Found { id: [key], reason: :start(number) })
+        work.add(found)
+        for each in found {
+          if list.all(listed => listed.id != each.id) { list.push(each) }
+        }
+      }
       :reopen => work = open(".", work.save(), tuning)
     }
 
     _ = work.batch(0, work.size)
   }
+
+  list
 }
 
-test "the trees act as the proofs assume" (steps: List<Step>) {
-  var list = List<Found>()
-  for number, step in steps {
-    :add(keys) = step else continue
-    for key in keys.sorted() {
-      if list.all(each => each.id != [key]) {
-        list.push(Found { id: [key], reason: :start(number) })
-      }
-    }
-  }
-
-  take_steps(steps, list)
-}
+test "the trees act as the proofs assume" (steps: List<Step>) { expect list_after(steps) succeeds }

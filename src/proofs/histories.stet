@@ -195,3 +195,17 @@ pub proof fn parents_were_added(
       and (next + batch.size < after or history.is_right_at(:finished, after))
   }
 }
+
+// A row with a true reason is in any finished list, since the earlier row that it names is.
+proof fn has_no_extra_rows(history: History, count: Size, other: History, size: Size) {
+  require identical(history.request, other.request)
+  require history.is_explained(count), other.is_right_at(:finished, size)
+  decreases count
+
+  claim every id: Id {
+    (not history.is_listed(id, count) or other.is_listed(id, size))
+      and (not history.is_chosen(id, count) or other.is_chosen(id, size))
+  }
+
+  if count > 0 { has_no_extra_rows(history, count - 1, other, size) }
+}
