@@ -11,7 +11,7 @@
 import ./batches { Method }
 import ./catalogs { Extraction, Origin }
 import ./cursors { Cursor }
-import ./histories { History }
+import ./histories { History, copied_count }
 import ./integrity
 import ./plans { Plan }
 import ./progress { Progress, Stage }
@@ -72,9 +72,10 @@ fn Job.find_starts(edit self, edit work: WorkList, number: Size, begun: Search?)
 }
 
 spec fn are_grouped(ids: [Id], groups: Map<Size, List<Id>>) -> Bool {
-  (every position, group in groups {
-    group.is_sorted() and every id in group { ids.has(id) and rows.is_in(id, position) }
-  })
+  groups.entry_list().sum(entry => entry.value.size) == ids.size
+    and (every position, group in groups {
+      group.is_sorted() and every id in group { ids.has(id) and rows.is_in(id, position) }
+    })
     and every id in ids {
       id.be32(0) is some(space) and groups.get(space) is some(group) and group.has(id)
     }
@@ -207,9 +208,11 @@ fn Job.copy_rows(
 ) -> List<Found> {
   proved require ids.is_sorted(), every id in ids { rows.is_in(id, position) }
 
+  claim if succeeds { rows.insert.calls.size == ids.size }
   claim every history: History {
     if succeeds and @fits(history) {
       history.request.are_required_by(ids, @schema.references.size, result)
+        and history.request.were_written(ids)
     }
   }
 
@@ -217,9 +220,11 @@ fn Job.copy_rows(
   method = batches.begin_rows(edit @source, ids)
   var found = List<Found>()
   for at, id in ids {
+    invariant rows.insert.calls.size == at
     invariant every history: History {
       if @fits(history) {
         history.request.are_required_by(ids[..at], @schema.references.size, found)
+          and history.request.were_written(ids[..at])
       }
     }
 
@@ -234,6 +239,11 @@ fn Job.copy_rows(
 
 fn Job.copy_and_add_parents(edit self, edit target: Store, edit done: Progress, batch: [Id]) {
   spec size = old target.work.size
+  claim if succeeds { rows.insert.calls.size == batch.size }
+  claim every history: History {
+    if succeeds and @fits(history) { history.request.were_written(batch) }
+  }
+
   claim every history: History {
     if succeeds and @fits(history) and history.are_listed(batch, size) {
       history.grew(size, target.work.size, true) and history.lists_parents(batch, target.work.size)
@@ -245,6 +255,8 @@ fn Job.copy_and_add_parents(edit self, edit target: Store, edit done: Progress, 
   spec var copied = List<Id>()
   for position, ids in groups {
     invariant every id in copied { batch.has(id) }
+    invariant rows.insert.calls.size + _rest.entry_list().sum(entry => entry.value.size)
+      == batch.size
     invariant every each, group in groups {
       _rest.has(each) or every id in group { copied.has(id) }
     }
@@ -252,6 +264,7 @@ fn Job.copy_and_add_parents(edit self, edit target: Store, edit done: Progress, 
     invariant every history: History {
       if @fits(history) {
         history.request.are_required_by(copied, @schema.references.size, found)
+          and history.request.were_written(copied)
       }
     }
 
@@ -289,6 +302,16 @@ fn Job.step(edit self, edit target: Store, edit done: Progress) -> Int {
   claim every history: History {
     if succeeds and @fits(history) and history.is_right_at(old done.stage, old target.work.size) {
       history.is_right_at(done.stage, target.work.size)
+    }
+  }
+
+  // It writes just the rows of the list that it passes.
+  claim every history: History {
+    if succeeds and @fits(history) and history.is_right_at(old done.stage, old target.work.size) {
+      history.wrote(
+        copied_count(old done.stage, old target.work.size),
+        copied_count(done.stage, target.work.size),
+      )
     }
   }
 
@@ -369,12 +392,30 @@ spec fn began_rightly(history: History, schema: Schema, plan: Plan) -> Bool {
     and every stores.open_copy(_, _, _, _) returned opened { is_right(history, opened) }
 }
 
+spec fn rows_copied(store: Store) -> Size {
+  extraction = store.extraction else return 0
+  copied_count(extraction.progress.stage, store.work.size)
+}
+
+spec fn began_after(count: Size) -> Bool {
+  every stores.open_copy(_, _, _, _) returned opened { rows_copied(opened) == count }
+}
+
 // Begins or resumes the extraction into this folder.
 pub fn extract(source: Store, plan: Plan, folder: Path, tuning: Tuning, pace: Pace) -> Outcome {
   // If the copy is right when it's opened, so is all that's committed, wherever this run stops.
   claim before Store.commit(saved) {
     every history: History {
       if began_rightly(history, source.schema, plan) { is_right(history, saved) }
+    }
+  }
+
+  // Each commit has this run's share of the rows: those that the list has passed since it began.
+  claim before Store.commit(saved) {
+    every history: History, first: Size {
+      if began_rightly(history, source.schema, plan) and began_after(first) {
+        history.wrote(first, rows_copied(saved))
+      }
     }
   }
 
@@ -403,6 +444,12 @@ pub fn extract(source: Store, plan: Plan, folder: Path, tuning: Tuning, pace: Pa
     invariant every history: History {
       if began_rightly(history, source.schema, plan) {
         history.is_right_at(done.stage, target.work.size)
+      }
+    }
+
+    invariant every history: History, first: Size {
+      if began_rightly(history, source.schema, plan) and began_after(first) {
+        history.wrote(first, copied_count(done.stage, target.work.size))
       }
     }
 

@@ -148,3 +148,19 @@ pub proof fn finished_lists_agree(
   has_no_extra_rows(first, first_size, second, second_size)
   has_no_extra_rows(second, second_size, first, first_size)
 }
+
+// How many of the list's rows have been copied at this stage.
+pub spec fn copied_count(stage: Stage, size: Size) -> Size {
+  match stage {
+    :starting(_, _) | :adding_children(_) => 0
+    :copying(next) => next
+    :finished => size
+  }
+}
+
+// What has been written is this part of the list, with nothing missing, added or repeated.
+pub spec fn History.wrote(self, first: Size, end: Size) -> Bool {
+  first <= end <= @list.size
+    and rows.insert.calls.size == end - first
+    and every at in first..end { @request.was_written(@list[at].id) }
+}

@@ -2,9 +2,9 @@
 import ./batches
 import ./plans { Plan, Start }
 import ./rows { Id }
-import ./schemas { Reference, Schema }
+import ./schemas { Reference, Schema, Table }
 import ./searches { Search }
-import ./values { Row }
+import ./values { Row, Value }
 import ./work_lists { Found }
 
 // `source` has every row of the source, under its id.
@@ -114,4 +114,21 @@ spec fn Request.had_right_matches(self) -> Bool {
       }
     }
   }
+}
+
+// The source's row that has this id has been written to its own table, as it is.
+pub spec fn Request.was_written(self, id: Id) -> Bool {
+  any rows.insert(_, table, row) returned _ { @is_row(id, table, row) }
+}
+
+pub spec fn Request.were_written(self, ids: [Id]) -> Bool {
+  every id in ids { @was_written(id) }
+}
+
+spec fn Request.is_row(self, id: Id, table: Table, row: [Value]) -> Bool {
+  id.be32(0) is some(space)
+    and @schema.tables.get(space) is some(own)
+    and identical(own, table)
+    and @source.get(id) is some(stored)
+    and stored == row
 }
