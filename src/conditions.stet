@@ -30,6 +30,9 @@ pub fn Test.accepts(self, value: Value) -> Bool {
   // As in SQL, no comparison accepts a null.
   claim if value is :null { result == (self is :is_null) }
 
+  // Any other value is one that's not null.
+  claim if value is not :null and self is not :compare(_, _) { result == (self is :is_not_null) }
+
   match self {
     :is_null => value is :null
     :is_not_null => value is not :null

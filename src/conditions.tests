@@ -9,3 +9,9 @@ test "each comparison accepts its own side of the bound, and never a null" {
 
   expect accepted == ["--y-", "-y-y", "-yy-", "-y--", "--yy", "---y"]
 }
+
+test "a value of either kind is not null, even if it's zero or empty" {
+  value: Value = each(Value.null, Value.int(0), Value.text(""))
+  expect Test.is_null.accepts(value) == (value is :null)
+  expect Test.is_not_null.accepts(value) == (value is not :null)
+}

@@ -200,6 +200,42 @@ test "a plan that matches nothing makes an empty store" with scenarios {
   })
 }
 
+// A trip refers to a route and to a fare in the same columns, and to a route again the other way.
+const trips_schema = """
+  table routes \{ a: int  b: int  key (a, b) }
+  table fares \{ a: int  b: int  key (a, b) }
+  table trips \{
+    id: int  a: int  b: int  key (id)
+    reference (a, b) to routes  reference (a, b) to fares  reference (b, a) to routes
+  }
+  """
+
+test "references that share their columns are each checked and followed" with scenarios {
+  with_example(() => {
+    write_file("schema", trips_schema)
+    write_file("routes.csv", "a,b\n1,2\n1,3\n2,1\n3,1\n4,5\n")
+    write_file("fares.csv", "a,b\n1,2\n1,3\n2,1\n4,5\n")
+    write_file("trips.csv", "id,a,b\n7,1,2\n8,1,3\n9,2,1\n")
+    _ = output_of("create all schema")
+    _ = output_of("load all routes.csv fares.csv trips.csv")
+    for (row, parent) in [("3,1", "fares (3, 1)"), ("4,5", "routes (5, 4)")] {
+      write_file("trips.csv", "id,a,b\n6,{row}\n")
+      expect run_command("load all trips.csv")
+        == refusal("trips (6) refers to {parent}, which isn't there")
+    }
+
+    (plan, trips, fares) = each(
+      ("start fares where b = 2 children of fares in trips (a, b)", "7", "1,2"),
+      ("start routes where b = 2 children of routes in trips (b, a)", "9", "2,1"),
+    )
+    write_file("plan", plan)
+    _ = output_of("extract small --from all --plan plan")
+    expect keys_in("small", "trips") == trips
+    expect output_of("dump small fares") == "a,b\n{fares}\n"
+    expect output_of("dump small routes") == "a,b\n1,2\n2,1\n"
+  })
+}
+
 const small_is_unfinished = "small is an unfinished copy: run its extraction again to resume it"
 
 test "a paused copy can't be used, and resumes only from the same source and plan" with scenarios {
@@ -357,6 +393,20 @@ test "explain leads from a row back to a start" with scenarios {
     expect run_command("explain small lines 10") == refusal("the key of lines is (order_id, line)")
     expect run_command("explain small orders ten") == refusal("id has to be an int")
     expect run_command("explain shop orders 10") == refusal("shop isn't a copy")
+  })
+}
+
+test "explain names the very start and reference that brought a row in" with scenarios {
+  with_shop(() => {
+    write_file("ana.plan", "start products where code = 'jam'\nstart customers where id = 1")
+    _ = output_of(extract_ana)
+    expect output_of("explain small products jam")
+      == "products ('jam') matches: start products where code = 'jam'\n"
+    expect output_of("explain small orders 15").lines() == [
+      "orders (15) is required by customers (3), which refers to it in (last_order)",
+      "customers (3) is required by customers (1), which refers to it in (referrer)",
+      "customers (1) matches: start customers where id = 1",
+    ]
   })
 }
 
