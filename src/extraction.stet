@@ -111,6 +111,9 @@ fn Job.apply_rule(edit self, edit work: WorkList, number: Size, parents: [Id]) -
     }
   }
 
+  // It holds no more than a batch of children in memory.
+  claim before WorkList.add(_, children) { children.size <= old @batch_size }
+
   rule = @plan.children[number]
   reference = @schema.references[rule.reference]
   method = batches.begin_children(edit @source, reference, parents)

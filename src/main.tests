@@ -3,6 +3,7 @@ import server/scenarios {
   CommandResult, check_all_or_nothing, check_concurrent, main_host, power_loss, read_file,
   read_file_bytes, run_command, set_disk_fault, start_command, wait_for, write_file,
 }
+import ./catalogs
 
 const example = embed "../example/"
 
@@ -41,6 +42,15 @@ test "create refuses a bad schema, and a folder that's in use" with scenarios {
 
 test "whatever fails, a store is created completely or not at all" with scenarios {
   with_example(() => check_all_or_nothing("create shop shop.schema", reads: ["schema shop"]))
+}
+
+test "of two commands that create one store, only one succeeds" with scenarios {
+  with_example(() => {
+    write_file("other.schema", `table t { id: int key (id) }`)
+    check_concurrent("create shop shop.schema", "create shop other.schema", ["schema shop"], busy: [
+      "being written",
+    ])
+  })
 }
 
 const tables: List<Text> = ["customers", "orders", "lines", "products"]
@@ -143,6 +153,13 @@ test "check counts a sound store's rows, and reports a damaged file" with scenar
       expect outcome.exit_code == 1
       expect outcome.stderr == "excerpt: the store is damaged: {damaged}\n"
     }
+  })
+}
+
+test "a catalog that can't be read isn't taken for a missing one" with scenarios {
+  with_shop(() => {
+    main_host().edit_disk(disk => disk.denied.push("shop/catalog"))
+    expect run_command("dump shop orders") == refusal("shop/catalog: access is denied")
   })
 }
 
@@ -288,6 +305,15 @@ test "a copy doesn't resume from a source with the same rows and another schema"
     expect run_command("extract small --from {second} --plan ana.plan")
       == refusal("small was begun from another source, or the source has changed")
     expect run_command("extract small --from {first} --plan ana.plan").exit_code == 0
+  })
+}
+
+test "a finished copy keeps no queue, and no run that was merged away" with scenarios {
+  with_shop(() => {
+    _ = output_of("{extract_ana} --batch 1 --checkpoint 1 --buffer 1")
+    saved = read_file_bytes("small/catalog") else panic("the copy has a catalog")
+    catalog = catalogs.decode(saved) else panic("its catalog is sound")
+    expect files_in("small").size == 1 + catalog.rows.runs.size + catalog.work.reasons.runs.size
   })
 }
 
