@@ -58,7 +58,6 @@ fn Job.find_starts(edit self, edit work: WorkList, number: Size, begun: Search?)
   } by {
     prove history.is_adding(size, size, matches, false)
     prove every id in batch.matches { history.is_found(id, size, matches) }
-    prove every id in batch.matches { history.is_listed(id, work.size) }
     histories.search_goes_on(history, number, begun, batch.rest, size, work.size)
   }
 
@@ -187,12 +186,6 @@ fn parents_of(schema: Schema, position: Size, id: Id, row: Row) -> List<Found> {
 
   var found = List<Found>()
   for number, reference in schema.references {
-    invariant every request: Request {
-      if request.is_for(schema) and request.has_row(position, id, row) {
-        request.are_required_by([id], number, found)
-      }
-    }
-
     if reference.child != position { continue }
     parent = rows.parent_of(schema, reference, row) else continue
     found.push(Found { id: parent, reason: :parent(number, id) })
@@ -362,7 +355,6 @@ fn Job.step(edit self, edit target: Store, edit done: Progress) -> Int {
           history.is_right_at(done.stage, target.work.size)
         }
       } by {
-        prove history.has_batch(next, batch, old target.work.size)
         histories.parents_were_added(history, next, batch, old target.work.size, target.work.size)
       }
 
@@ -455,8 +447,6 @@ pub fn extract(source: Store, plan: Plan, folder: Path, tuning: Tuning, pace: Pa
         history.wrote(first, copied_count(done.stage, target.work.size))
       }
     }
-
-    invariant identical(job.schema, source.schema) and identical(job.plan, plan)
 
     unsaved_rows += job.step(edit target, edit done)
     batch_count += 1
