@@ -8,6 +8,9 @@
 //
 // No required parent is listed until stage 2 is over, so none can bring in children. No row is
 // listed twice, so each stage ends, even if the references go in circles.
+//
+// histories.stet defines the words that the claims use. `stet doc src/extraction.stet --code`
+// prints this file without them.
 import ./batches { Method }
 import ./catalogs { Extraction, Origin }
 import ./cursors { Cursor }
@@ -380,6 +383,7 @@ spec fn is_right(history: History, store: Store) -> Bool {
     and history.is_right_at(extraction.progress.stage, store.work.size)
 }
 
+// The history agrees with this whole run, and the copy was right when it was opened.
 spec fn began_rightly(history: History, schema: Schema, plan: Plan) -> Bool {
   history.request.is_for(schema)
     and identical(history.request.plan, plan)
@@ -392,6 +396,7 @@ spec fn rows_copied(store: Store) -> Size {
   copied_count(extraction.progress.stage, store.work.size)
 }
 
+// Earlier runs had copied this many rows.
 spec fn began_after(count: Size) -> Bool {
   every stores.open_copy(_, _, _, _) returned opened { rows_copied(opened) == count }
 }

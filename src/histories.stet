@@ -106,8 +106,7 @@ pub spec fn History.is_right_at(self, stage: Stage, size: Size) -> Bool {
   }
 }
 
-// A new copy's list is right, so by the claims of `extraction.extract`, each one that's committed
-// is.
+// A new copy's list is right, and `extraction.extract` claims that each commit keeps it so.
 pub proof fn empty_list_is_right(history: History) {
   claim history.is_right_at(Progress {}.stage, 0)
 }
