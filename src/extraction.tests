@@ -110,6 +110,7 @@ fn history_of(seed: u64, batch_size: BatchSize) -> History {
 }
 
 test "each run of an extraction is as the proofs assume" (seed: u64, batch_size: BatchSize) {
+  set_time_limit(120s)
   expect history_of(seed, batch_size).list.size == stores.open_to_read("copy").work.size
 }
 
