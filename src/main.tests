@@ -1,4 +1,5 @@
 // These tests run the real main on a simulated machine.
+import io
 import server/scenarios {
   CommandResult, check_all_or_nothing, check_concurrent, main_host, power_loss, read_file,
   read_file_bytes, run_command, set_disk_fault, start_command, wait_for, write_file,
@@ -456,5 +457,32 @@ test "check notices damage to a copy's reasons" with scenarios {
     _ = output_of(extract_ana)
     write_file("small/reasons-0.run", "")
     expect run_command("check small") == refusal("the store is damaged: small/reasons-0.run")
+  })
+}
+
+fn move_folder(from: Path, to: Path) { main_host().run_function(() => io.rename(from, to)) }
+
+// Starts a command, and calls `meanwhile` once it has made this file.
+fn interrupt(command: Str, file: Str, meanwhile: fn()) -> Int? {
+  set_disk_fault(:slow(1s))
+  process = start_command(command)
+  wait_for(1m, () => read_file_bytes(file) is not none)
+  set_disk_fault(:ok)
+  meanwhile()
+  process.wait_for_exit(1m)
+}
+
+test "a load leaves alone a store that's moved into its store's place" with scenarios {
+  with_shop(() => {
+    before = dumps_of("shop").map(output_of)
+    _ = output_of("create live shop.schema")
+    write_products("products.csv", "a")
+    exit_code = interrupt("load live products.csv", "live/rows-0.run", () => {
+      move_folder("live", "old")
+      move_folder("shop", "live")
+    })
+
+    expect dumps_of("live").map(output_of) == before
+    expect exit_code == 0 and output_of("dump old products") == read_file("products.csv")
   })
 }
