@@ -33,5 +33,8 @@
 - A CSV header has to name every column of its table, in any order. `dump` prints in order of key.
 - One command at a time may write a store, and another is refused at once. Readers never wait, and
   see the store as it was at one commit.
+- A command keeps to the store that it opened. If that folder is moved, or a link to it is changed,
+  the command goes on there, and leaves alone whatever has taken its name. If the folder is removed,
+  a command that's writing it fails. A store may be reached by a link, but its files can't be links.
 - A command that's killed or fails while it commits may or may not have taken effect, and a power
   cut may still undo it. One that has reported success is durable.

@@ -1,3 +1,4 @@
+import io
 import system { FakeDisk }
 import ./schemas { Index }
 import ./trees { Tree }
@@ -11,10 +12,11 @@ const pairs = Index { space: 0, columns: [0, 1] }
 fn key_of(numbers: [Int]) -> List<u8> { rows.prefix(pairs, numbers.map(number => :int(number))) }
 
 fn tree_of(keys: [List<u8>]) -> Tree {
+  folder = io.Folder.open_to_edit(".")
   var tree =
-    trees.open(".", "t", trees.Saved {}, trees.Tuning { buffer_bytes: 900, block_bytes: 60 })
-  for key in keys { tree.insert(key, values.encode([:int(0)])) }
-  tree.flush()
+    trees.open(folder, "t", trees.Saved {}, trees.Tuning { buffer_bytes: 900, block_bytes: 60 })
+  for key in keys { tree.insert(folder, key, values.encode([:int(0)])) }
+  tree.flush(folder)
   tree
 }
 

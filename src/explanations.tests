@@ -1,12 +1,14 @@
 // No command can make these faults, so the tests write them straight into a work list.
+import io
 import system { FakeDisk }
 import ./trees
 
 with Fs, Disk, FileInfo, FileControl = FakeDisk.new()
 
 test "reasons that go in a circle, or name a row that isn't listed, are damage" {
-  var work = work_lists.open(".", work_lists.Saved {}, trees.Tuning {})
-  work.add([
+  folder = io.Folder.open_to_edit(".")
+  var work = work_lists.open(folder, work_lists.Saved {}, trees.Tuning {})
+  work.add(folder, [
     Found { id: [1], reason: :start(0) },
     Found { id: [2], reason: :parent(0, [1]) },
     Found { id: [3], reason: :child(0, [4]) },

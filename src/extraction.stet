@@ -11,6 +11,7 @@
 //
 // histories.stet defines the words that the claims use. `stet doc src/extraction.stet --code`
 // prints this file without them.
+import io
 import ./batches { Method }
 import ./catalogs { Extraction, Origin }
 import ./cursors { Cursor }
@@ -41,7 +42,13 @@ spec fn Job.fits(self, history: History) -> Bool {
 }
 
 // Returns the next stage.
-fn Job.find_starts(edit self, edit work: WorkList, number: Size, begun: Search?) -> Stage {
+fn Job.find_starts(
+  edit self,
+  edit work: WorkList,
+  folder: io.Folder,
+  number: Size,
+  begun: Search?,
+) -> Stage {
   spec size = old work.size
   claim if succeeds { result is :starting(_, _) | :adding_children(_) }
   claim every history: History {
@@ -53,7 +60,7 @@ fn Job.find_starts(edit self, edit work: WorkList, number: Size, begun: Search?)
   batch = searches.next_batch(edit @source, @schema, @plan.starts[number], begun, @batch_size)
   found = batch.matches.map(id => Found { id, reason: :start(number) })
   spec matches = found
-  work.add(found)
+  work.add(folder, found)
   prove every history: History {
     if @fits(history) and history.is_right_at(:starting(number, begun), size) {
       history.is_right_at(:starting(number, batch.rest), work.size)
@@ -102,7 +109,13 @@ fn by_table(schema: Schema, ids: [Id]) -> Map<Size, List<Id>> {
 }
 
 // Adds the children that one of the plan's rules chooses for these parents.
-fn Job.apply_rule(edit self, edit work: WorkList, number: Size, parents: [Id]) -> Method {
+fn Job.apply_rule(
+  edit self,
+  edit work: WorkList,
+  folder: io.Folder,
+  number: Size,
+  parents: [Id],
+) -> Method {
   spec size = old work.size
   proved require parents.is_sorted()
 
@@ -114,7 +127,7 @@ fn Job.apply_rule(edit self, edit work: WorkList, number: Size, parents: [Id]) -
   }
 
   // It holds no more than a batch of children in memory.
-  claim before WorkList.add(_, children) { children.size <= old @batch_size }
+  claim before WorkList.add(_, _, children) { children.size <= old @batch_size }
 
   rule = @plan.children[number]
   reference = @schema.references[rule.reference]
@@ -149,15 +162,21 @@ fn Job.apply_rule(edit self, edit work: WorkList, number: Size, parents: [Id]) -
       taken += 1
 
       // One parent may have more children than fit in memory.
-      if found.size == @batch_size { work.add(found.take()) }
+      if found.size == @batch_size { work.add(folder, found.take()) }
     }
   }
 
-  work.add(found)
+  work.add(folder, found)
   method
 }
 
-fn Job.add_children(edit self, edit work: WorkList, edit done: Progress, batch: [Id]) {
+fn Job.add_children(
+  edit self,
+  edit work: WorkList,
+  folder: io.Folder,
+  edit done: Progress,
+  batch: [Id],
+) {
   spec size = old work.size
   claim every history: History {
     if succeeds and @fits(history) and history.are_chosen(batch, size) {
@@ -175,7 +194,7 @@ fn Job.add_children(edit self, edit work: WorkList, edit done: Progress, batch: 
     }
 
     parents = parents_by_table.get(@schema.references[rule.reference].parent) else continue
-    done.count_read(@apply_rule(edit work, number, parents))
+    done.count_read(@apply_rule(edit work, folder, number, parents))
   }
 }
 
@@ -201,6 +220,7 @@ fn parents_of(schema: Schema, position: Size, id: Id, row: Row) -> List<Found> {
 fn Job.copy_rows(
   edit self,
   edit tree: Tree,
+  folder: io.Folder,
   edit done: Progress,
   position: Size,
   ids: [Id],
@@ -228,7 +248,7 @@ fn Job.copy_rows(
     }
 
     row = batches.read_row(edit @source, method, table, id)
-    rows.insert(edit tree, table, row)
+    rows.insert(edit tree, folder, table, row)
     found.append(parents_of(@schema, position, id, row))
   }
 
@@ -267,12 +287,12 @@ fn Job.copy_and_add_parents(edit self, edit target: Store, edit done: Progress, 
       }
     }
 
-    found.append(@copy_rows(edit target.rows, edit done, position, ids))
+    found.append(@copy_rows(edit target.rows, target.folder, edit done, position, ids))
     spec copied += ids
   }
 
   spec parents = found
-  target.work.add(found)
+  target.work.add(target.folder, found)
   prove every id in batch { copied.has(id) }
   prove every history: History {
     if @fits(history) and history.are_listed(batch, size) {
@@ -289,7 +309,7 @@ fn finish(edit target: Store, edit done: Progress) {
   claim if succeeds { done.stage is :finished and integrity.check_all returned _ }
   claim if fails { done.stage == old done.stage }
 
-  target.rows.flush()
+  target.rows.flush(target.folder)
   integrity.check_all(target.schema, target.rows)
   target.work.drop_queue()
   done.stage = :finished
@@ -328,13 +348,13 @@ fn Job.step(edit self, edit target: Store, edit done: Progress) -> Int {
 
   match done.stage {
     :starting(number, search) => {
-      done.stage = @find_starts(edit target.work, number, search)
+      done.stage = @find_starts(edit target.work, target.folder, number, search)
       @batch_size
     }
     :adding_children(next) => {
       batch = target.work.batch(next, @batch_size)
       size_before = target.work.size
-      @add_children(edit target.work, edit done, batch)
+      @add_children(edit target.work, target.folder, edit done, batch)
       reached = next + batch.size
       done.stage = if reached < target.work.size { :adding_children(reached) } else { :copying(0) }
       prove every history: History {

@@ -15,7 +15,7 @@ fn make_source(world: World) -> Store {
   stores.create("source", schemas.parse(model.schema_source))
   var store = stores.open_to_write("source", tiny)
   for at, table in store.schema.tables {
-    for row in world.tables[at] { rows.insert(edit store.rows, table, row) }
+    for row in world.tables[at] { rows.insert(edit store.rows, store.folder, table, row) }
   }
 
   store.commit()
@@ -137,9 +137,9 @@ test "a copy with a dangling reference is never finished, whether or not its ind
   {
     var target = stores.open_copy("copy", source, plan.text(source.schema), tiny)
     if is_indexed {
-      rows.insert(edit target.rows, table, stray)
+      rows.insert(edit target.rows, target.folder, table, stray)
     } else {
-      target.rows.insert(rows.id_of(table, stray), values.encode(stray))
+      target.rows.insert(target.folder, rows.id_of(table, stray), values.encode(stray))
     }
 
     target.commit()

@@ -1,4 +1,5 @@
 // No command can make these faults, so the tests write them straight into a tree.
+import io
 import random
 import system { FakeDisk }
 import ./model
@@ -12,15 +13,26 @@ fn verdict(fault: Fault) -> Text {
   schema = schemas.parse(`table t { id: int  up: int?  key (id)  reference (up) to t }`)
   table = schema.tables[0]
   index = table.indexes[0]
-  var tree = trees.open(".", fault.name, trees.Saved {}, trees.Tuning {})
-  rows.insert(edit tree, table, [:int(1), :null])
+  folder = io.Folder.open_to_edit(".")
+  var tree = trees.open(folder, fault.name, trees.Saved {}, trees.Tuning {})
+  rows.insert(edit tree, folder, table, [:int(1), :null])
 
   row: Row = [:int(2), :int(if fault is :dangling { 7 } else { 1 })]
   other: Row = [:int(3), :int(1)]
-  tree.insert(rows.id_of(table, if fault is :wrong_key { other } else { row }), values.encode(row))
-  if fault is not (:unindexed | :misindexed) { tree.insert(rows.entry_of(table, index, row), []) }
-  if fault is :misindexed | :extra_entry { tree.insert(rows.entry_of(table, index, other), []) }
-  tree.flush()
+  tree.insert(
+    folder,
+    rows.id_of(table, if fault is :wrong_key { other } else { row }),
+    values.encode(row),
+  )
+  if fault is not (:unindexed | :misindexed) {
+    tree.insert(folder, rows.entry_of(table, index, row), [])
+  }
+
+  if fault is :misindexed | :extra_entry {
+    tree.insert(folder, rows.entry_of(table, index, other), [])
+  }
+
+  tree.flush(folder)
 
   counts = check_all(schema, tree) catch failure {
     return match failure {
@@ -42,19 +54,20 @@ test "each kind of fault is found" {
 
 // Writes the rows with all their index entries, except the one whose number is `skipped`.
 fn tree_of(schema: Schema, tables: [List<Row>], skipped: Int? = none) -> Tree {
-  var tree = trees.open(".", "rows", trees.Saved {}, trees.Tuning { buffer_bytes: 4000 })
+  folder = io.Folder.open_to_edit(".")
+  var tree = trees.open(folder, "rows", trees.Saved {}, trees.Tuning { buffer_bytes: 4000 })
   var number = 0
   for at, table in schema.tables {
     for row in tables[at] {
-      tree.insert(rows.id_of(table, row), values.encode(row))
+      tree.insert(folder, rows.id_of(table, row), values.encode(row))
       for index in table.indexes {
-        if number != skipped { tree.insert(rows.entry_of(table, index, row), []) }
+        if number != skipped { tree.insert(folder, rows.entry_of(table, index, row), []) }
         number += 1
       }
     }
   }
 
-  tree.flush()
+  tree.flush(folder)
   tree
 }
 

@@ -15,12 +15,12 @@ fn insert_and_check(edit store: Store, sources: [Source]) -> Int {
   {
     for source in sources {
       csv_files.read_rows(source.path, source.table, row => {
-        rows.insert(edit store.rows, source.table, row)
+        rows.insert(edit store.rows, store.folder, source.table, row)
         count += 1
       })
     }
 
-    store.rows.flush()
+    store.rows.flush(store.folder)
     integrity.check_new_rows(store.schema, store.rows)
   } catch DuplicateKey(repeated) {
     fail Refused { message: "{rows.name_of(store.schema, repeated.key)} would be there twice" }

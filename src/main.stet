@@ -18,11 +18,19 @@ import ./searches
 import ./stores { Store }
 import ./trees
 
-// A store's name may come to mean another folder while a command runs, so no file is ever changed by
-// its path. Each change goes through a folder that's already open.
+// A store's name may come to mean another folder while a command runs, so no file is ever changed
+// by its path. Each change goes through a folder that's already open.
 claim never uses files except [
-  files.read, io.Folder.open_or_create, io.Folder.open_to_edit, io.Folder.lock, io.Folder.create_new, io.Folder.save,
-  io.Folder.remove, io.Folder.sync, io.File.write_at, io.File.sync,
+  files.read,
+  io.Folder.open_or_create,
+  io.Folder.open_to_edit,
+  io.Folder.lock,
+  io.Folder.create_new,
+  io.Folder.save,
+  io.Folder.remove,
+  io.Folder.sync,
+  io.File.write_at,
+  io.File.sync,
 ]
 
 // Makes a small, consistent copy of a large database.

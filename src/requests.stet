@@ -118,7 +118,7 @@ spec fn Request.had_right_matches(self) -> Bool {
 
 // The source's row that has this id has been written to its own table, as it is.
 pub spec fn Request.was_written(self, id: Id) -> Bool {
-  any rows.insert(_, table, row) returned _ { @is_row(id, table, row) }
+  any rows.insert(_, _, table, row) returned _ { @is_row(id, table, row) }
 }
 
 pub spec fn Request.were_written(self, ids: [Id]) -> Bool {

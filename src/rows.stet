@@ -5,6 +5,7 @@
 //
 // So the children of a row are next to each other in their reference's index, in order of key. The
 // first of these two keys is the row's id.
+import io
 import ./cursors { Range }
 import ./problems { Damaged }
 import ./schemas { Index, Reference, Schema, Table }
@@ -63,9 +64,9 @@ pub fn entry_of(table: Table, index: Index, row: [Value]) -> List<u8> {
   key_of(index.space, row, index.columns, table.key.columns)
 }
 
-pub fn insert(edit tree: Tree, table: Table, row: [Value]) {
-  tree.insert(id_of(table, row), values.encode(row))
-  for index in table.indexes { tree.insert(entry_of(table, index, row), []) }
+pub fn insert(edit tree: Tree, folder: io.Folder, table: Table, row: [Value]) {
+  tree.insert(folder, id_of(table, row), values.encode(row))
+  for index in table.indexes { tree.insert(folder, entry_of(table, index, row), []) }
 }
 
 pub fn decode(table: Table, stored: [u8]) -> Row {

@@ -1,3 +1,4 @@
+import io
 import system { FakeDisk }
 import ./conditions { Comparison }
 import ./plans
@@ -21,9 +22,10 @@ fn sample_rows() -> List<Row> {
 }
 
 fn tree_of(table: Table) -> Tree {
-  var tree = trees.open(".", "t", trees.Saved {}, trees.Tuning { block_bytes: 100 })
-  for row in sample_rows() { rows.insert(edit tree, table, row) }
-  tree.flush()
+  folder = io.Folder.open_to_edit(".")
+  var tree = trees.open(folder, "t", trees.Saved {}, trees.Tuning { block_bytes: 100 })
+  for row in sample_rows() { rows.insert(edit tree, folder, table, row) }
+  tree.flush(folder)
   tree
 }
 

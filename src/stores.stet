@@ -1,5 +1,7 @@
 // A store is a folder with a catalog and the runs that it names. One writer at a time holds the
 // folder's lock. Readers take no lock, and see the store as it was at one commit.
+//
+// A command opens the folder once and keeps to it, even if another store takes its name meanwhile.
 import file_trees
 import io
 import ./catalogs { Catalog, Extraction, Origin }
@@ -10,7 +12,7 @@ import ./work_lists { WorkList }
 import ./progress { Progress }
 
 pub type Store {
-  pub readonly folder: Path,
+  pub readonly folder: io.Folder,
   pub readonly schema: Schema,
   pub rows: Tree,
   pub work: WorkList,  // This is empty unless the store is a copy.
@@ -24,98 +26,128 @@ pub spec fn Store.is_finished(self) -> Bool {
   if @extraction is some(extraction) { extraction.progress.stage is :finished } else { true }
 }
 
-fn catalog_path(folder: Path) -> Path { "{folder}/catalog" }
+const catalog_name = "catalog"
 
-fn damaged_catalog(folder: Path) -> Damaged { Damaged { what: "{catalog_path(folder)}" } }
+fn no_store(name: Str) -> Refused { Refused { message: "{name} isn't a store" } }
 
-fn find_catalog(folder: Path) -> Catalog? {
-  file = io.read(catalog_path(folder)) catch io.Error { reason: :missing, .. } { return none }
+fn damaged_catalog(folder: io.Folder) -> Damaged { Damaged { what: folder.name_of(catalog_name) } }
+
+fn find_catalog(folder: io.Folder) -> Catalog? {
+  file = folder.read(catalog_name) catch io.Error { reason: :missing, .. } { return none }
   catalogs.decode(file) else fail damaged_catalog(folder)
 }
 
-fn read_catalog(folder: Path) -> Catalog {
+fn read_catalog(folder: io.Folder) -> Catalog {
   claim if succeeds { not result.is_unfinished_copy() }
 
-  catalog = find_catalog(folder) else fail Refused { message: "{folder} isn't a store" }
+  catalog = find_catalog(folder) else fail no_store(folder.name)
   if catalog.is_unfinished_copy() {
     fail Refused {
-      message: "{folder} is an unfinished copy: run its extraction again to resume it",
+      message: "{folder.name} is an unfinished copy: run its extraction again to resume it",
     }
   }
 
   catalog
 }
 
-fn open_at(folder: Path, catalog: Catalog, tuning: Tuning, take lock: io.Lock?) -> Store {
+fn open_trees(folder: io.Folder, catalog: Catalog, tuning: Tuning) -> (Tree, WorkList) {
+  (trees.open(folder, "rows", catalog.rows, tuning), work_lists.open(folder, catalog.work, tuning))
+}
+
+fn assemble(
+  take folder: io.Folder,
+  catalog: Catalog,
+  take rows: Tree,
+  take work: WorkList,
+  take lock: io.Lock?,
+) -> Store {
+  schema = schemas.parse(catalog.schema) catch _ { fail damaged_catalog(folder) }
   Store {
     folder,
-    schema: schemas.parse(catalog.schema) catch _ { fail damaged_catalog(folder) },
-    rows: trees.open(folder, "rows", catalog.rows, tuning),
-    work: work_lists.open(folder, catalog.work, tuning),
+    schema,
+    rows,
+    work,
     extraction: catalog.extraction,
     committed_rows: catalog.rows,
     lock,
   }
 }
 
-pub fn open_to_read(folder: Path) -> Store {
+pub fn open_to_read(path: Path) -> Store {
   claim if succeeds { result.is_finished() }
+
+  folder = io.Folder.open_to_read(path) catch io.Error { reason: :missing, .. } {
+    fail no_store("{path}")
+  }
 
   var catalog = read_catalog(folder)
   loop {
-    return open_at(folder, catalog, Tuning {}, none) catch io.Error(e) {
+    (rows, work) = open_trees(folder, catalog, Tuning {}) catch io.Error(e) {
       // A writer may have committed, and removed runs that the earlier catalog named.
       latest = read_catalog(folder)
       if latest == catalog { fail e }
       catalog = latest
       continue
     }
+
+    return assemble(folder, catalog, rows, work, none)
   }
 }
 
-fn take_lock(folder: Path) -> io.Lock {
-  io.lock("{folder}/", wait: 0s) catch io.Error { reason: :busy, .. } {
-    fail Refused { message: "{folder} is being written by another command" }
+fn take_lock(folder: io.Folder) -> io.Lock {
+  folder.lock(wait: 0s) catch io.Error { reason: :busy, .. } {
+    fail Refused { message: "{folder.name} is being written by another command" }
   }
 }
 
 // The caller has the folder's lock.
-fn save_first_catalog(folder: Path, catalog: Catalog) {
+fn save_first_catalog(folder: io.Folder, catalog: Catalog) {
   // A crash during an earlier try may have left part of a catalog, under a temporary name.
-  if not io.list_names(folder).all(name => file_trees.is_unfinished(name)) {
-    fail Refused { message: "{folder} isn't empty" }
+  if not folder.list_names().all(name => file_trees.is_unfinished(name)) {
+    fail Refused { message: "{folder.name} isn't empty" }
   }
 
-  io.save(catalog_path(folder), catalog.encode())
+  folder.save(catalog_name, catalog.encode())
 }
 
 // Makes an empty store, in a folder that's missing or empty.
-pub fn create(folder: Path, schema: Schema) {
-  io.make_folders(folder)
+pub fn create(path: Path, schema: Schema) {
+  folder = io.Folder.open_or_create(path)
   _lock = take_lock(folder)
   save_first_catalog(folder, Catalog { schema: schema.source })
 }
 
 // Removes the runs that were merged away, or written and never committed.
-fn remove_unused_runs(folder: Path, catalog: Catalog) {
+fn remove_unused_runs(folder: io.Folder, catalog: Catalog) {
   trees.remove_unused_runs(folder, "rows", catalog.rows)
   work_lists.remove_unused_runs(folder, catalog.work)
 }
 
-fn open_locked(folder: Path, catalog: Catalog, tuning: Tuning, take lock: io.Lock) -> Store {
+fn open_locked(
+  take folder: io.Folder,
+  catalog: Catalog,
+  tuning: Tuning,
+  take lock: io.Lock,
+) -> Store {
   // The last writer may have been killed before its catalog was durable. If we removed runs now, a
   // power cut could bring back a catalog that names them.
-  io.sync(folder)
+  folder.sync()
   remove_unused_runs(folder, catalog)
-  open_at(folder, catalog, tuning, lock)
+  (rows, work) = open_trees(folder, catalog, tuning)
+  assemble(folder, catalog, rows, work, lock)
 }
 
-pub fn open_to_write(folder: Path, tuning: Tuning) -> Store {
+pub fn open_to_write(path: Path, tuning: Tuning) -> Store {
   claim if succeeds { result.is_finished() }
+
+  folder = io.Folder.open_to_edit(path) catch io.Error { reason: :missing, .. } {
+    fail no_store("{path}")
+  }
 
   _ = read_catalog(folder)  // This gives the better message if there's no store to lock.
   lock = take_lock(folder)
-  open_locked(folder, read_catalog(folder), tuning, lock)
+  catalog = read_catalog(folder)
+  open_locked(folder, catalog, tuning, lock)
 }
 
 spec fn Store.carries_on_from(self, found: Catalog?) -> Bool {
@@ -127,7 +159,7 @@ spec fn Store.carries_on_from(self, found: Catalog?) -> Bool {
 
 // Begins a copy in a folder that's missing or empty, or opens the one that was begun there from the
 // same source and plan.
-pub fn open_copy(folder: Path, source: Store, plan: Str, tuning: Tuning) -> Store {
+pub fn open_copy(path: Path, source: Store, plan: Str, tuning: Tuning) -> Store {
   // The copy has the source's schema, and was begun from these same runs with this same plan.
   claim if succeeds {
     result.schema.source == source.schema.source
@@ -137,10 +169,12 @@ pub fn open_copy(folder: Path, source: Store, plan: Str, tuning: Tuning) -> Stor
 
   // It's either at its beginning, or just where its catalog says.
   claim if succeeds {
-    any find_catalog(read) returned found { read == folder and result.carries_on_from(found) }
+    any find_catalog(read) returned found {
+      identical(read, result.folder) and result.carries_on_from(found)
+    }
   }
 
-  io.make_folders(folder)
+  folder = io.Folder.open_or_create(path)
   lock = take_lock(folder)
   origin = Origin { source: source.committed_rows, plan }
   catalog = find_catalog(folder) else {
@@ -149,13 +183,15 @@ pub fn open_copy(folder: Path, source: Store, plan: Str, tuning: Tuning) -> Stor
     return open_locked(folder, first, tuning, lock)
   }
 
-  earlier = catalog.extraction else fail Refused { message: "{folder} already holds a store" }
+  earlier = catalog.extraction else fail Refused { message: "{folder.name} already holds a store" }
   if earlier.origin.source != origin.source or catalog.schema != source.schema.source {
-    fail Refused { message: "{folder} was begun from another source, or the source has changed" }
+    fail Refused {
+      message: "{folder.name} was begun from another source, or the source has changed",
+    }
   }
 
   if earlier.origin.plan != plan {
-    fail Refused { message: "{folder} was begun with another plan" }
+    fail Refused { message: "{folder.name} was begun with another plan" }
   }
 
   open_locked(folder, catalog, tuning, lock)
@@ -166,15 +202,15 @@ pub fn Store.commit(edit self) {
   require @lock is not none
 
   // The catalog is saved after the runs that it names, and before any old one is removed.
-  claim before io.save(_, _, _) {
-    Tree.save returned _ and WorkList.save returned _ and io.sync returned _
+  claim before io.Folder.save(_, _, _, _, _) {
+    Tree.save returned _ and WorkList.save returned _ and io.Folder.sync returned _
   }
 
-  claim before remove_unused_runs(_, _) { io.save returned _ }
-  claim if succeeds { io.save returned _ }
+  claim before remove_unused_runs(_, _) { io.Folder.save returned _ }
+  claim if succeeds { io.Folder.save returned _ }
 
   // The catalog records the extraction's progress together with its work list's size.
-  claim before io.save(_, _, _) {
+  claim before io.Folder.save(_, _, _, _, _) {
     last Catalog.encode(catalog) returned _
       and catalog.extraction == old @extraction
       and catalog.work.size == old @work.size
@@ -184,13 +220,13 @@ pub fn Store.commit(edit self) {
 
   catalog = Catalog {
     schema: @schema.source,
-    rows: @rows.save(),
-    work: @work.save(),
+    rows: @rows.save(@folder),
+    work: @work.save(@folder),
     extraction: @extraction,
   }
 
-  io.sync(@folder)
-  io.save(catalog_path(@folder), catalog.encode())
+  @folder.sync()
+  @folder.save(catalog_name, catalog.encode())
   @committed_rows = catalog.rows
 
   // The commit has happened, so this can't fail it. The next writer removes whatever is left.

@@ -3,6 +3,9 @@
 //
 // A tree never changes or removes a run that `save` has returned. So whatever happens later, it can
 // be opened as it was at the last save that its owner recorded.
+//
+// Its owner keeps its folder open, and has to give it that same folder at every call that takes
+// one.
 import io
 import ./cursors { Cursor, DuplicateKey }
 import ./runs { Position, Run }
@@ -15,21 +18,20 @@ const entry_overhead_bytes = 112
 pub data SavedRun { number: Size, layout: runs.Layout }
 pub data Saved { runs: List<SavedRun> = [], next_number: Size = 0 }
 
-fn run_path(folder: Path, tree: Str, number: Int) -> Path { "{folder}/{tree}-{number}.run" }
+fn run_name(tree: Str, number: Int) -> Text { "{tree}-{number}.run" }
 
 // Removes the tree's runs that were merged away before this save, or written after it.
-pub fn remove_unused_runs(folder: Path, tree: Str, saved: Saved) {
-  for name in io.list_names(folder) {
+pub fn remove_unused_runs(folder: io.Folder, tree: Str, saved: Saved) {
+  for name in folder.list_names() {
     digits = name.strip_prefix("{tree}-")?.strip_suffix(".run") else continue
     number = digits.parse_digits(10) else continue
     if not saved.runs.any(run => run.number == number) {
-      io.remove(run_path(folder, tree, number), durable: false)
+      folder.remove(run_name(tree, number), durable: false)
     }
   }
 }
 
 pub type Tree {
-  folder: Path,
   name: Text,
   tuning: Tuning,
   runs: List<Run> = [],         // The oldest and largest is first.
@@ -41,17 +43,16 @@ pub type Tree {
   buffered_bytes: Size = 0,
 }
 
-pub fn open(folder: Path, name: Str, saved: Saved, tuning: Tuning) -> Tree {
+pub fn open(folder: io.Folder, name: Str, saved: Saved, tuning: Tuning) -> Tree {
   next_number = saved.next_number
-  var tree = Tree { folder, name, tuning, next_number, first_unsaved: next_number }
+  var tree = Tree { name, tuning, next_number, first_unsaved: next_number }
   for run in saved.runs {
-    tree.push_run(run.number, Run { file: io.open(tree.path(run.number)), layout: run.layout })
+    file = folder.open(run_name(name, run.number))
+    tree.push_run(run.number, Run { file, layout: run.layout })
   }
 
   tree
 }
-
-fn Tree.path(self, number: Size) -> Path { run_path(@folder, @name, number) }
 
 fn Tree.push_run(edit self, number: Size, take run: Run) {
   @runs.push(run)
@@ -72,11 +73,11 @@ pub fn Tree.get(edit self, key: [u8]) -> List<u8>? {
 
 // The key has to be new. If it isn't, this call or a later one fails with DuplicateKey, at the
 // latest when a cursor comes to it.
-pub fn Tree.insert(edit self, key: [u8], take value: List<u8>) {
+pub fn Tree.insert(edit self, folder: io.Folder, key: [u8], take value: List<u8>) {
   if @buffer.has(key) { fail DuplicateKey { key } }
   @buffered_bytes += key.size + value.size + entry_overhead_bytes
   @buffer[key] = value
-  if @buffered_bytes >= @tuning.buffer_bytes { @flush() }
+  if @buffered_bytes >= @tuning.buffer_bytes { @flush(folder) }
 }
 
 // The buffer has to have been flushed.
@@ -98,8 +99,9 @@ pub fn Tree.unsaved_cursor(self) -> Cursor {
   Cursor(@runs[@saved_run_count()..])
 }
 
-fn Tree.start_run(self) -> runs.Writer {
-  runs.Writer(io.create_new(@path(@next_number), replacing: none), @tuning.block_bytes)
+fn Tree.start_run(self, folder: io.Folder) -> runs.Writer {
+  file = folder.create_new(run_name(@name, @next_number), replacing: none)
+  runs.Writer(file, @tuning.block_bytes)
 }
 
 fn Tree.finish_run(edit self, take writer: runs.Writer) {
@@ -107,16 +109,18 @@ fn Tree.finish_run(edit self, take writer: runs.Writer) {
   @next_number += 1
 }
 
-pub fn Tree.flush(edit self) {
+pub fn Tree.flush(edit self, folder: io.Folder) {
   if @buffer.is_empty() { return }
-  var entries = List<([u8], [u8])>(), writer = @start_run()
+  var entries = List<([u8], [u8])>(), writer = @start_run(folder)
   for key, value in @buffer { entries.push((key, value)) }
   entries.sort_by(entry => entry.0)
   for (key, value) in entries { writer.add(key, value) }
   @finish_run(writer)
   @buffer.clear()
   @buffered_bytes = 0
-  @merge_small_runs(@saved_run_count())  // This keeps the new entries apart until they're saved.
+
+  // This keeps the new entries apart until they're saved.
+  @merge_small_runs(folder, @saved_run_count())
 }
 
 // Returns the first run that's no larger than all the later ones together. Merging from there
@@ -133,9 +137,9 @@ fn first_to_merge(sizes: [Size]) -> Size? {
 }
 
 // Leaves the first `kept` runs as they are.
-fn Tree.merge_small_runs(edit self, kept: Size) {
+fn Tree.merge_small_runs(edit self, folder: io.Folder, kept: Size) {
   first = kept + (first_to_merge(@runs[kept..].map(run => run.layout.file_size())) else return)
-  var writer = @start_run(), merged = Cursor(@runs[first..])
+  var writer = @start_run(folder), merged = Cursor(@runs[first..])
   merged.seek([])
   while merged.has_entry() {
     writer.add(merged.key(), merged.value())
@@ -147,19 +151,24 @@ fn Tree.merge_small_runs(edit self, kept: Size) {
   replaced = @numbers.split_off(first)
   @finish_run(writer)
   for number in replaced {
-    if number >= @first_unsaved { io.remove(@path(number), durable: false) }
+    if number >= @first_unsaved { folder.remove(run_name(@name, number), durable: false) }
   }
 }
 
 // Forgets every entry. The files stay until `remove_unused_runs`.
 pub fn Tree.clear(edit self) {
-  self = open(@folder, @name, Saved { next_number: @next_number }, @tuning)
+  self = Tree {
+    name: @name,
+    tuning: @tuning,
+    next_number: @next_number,
+    first_unsaved: @next_number,
+  }
 }
 
 // Makes the entries durable, and returns what `open` needs. The caller syncs the folder.
-pub fn Tree.save(edit self) -> Saved {
-  @flush()
-  @merge_small_runs(0)
+pub fn Tree.save(edit self, folder: io.Folder) -> Saved {
+  @flush(folder)
+  @merge_small_runs(folder, 0)
   var saved = Saved { next_number: @next_number }
   for at, run in @runs {
     if @numbers[at] >= @first_unsaved { run.file.sync() }

@@ -9,16 +9,17 @@ const tiny = Tuning { buffer_bytes: 3 * entry_overhead_bytes, block_bytes: 10 }
 type Step = insert(u8, u8) | get(u8) | read_range(u8, u8) | save | reopen
 
 test "a tree agrees with a map" (steps: List<Step>) {
-  var tree = open(".", "t", Saved {}, tiny), model = Map<u8, u8>()
+  folder = io.Folder.open_to_edit(".")
+  var tree = open(folder, "t", Saved {}, tiny), model = Map<u8, u8>()
   for step in steps {
     match step {
       :insert(key, value) => if not model.has(key) {
-        tree.insert([key], [value])
+        tree.insert(folder, [key], [value])
         model[key] = value
       }
       :get(key) => expect tree.get([key]).map(value => value[0]) == model.get(key)
       :read_range(low, high) => {
-        tree.flush()
+        tree.flush(folder)
         range = Range { low: [low], high: [high] }
         var cursor = tree.cursor(), found = List<(u8, u8)>()
         cursor.for_each(range, (key, value) => found.push((key[0], value[0])))
@@ -26,8 +27,8 @@ test "a tree agrees with a map" (steps: List<Step>) {
           == model.map((key, value) => (key, value)).filter(pair => low <= pair.0 < high).sorted()
         expect cursor.count(range) == found.size
       }
-      :save => _ = tree.save()
-      :reopen => tree = open(".", "t", tree.save(), tiny)
+      :save => _ = tree.save(folder)
+      :reopen => tree = open(folder, "t", tree.save(folder), tiny)
     }
   }
 
@@ -35,21 +36,23 @@ test "a tree agrees with a map" (steps: List<Step>) {
 }
 
 test "many flushes leave few files, and a saved tree is still there after later merges" {
-  var tree = open(".", "t", Saved {}, tiny)
-  for key in 0..10 { tree.insert([u8(key)], []) }
-  saved = tree.save()
-  for key in 10..250 { tree.insert([u8(key)], []) }
+  folder = io.Folder.open_to_edit(".")
+  var tree = open(folder, "t", Saved {}, tiny)
+  for key in 0..10 { tree.insert(folder, [u8(key)], []) }
+  saved = tree.save(folder)
+  for key in 10..250 { tree.insert(folder, [u8(key)], []) }
   expect Fs.files.size <= saved.runs.size + 7
 
-  earlier = open(".", "t", saved, tiny)
+  earlier = open(folder, "t", saved, tiny)
   var cursor = earlier.cursor()
   expect cursor.count(Range { low: [], high: [255] }) == 10
 }
 
 fn insert_and_read(keys: [Int]) {
-  var tree = open(".", "t", Saved {}, tiny)
-  for key in keys { tree.insert([u8(key)], []) }
-  tree.flush()
+  folder = io.Folder.open_to_edit(".")
+  var tree = open(folder, "t", Saved {}, tiny)
+  for key in keys { tree.insert(folder, [u8(key)], []) }
+  tree.flush(folder)
   var cursor = tree.cursor()
   cursor.for_each(Range { low: [], high: [255] }, (_, _) => {})
 }

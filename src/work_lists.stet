@@ -1,6 +1,7 @@
 // The rows that an extraction has included, kept on disk in two trees. `reasons` says whether a row
 // is included and why, and `queue` lists the rows in the order that they were found.
 import bytes { Bytes }
+import io
 import ./problems { Damaged }
 import ./rows { Id }
 import ./trees { Tree, Tuning }
@@ -21,7 +22,7 @@ pub data Saved {
 
 pub type WorkList { pub readonly size: Size, reasons: Tree, queue: Tree }
 
-pub fn open(folder: Path, saved: Saved, tuning: Tuning) -> WorkList {
+pub fn open(folder: io.Folder, saved: Saved, tuning: Tuning) -> WorkList {
   WorkList {
     size: saved.size,
     reasons: trees.open(folder, "reasons", saved.reasons, tuning),
@@ -29,11 +30,11 @@ pub fn open(folder: Path, saved: Saved, tuning: Tuning) -> WorkList {
   }
 }
 
-pub fn WorkList.save(edit self) -> Saved {
-  Saved { size: @size, reasons: @reasons.save(), queue: @queue.save() }
+pub fn WorkList.save(edit self, folder: io.Folder) -> Saved {
+  Saved { size: @size, reasons: @reasons.save(folder), queue: @queue.save(folder) }
 }
 
-pub fn remove_unused_runs(folder: Path, saved: Saved) {
+pub fn remove_unused_runs(folder: io.Folder, saved: Saved) {
   trees.remove_unused_runs(folder, "reasons", saved.reasons)
   trees.remove_unused_runs(folder, "queue", saved.queue)
 }
@@ -48,9 +49,9 @@ fn WorkList.id_at(edit self, at: Size) -> Id {
   @queue.get(u64(at).be_bytes()) else fail unreadable()
 }
 
-fn WorkList.push(edit self, each: Found) {
-  @reasons.insert(each.id, bytes.encode(each.reason))
-  @queue.insert(u64(@size).be_bytes(), each.id)
+fn WorkList.push(edit self, folder: io.Folder, each: Found) {
+  @reasons.insert(folder, each.id, bytes.encode(each.reason))
+  @queue.insert(folder, u64(@size).be_bytes(), each.id)
   @size += 1
 }
 
@@ -71,7 +72,7 @@ pub spec fn place(list: [Found], id: [u8]) -> Int {
 pub spec fn holds(list: [Found]) -> Bool {
   (every WorkList.has(work, id) returned is_listed { is_listed == (place(list, id) < work.size) })
     and (every WorkList.id_at(_, at) returned id { at < list.size and list[at].id == id })
-    and (every WorkList.push(work, each) returned _ { list.get(work.size - 1) == each })
+    and (every WorkList.push(work, _, each) returned _ { list.get(work.size - 1) == each })
 }
 
 // True if the list went from one size to the other by gaining those of `found` that it lacked.
@@ -82,7 +83,7 @@ pub spec fn adds(list: [Found], before: Size, after: Size, found: [Found]) -> Bo
 }
 
 // Adds the rows that aren't on the list yet. A row keeps the first reason that it's given.
-pub fn WorkList.add(edit self, take found: List<Found>) {
+pub fn WorkList.add(edit self, folder: io.Folder, take found: List<Found>) {
   // Each of these rows is then listed. Nothing else is added, and no row is added a second time.
   claim @size >= old @size
   claim every list: List<Found> {
@@ -96,7 +97,7 @@ pub fn WorkList.add(edit self, take found: List<Found>) {
       if holds(list) and old @size <= list.size { adds(list, old @size, @size, found[..done]) }
     }
 
-    if not @has(each.id) { @push(each) }
+    if not @has(each.id) { @push(folder, each) }
   }
 }
 

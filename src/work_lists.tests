@@ -7,14 +7,15 @@ type Step = add(List<Small>) | reopen
 
 test "each row is listed once, with its first reason, and stays in its place" (steps: List<Step>) {
   tuning = Tuning { buffer_bytes: 400, block_bytes: 30 }
-  var work = open(".", Saved {}, tuning), model = Map<Id, Reason>()
+  folder = io.Folder.open_to_edit(".")
+  var work = open(folder, Saved {}, tuning), model = Map<Id, Reason>()
   for number, step in steps {
     match step {
       :add(keys) => {
-        work.add(keys.map(key => Found { id: [key], reason: :start(number) }))
+        work.add(folder, keys.map(key => Found { id: [key], reason: :start(number) }))
         for key in keys.sorted() { _ = model.get_or_insert([key], :start(number)) }
       }
-      :reopen => work = open(".", work.save(), tuning)
+      :reopen => work = open(folder, work.save(folder), tuning)
     }
 
     expect work.batch(0, 100) == model.keys()
@@ -22,20 +23,22 @@ test "each row is listed once, with its first reason, and stays in its place" (s
 
   expect work.batch(work.size / 2, 2) == model.keys()[work.size / 2..].first_items(2)
   work.drop_queue()
-  work = open(".", work.save(), tuning)
+  work = open(folder, work.save(folder), tuning)
   for key in 0..12 { expect work.reason([u8(key)]) == model.get([u8(key)]) }
 }
 
 fn list_of(count: Size) -> WorkList {
-  var work = open(".", Saved {}, Tuning {})
-  work.add(List.filled_by(count, key => Found { id: [u8(key)], reason: :start(0) }))
+  folder = io.Folder.open_to_edit(".")
+  var work = open(folder, Saved {}, Tuning {})
+  work.add(folder, List.filled_by(count, key => Found { id: [u8(key)], reason: :start(0) }))
   work
 }
 
 test "a list has to have a reason for each of its rows, and no others" {
   (count, size) = (each(0..4), each(0..4))
+  folder = io.Folder.open_to_edit(".")
   var written = list_of(count)
-  var work = open(".", Saved { ..written.save(), size }, Tuning {})
+  var work = open(folder, Saved { ..written.save(folder), size }, Tuning {})
   if size == count {
     expect work.check_reasons() succeeds
   } else {
@@ -46,10 +49,11 @@ test "a list has to have a reason for each of its rows, and no others" {
 }
 
 test "a reason that can't be read is damage" {
+  folder = io.Folder.open_to_edit(".")
   var work = list_of(2)
-  work.reasons.insert([9], [0xff])
+  work.reasons.insert(folder, [9], [0xff])
   work.size += 1
-  _ = work.save()
+  _ = work.save(folder)
   expect work.check_reasons() fails Damaged { .. }
   expect work.reason([9]) fails Damaged { .. }
 }
@@ -59,17 +63,18 @@ fn list_after(steps: [Step]) -> List<Found> {
   tested claim if succeeds { holds(result) }
 
   tuning = Tuning { buffer_bytes: 400, block_bytes: 30 }
-  var work = open(".", Saved {}, tuning), list = List<Found>()
+  folder = io.Folder.open_to_edit(".")
+  var work = open(folder, Saved {}, tuning), list = List<Found>()
   for number, step in steps {
     match step {
       :add(keys) => {
         found = keys.sorted().map(key => Found { id: [key], reason: :start(number) })
-        work.add(found)
+        work.add(folder, found)
         for each in found {
           if list.all(listed => listed.id != each.id) { list.push(each) }
         }
       }
-      :reopen => work = open(".", work.save(), tuning)
+      :reopen => work = open(folder, work.save(folder), tuning)
     }
 
     _ = work.batch(0, work.size)
