@@ -556,3 +556,20 @@ test "a command keeps to one store, whenever another is moved into its place" wi
     expect operation > 1
   })
 }
+
+// Returns how many writes, syncs and other changes a command makes to the disk.
+fn disk_changes(command: Str) -> Int {
+  before = main_host().edit_disk(disk => disk.changes_tried)
+  _ = output_of(command)
+  main_host().edit_disk(disk => disk.changes_tried) - before
+}
+
+test "a plan with a start for each id writes no more often than one with a range" with scenarios {
+  with_shop(() => {
+    write_file("range.plan", "start orders where id < 100")
+    write_file("list.plan", List.filled_by(100, id => "start orders where id = {id}\n").join(""))
+    expect disk_changes("extract listed --from shop --plan list.plan")
+      == disk_changes("extract ranged --from shop --plan range.plan")
+    expect dumps_of("listed").map(output_of) == dumps_of("ranged").map(output_of)
+  })
+}
