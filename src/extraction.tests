@@ -158,3 +158,27 @@ test "a copy with a dangling reference is never finished, whether or not its ind
 
   expect stores.open_to_read("copy") fails Refused { .. }
 }
+
+type CheckpointRows = Int where 1 <= it <= 200
+
+// The most that an extraction can have to look at: a whole table for each start, and then each row
+// of the copy as a child, as a parent of children, and to copy it.
+fn most_rows_handled(world: World) -> Int {
+  world.starts.sum(((table, _)) => world.tables[table].size)
+    + 3 * world.expected_copy().sum(table_rows => table_rows.size)
+}
+
+test "whatever the batch size, each checkpoint but the last waits for its rows" (
+  seed: u64,
+  batch_size: Count,
+  checkpoint_rows: CheckpointRows,
+) {
+  world = model.random_world(seed)
+  source = make_source(world)
+  saves_before = Disk.publish.calls.size
+  _ = extract(source, plan_of(world, source), "copy", tiny, Pace { batch_size, checkpoint_rows })
+
+  // Each save of a catalog is one `publish`. One begins the copy, and one finishes it.
+  saves = Disk.publish.calls.size - saves_before
+  expect 2 <= saves <= 2 + most_rows_handled(world) / checkpoint_rows
+}
