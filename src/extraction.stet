@@ -41,19 +41,19 @@ spec fn Job.fits(self, history: History) -> Bool {
   history.request.is_for(@schema) and identical(history.request.plan, @plan) and history.is_real()
 }
 
-// Returns the next stage.
+// Returns the next stage, and how many rows it tested.
 fn Job.find_starts(
   edit self,
   edit work: WorkList,
   folder: io.Folder,
   number: Size,
   begun: Search?,
-) -> Stage {
+) -> (Stage, Size) {
   spec size = old work.size
-  claim if succeeds { result is :starting(_, _) | :adding_children(_) }
+  claim if succeeds { result.0 is :starting(_, _) | :adding_children(_) }
   claim every history: History {
     if succeeds and @fits(history) and history.is_right_at(:starting(number, begun), size) {
-      history.is_right_at(result, work.size)
+      history.is_right_at(result.0, work.size)
     }
   }
 
@@ -71,13 +71,15 @@ fn Job.find_starts(
     histories.search_goes_on(history, number, begun, batch.rest, size, work.size)
   }
 
-  if not batch.rest.is_finished() {
+  next: Stage = if not batch.rest.is_finished() {
     :starting(number, batch.rest)
   } else if number + 1 < @plan.starts.size {
     :starting(number + 1, none)
   } else {
     :adding_children(0)
   }
+
+  (next, batch.tested_count)
 }
 
 spec fn are_grouped(ids: [Id], groups: Map<Size, List<Id>>) -> Bool {
@@ -348,8 +350,9 @@ fn Job.step(edit self, edit target: Store, edit done: Progress) -> Int {
 
   match done.stage {
     :starting(number, search) => {
-      done.stage = @find_starts(edit target.work, target.folder, number, search)
-      @batch_size
+      (next, tested_count) = @find_starts(edit target.work, target.folder, number, search)
+      done.stage = next
+      max(tested_count, 1)  // A search that has no rows to test is work too.
     }
     :adding_children(next) => {
       batch = target.work.batch(next, @batch_size)

@@ -182,3 +182,12 @@ test "whatever the batch size, each checkpoint but the last waits for its rows" 
   saves = Disk.publish.calls.size - saves_before
   expect 2 <= saves <= 2 + most_rows_handled(world) / checkpoint_rows
 }
+
+test "rows that a start tests count toward a checkpoint, even if none matches" (seed: u64) {
+  world = model.random_world(seed)
+  source = make_source(world)
+  plan = plans.parse("start c where tag < 0", source.schema)
+  saves_before = Disk.publish.calls.size
+  _ = extract(source, plan, "copy", tiny, Pace { batch_size: 2, checkpoint_rows: 4 })
+  expect Disk.publish.calls.size - saves_before == 2 + world.tables[2].size / 4
+}

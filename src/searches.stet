@@ -79,24 +79,24 @@ pub fn Search.text(self, edit cursor: Cursor, table: Table) -> Text {
 
 pub fn Search.is_finished(self) -> Bool { @remaining.is_empty() }
 
-// Tests up to `batch_size` more rows, and returns those that match.
+// Tests up to `batch_size` more rows, and returns those that match and how many it tested.
 fn Search.advance(
   edit self,
   edit cursor: Cursor,
   table: Table,
   tests: [Condition],
   batch_size: Size,
-) -> List<Id> {
-  var matches = List<Id>(), candidates = List<Id>()
+) -> (List<Id>, Size) {
+  var matches = List<Id>(), candidates = List<Id>(), tested_count: Size = 0
   cursor.seek(@remaining.low)
-  for _ in 0..batch_size {
-    if not cursor.is_below(@remaining.high) { break }
+  while tested_count < batch_size and cursor.is_below(@remaining.high) {
     if @index is not none {
       candidates.push(rows.id_of_entry(table, cursor.key()))
     } else if conditions.all_hold(tests, rows.decode(table, cursor.value())) {
       matches.push(cursor.key())
     }
 
+    tested_count += 1
     cursor.next()
   }
 
@@ -108,11 +108,11 @@ fn Search.advance(
     if conditions.all_hold(tests, row) { matches.push(id) }
   }
 
-  matches
+  (matches, tested_count)
 }
 
-// The rows that matched in one batch, and what's left of the search.
-pub data Batch { matches: List<Id>, rest: Search }
+// The rows that matched in one batch, how many were tested, and what's left of the search.
+pub data Batch { matches: List<Id>, tested_count: Size, rest: Search }
 
 // Begins the search for a start's rows, or goes on with it.
 pub fn next_batch(
@@ -124,6 +124,6 @@ pub fn next_batch(
 ) -> Batch {
   table = schema.tables[start.table]
   var search = begun else choose(edit cursor, table, start.conditions)
-  matches = search.advance(edit cursor, table, start.conditions, batch_size)
-  Batch { matches, rest: search }
+  (matches, tested_count) = search.advance(edit cursor, table, start.conditions, batch_size)
+  Batch { matches, tested_count, rest: search }
 }

@@ -60,7 +60,7 @@ test "every way of searching finds just the matching rows" (draws: Draws, extra:
     var search = Search { index: Size.of(at - 1), remaining: range_of(index, tests) }
     var cursor = tree.cursor(), found = List<Id>()
     while not search.is_finished() {
-      found.append(search.advance(edit cursor, table, tests, 1 + 5 * extra))
+      found.append(search.advance(edit cursor, table, tests, 1 + 5 * extra).0)
     }
 
     expect found.sorted() == matching.map(row => rows.id_of(table, row))

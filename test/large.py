@@ -129,6 +129,11 @@ assert run("explain", "circle", "customers", str(circle[-1])).count("\n") == len
 run(*write_plan("whole", "", ORDERS))
 expect_copy("whole", everything)
 
+# A list of ids takes a start for each.
+listed = range(0, CUSTOMERS, 2)
+run(*write_plan("listed", "\nstart customers ".join(f"where id = {key}" for key in listed), 0))
+expect_copy("listed", expected_keys(listed, 0))
+
 command = write_plan("killed", "where country = 'c7'", 3) + ["--checkpoint", "1000"]
 exit_codes = [kill_after_a_commit(command) for _ in range(12)]
 assert -9 in exit_codes and set(exit_codes) <= {-9, 0}, exit_codes
