@@ -203,7 +203,15 @@ pub fn Store.commit(edit self) {
 
   // The catalog is saved after the runs that it names, and before any old one is removed.
   claim before io.Folder.save(_, _, _, _, _) {
-    Tree.save returned _ and WorkList.save returned _ and io.Folder.sync returned _
+    last Catalog.encode(catalog) returned _
+      and Tree.save returned catalog.rows
+      and WorkList.save returned catalog.work
+  }
+
+  // All three trees are saved, and then the folder is synced, which makes their runs' names
+  // durable.
+  claim before io.Folder.save(_, _, _, _, _) {
+    Tree.save.calls.size == 3 and after Tree.save(_, _) returned _ { io.Folder.sync returned _ }
   }
 
   claim before remove_unused_runs(_, _) { io.Folder.save returned _ }

@@ -31,6 +31,10 @@ pub fn open(folder: io.Folder, saved: Saved, tuning: Tuning) -> WorkList {
 }
 
 pub fn WorkList.save(edit self, folder: io.Folder) -> Saved {
+  claim if succeeds {
+    Tree.save returned result.reasons and Tree.save returned result.queue
+  }
+
   Saved { size: @size, reasons: @reasons.save(folder), queue: @queue.save(folder) }
 }
 
