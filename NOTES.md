@@ -6,6 +6,15 @@
 - **Which children does a limit keep?** Those with the lowest keys, so that the answer doesn't
   depend on the order of the work. The limit is on what that relationship brings in. A parent can
   end up with more children, if other rows require them or the plan chooses them another way.
+- **Should a checkpoint be able to come in the middle of one parent's children?** Today it comes
+  only between batches. A parent with 2 million children is one batch even with `--checkpoint 1000`,
+  and a kill during it repeats all of that work. The rows are the same. The alternative is to save a
+  position among the children, which changes the catalog and the proofs.
+- **Should a plan be able to list values, as in `email in (…)`?** Today that takes a `start` for
+  each, and each is searched by itself. That's quick on a key or an index. On any other column it's
+  a scan each: 300 of them on 300,000 rows take 6 s, where one scan could serve them all.
+- **Should a schema or a plan be allowed a byte-order mark?** A CSV file is, but these are refused,
+  with an error at 1:1 that doesn't name the mark. Some Windows editors add one.
 
 ## Rules that must always hold
 1. Every reference in my copy points to a row in my copy, even when tables refer in circles.
