@@ -573,3 +573,36 @@ test "a plan with a start for each id writes no more often than one with a range
     expect dumps_of("listed").map(output_of) == dumps_of("ranged").map(output_of)
   })
 }
+
+const byte_order_mark = "\u{feff}"
+
+fn add_mark(path: Str) {
+  write_file(path, byte_order_mark + (read_file(path) else panic("that file is there")))
+}
+
+test "a schema and a plan may begin with a byte-order mark" with scenarios {
+  with_shop(() => {
+    expect run_command("{extract_ana} --stop-after 2").exit_code == 3
+    add_mark("shop.schema")
+    add_mark("ana.plan")
+    expect output_of("create marked shop.schema") == ""
+    expect output_of("schema marked") == output_of("schema shop")
+
+    // The copy was begun with no mark in either.
+    _ = output_of(load_shop.replace("shop", "marked"))
+    expect output_of("extract small --from marked --plan ana.plan").starts_with("copied 12 rows\n")
+  })
+}
+
+test "a byte-order mark takes no column, and in quotes it's an ordinary character" with scenarios {
+  with_shop(() => {
+    write_file("plan", "{byte_order_mark}start order")
+    expect run_command("preview shop plan") == refusal("plan:1:7: there's no table named order")
+
+    write_file("products.csv", "code,title\n{byte_order_mark}tea,Marked\n")
+    _ = output_of("load shop products.csv")
+    write_file("ana.plan", "{byte_order_mark}start products where code = '{byte_order_mark}tea'")
+    _ = output_of(extract_ana)
+    expect output_of("dump small products") == read_file("products.csv")
+  })
+}
