@@ -606,3 +606,46 @@ test "a byte-order mark takes no column, and in quotes it's an ordinary characte
     expect output_of("dump small products") == read_file("products.csv")
   })
 }
+
+// Each of the files that the commands below read, of all three kinds.
+const inputs: List<Text> = ["shop.schema", "ana.plan", "customers.csv", "products.csv"]
+
+// Runs each command that reads a file of the user's, and those that print what was read from one.
+fn outcomes_from_scratch() -> List<CommandResult> {
+  for folder in ["shop", "small"] { main_host().run_function(() => io.remove_tree("./{folder}")) }
+
+  commands: List<Text> = [
+    "create shop shop.schema",
+    "schema shop",
+    load_shop,
+    "preview shop ana.plan",
+    extract_ana,
+    "explain small products cup",
+  ]
+  (commands + dumps_of("small")).map(command => run_command(command))
+}
+
+type Unmarked = Text where not it.starts_with(byte_order_mark)
+
+// Most edits near the start of a file make a mistake on its first line, where a mark could shift
+// the column.
+data Edit { has_comments: Bool, at: u8, removed: u8, inserted: Unmarked }
+
+fn Edit.apply(self, source: Str) -> Text {
+  kept = source.lines().filter(line => @has_comments or not line.starts_with("#")).join("\n")
+  kept.first_bytes(@at) + @inserted + kept.last_bytes(max(kept.size - @at - @removed, 0))
+}
+
+test "any file, sound or not, acts the same with a byte-order mark" (choice: u8, change: Edit?)
+    with scenarios {
+  path = inputs[choice % inputs.size]
+  with_example(() => {
+    if change is some(made) {
+      write_file(path, made.apply(read_file(path) else panic("the example has that file")))
+    }
+
+    unmarked = outcomes_from_scratch()
+    add_mark(path)
+    expect outcomes_from_scratch() == unmarked
+  })
+}
