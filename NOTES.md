@@ -13,8 +13,6 @@
 - **Should a plan be able to list values, as in `email in (…)`?** Today that takes a `start` for
   each, and each is searched by itself. That's quick on a key or an index. On any other column it's
   a scan each: 300 of them on 300,000 rows take 6 s, where one scan could serve them all.
-- **Should a schema or a plan be allowed a byte-order mark?** A CSV file is, but these are refused,
-  with an error at 1:1 that doesn't name the mark. Some Windows editors add one.
 
 ## Rules that must always hold
 1. Every reference in my copy points to a row in my copy, even when tables refer in circles.
@@ -30,6 +28,9 @@
 ## Other rules
 - A reference of several columns refers to nothing if any of them is null.
 - No comparison accepts a null, not even `!=`. Texts are compared by their UTF-8 bytes.
+- A schema or a plan that begins with a byte-order mark, or several, acts just as it does without.
+  That covers positions in messages, what `schema` prints, and resuming. In a quoted text, the mark
+  is an ordinary character. A CSV file may begin with one too.
 - A plan may list a relationship only once. `limit 0` brings in no children.
 - A new store or copy needs a folder that's missing or empty. Nothing is ever overwritten.
 - An extraction resumes only with the same plan, apart from comments and spacing, and an unchanged

@@ -76,10 +76,17 @@ Memory is cli.Cli { buffer as "--buffer KIB" }
 
 fn tuning(buffer: Kibibytes) -> trees.Tuning { trees.Tuning { buffer_bytes: buffer * 1024 } }
 
+// Some editors save a byte-order mark at the front of a file. It's no part of what's written there.
+fn without_mark(contents: Str) -> Str {
+  var text = contents
+  while text.strip_prefix("\u{feff}") is some(rest) { text = rest }
+  text
+}
+
 // Reads and parses a file, and says where in it any mistake is.
 fn parse_file<T: Owned>(file: cli.File, parse: fn(Str) -> T fails scan.ParseError) -> T {
   text = io.read_text(file.path())
-  parse(text) catch e {
+  parse(without_mark(text)) catch e {
     fail Refused { message: "{file.text()}:{e.line}:{e.column}: {e.message}" }
   }
 }

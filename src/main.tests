@@ -584,7 +584,7 @@ test "a schema and a plan may begin with a byte-order mark" with scenarios {
   with_shop(() => {
     expect run_command("{extract_ana} --stop-after 2").exit_code == 3
     add_mark("shop.schema")
-    add_mark("ana.plan")
+    for _ in 0..each(1, 2) { add_mark("ana.plan") }
     expect output_of("create marked shop.schema") == ""
     expect output_of("schema marked") == output_of("schema shop")
 
@@ -599,7 +599,7 @@ test "a byte-order mark takes no column, and in quotes it's an ordinary characte
     write_file("plan", "{byte_order_mark}start order")
     expect run_command("preview shop plan") == refusal("plan:1:7: there's no table named order")
 
-    write_file("products.csv", "code,title\n{byte_order_mark}tea,Marked\n")
+    write_file("products.csv", "code,title\n\"{byte_order_mark}tea\",Marked\n")
     _ = output_of("load shop products.csv")
     write_file("ana.plan", "{byte_order_mark}start products where code = '{byte_order_mark}tea'")
     _ = output_of(extract_ana)
