@@ -1,18 +1,7 @@
 # Notes
 
 ## Open questions
-- **Which references are "required"?** Taken to be every reference that has a value, even in a
-  column that may be null. The other reading would blank such columns, and so change rows.
-- **Which children does a limit keep?** Those with the lowest keys, so that the answer doesn't
-  depend on the order of the work. The limit is on what that relationship brings in. A parent can
-  end up with more children, if other rows require them or the plan chooses them another way.
-- **Should a checkpoint be able to come in the middle of one parent's children?** Today it comes
-  only between batches. A parent with 2 million children is one batch even with `--checkpoint 1000`,
-  and a kill during it repeats all of that work. The rows are the same. The alternative is to save a
-  position among the children, which changes the catalog and the proofs.
-- **Should a plan be able to list values, as in `email in (…)`?** Today that takes a `start` for
-  each, and each is searched by itself. That's quick on a key or an index. On any other column it's
-  a scan each: 300 of them on 300,000 rows take 6 s, where one scan could serve them all.
+None.
 
 ## Rules that must always hold
 1. Every reference in my copy points to a row in my copy, even when tables refer in circles.
@@ -24,18 +13,32 @@
 5. Every row of my copy has a true explanation, which leads back to one of my starting conditions.
 6. My data is never lost or quietly wrong: an extraction doesn't change its source, a load happens
    completely or not at all, and a damaged file is reported.
+7. A list gives me the same rows as one start for each of its values would.
+8. An extraction never resumes with a plan that asks for other rows, however long its lists are.
 
 ## Other rules
+- Every reference that has a value is required, even in a column that may be null.
 - A reference of several columns refers to nothing if any of them is null.
 - No comparison accepts a null, not even `!=`. Texts are compared by their UTF-8 bytes.
 - A schema or a plan that begins with a byte-order mark, or several, acts just as it does without.
   That covers positions in messages, what `schema` prints, and resuming. In a quoted text, the mark
   is an ordinary character. A CSV file may begin with one too.
 - A plan may list a relationship only once. `limit 0` brings in no children.
+- A limit keeps the children with the lowest keys. It's on what that relationship brings in, so a
+  parent can end up with more, if other rows require them or the plan chooses them another way.
+- `in` accepts a value that equals any in its list, and never a null. A value that no row has is no
+  error. An empty list, a `null` or a value of the wrong kind is refused with its position.
+- `preview` and `explain` print a list's values in rising order, each once. Of more than five, they
+  print the lowest five and the count of all, as in `in (2, 4, 6, 7, 8, ... 7 values)`.
+- In a large table, a short list on the first column of a key or an index reads only the rows that
+  it names, however far apart they lie. With no index to help, a start reads its table once.
+  `preview` says truly how the rows will be read.
+- A checkpoint comes only between batches, even if one parent has millions of children.
 - A new store or copy needs a folder that's missing or empty. Nothing is ever overwritten.
-- An extraction resumes only with the same plan, apart from comments and spacing, and an unchanged
-  source. Otherwise it's refused, and you remove the folder to start over. Running a finished one
-  again prints its summary and changes no rows.
+- An extraction resumes only with an unchanged source and the same plan, apart from comments,
+  spacing, and the order and repeats in a list. A value that's added, dropped or changed makes
+  another plan, even if no row has it. Otherwise it's refused, and you remove the folder to start
+  over. Running a finished one again prints its summary and changes no rows.
 - A row may have several reasons to be in a copy. `explain` gives the first that was found, which
   can depend on `--batch`. A chosen row is never explained as a required one.
 - A finished copy is an ordinary store, with the source's whole schema. It can be loaded into and
