@@ -1,4 +1,5 @@
 // A condition tests one column of a row.
+import ./value_lists { ValueList }
 import ./values { Value }
 
 // Where one symbol begins with another, the longer is first, since they're tried in this order.
@@ -11,7 +12,7 @@ pub table Comparison | symbol: Str {
   above              | ">"
 }
 
-pub type Test = is_null | is_not_null | compare(Comparison, Value)
+pub type Test = is_null | is_not_null | compare(Comparison, Value) | one_of(ValueList)
 
 pub data Condition { column: Size, test: Test }
 
@@ -31,7 +32,9 @@ pub fn Test.accepts(self, value: Value) -> Bool {
   claim if value is :null { result == (self is :is_null) }
 
   // Any other value is one that's not null.
-  claim if value is not :null and self is not :compare(_, _) { result == (self is :is_not_null) }
+  claim if value is not :null and self is :is_null | :is_not_null {
+    result == (self is :is_not_null)
+  }
 
   match self {
     :is_null => value is :null
@@ -39,7 +42,14 @@ pub fn Test.accepts(self, value: Value) -> Bool {
     :compare(comparison, :int(bound)) => value is :int(number) and comparison.holds(number, bound)
     :compare(comparison, :text(bound)) => value is :text(text) and comparison.holds(text, bound)
     :compare(_, :null) => false
+    :one_of(list) => value is not :null and list.has(value)
   }
+}
+
+// A list accepts just what `=` would accept for one of the values that were written in it.
+pub proof fn list_acts_as_equals(written: [Value], value: Value) {
+  claim Test.one_of(ValueList(written)).accepts(value)
+    == any listed in written { Test.compare(:equal, listed).accepts(value) }
 }
 
 pub fn Test.text(self) -> Text {
@@ -47,6 +57,7 @@ pub fn Test.text(self) -> Text {
     :is_null => "is null"
     :is_not_null => "is not null"
     :compare(comparison, bound) => "{comparison.symbol} {bound.literal()}"
+    :one_of(list) => "in {list.text()}"
   }
 }
 

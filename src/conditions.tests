@@ -15,3 +15,11 @@ test "a value of either kind is not null, even if it's zero or empty" {
   expect Test.is_null.accepts(value) == (value is :null)
   expect Test.is_not_null.accepts(value) == (value is not :null)
 }
+
+test "a list accepts its own values, and never a null" {
+  ints: List<Value> = [:null, :int(-1), :int(0), :int(1)]
+  texts: List<Value> = [:null, :text("B"), :text("a"), :text("ab")]
+  samples = each(ints, texts)
+  test = Test.one_of(ValueList([samples[3], samples[1]]))
+  expect samples.map(value => test.accepts(value)) == [false, true, false, true]
+}

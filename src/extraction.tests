@@ -164,7 +164,7 @@ type CheckpointRows = Int where 1 <= it <= 200
 // The most that an extraction can have to look at: a whole table for each start, and then each row
 // of the copy as a child, as a parent of children, and to copy it.
 fn most_rows_handled(world: World) -> Int {
-  world.starts.sum(((table, _)) => world.tables[table].size)
+  world.starts.sum(start => world.tables[start.table].size)
     + 3 * world.expected_copy().sum(table_rows => table_rows.size)
 }
 

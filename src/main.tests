@@ -649,3 +649,47 @@ test "any file, sound or not, acts the same with a byte-order mark" (choice: u8,
     expect outcomes_from_scratch() == unmarked
   })
 }
+
+test "a list gives the same rows as a start for each of its values" with scenarios {
+  (column, listed) = each(
+    ("id", "5, 1, 99, 1"),
+    ("country", "'US', 'PT'"),
+    ("referrer", "3, 1, 4"),
+    ("name", "'Ana', 'Nobody'"),
+  )
+  with_shop(() => {
+    rule = "children of customers in orders (customer) limit 1"
+    starts = listed.split(',').map(value => "start customers where {column} = {value}\n")
+    write_file("each.plan", starts.join("") + rule)
+    write_file("list.plan", "start customers where {column} in ({listed}) {rule}")
+    _ = output_of("extract each --from shop --plan each.plan")
+    _ = output_of("extract listed --from shop --plan list.plan")
+    expect keys_in("listed", "customers") != ""
+    expect dumps_of("listed").map(output_of) == dumps_of("each").map(output_of)
+  })
+}
+
+fn write_order_list(ids: [Int]) {
+  write_file("ana.plan", "start orders where id in ({ids.map(id => "{id}").join(", ")})")
+}
+
+test "a copy resumes with a list in another order, but not with other values" with scenarios {
+  with_shop(() => {
+    ids = List.filled_by(40, n => 2 * n)
+    write_order_list(ids)
+    expect run_command("{extract_ana} --batch 1 --stop-after 2").exit_code == 3
+
+    for at, id in ids {
+      others = ids[..at] + ids[at + 1..]
+      for changed in [copy others, others + [id + 1], ids + [id + 1]] {
+        write_order_list(changed)
+        expect run_command(extract_ana) == refusal("small was begun with another plan")
+      }
+    }
+
+    write_order_list(ids.reversed() + ids[..3])
+    _ = output_of(extract_ana)
+    _ = output_of("extract whole --from shop --plan ana.plan")
+    expect dumps_of("small").map(output_of) == dumps_of("whole").map(output_of)
+  })
+}

@@ -34,13 +34,36 @@ pub fn Link.joins(self, child: Row, parent: Row) -> Bool {
   child[@first..@first + @width] == parent[..@width]
 }
 
-// Each table's rows are in order of key. A start is a table and the tag that it asks for.
-pub data World { tables: List<List<Row>>, starts: List<(Size, Int)>, limits: Map<Link, Size?> }
+// Asks for the rows that have any of these values, in their first column or else as their tag.
+pub data Wish { table: Size, is_by_key: Bool, values: List<Value> }
+
+// Each table's rows are in order of key.
+pub data World { tables: List<List<Row>>, starts: List<Wish>, limits: Map<Link, Size?> }
 
 const tag_count = 9
 
 fn or_null(edit rng: random.Rng, value: Value) -> Value {
   if rng.below(2) == 0 { :null } else { value }
+}
+
+// Half of these have one value. The rest have a few, in any order, and perhaps with repeats.
+fn random_wish(edit rng: random.Rng) -> Wish {
+  table = rng.below(3)
+  is_by_key = rng.below(3) == 0
+  count = if rng.below(2) == 0 { 1 } else { 2 + rng.below(3) }
+  wanted: List<Value> = List.filled_by(count, _ => {
+    n = rng.below(tag_count)
+    if not is_by_key { :int(n) } else if table == 0 { :int(n - 4) } else { :text("x".repeat(n)) }
+  })
+
+  Wish { table, is_by_key, values: wanted }
+}
+
+fn Wish.source(self) -> Text {
+  column = if not @is_by_key { "tag" } else if @table == 2 { "b_id" } else { "id" }
+  listed = @values.map(value => value.literal()).join(", ")
+  test = if @values.size == 1 { "= {listed}" } else { "in ({listed})" }
+  "start {table_names[@table]} where {column} {test}\n"
 }
 
 pub fn random_world(seed: u64) -> World {
@@ -64,7 +87,7 @@ pub fn random_world(seed: u64) -> World {
     }
   }
 
-  for _ in 0..1 + rng.below(2) { world.starts.push((rng.below(3), rng.below(tag_count))) }
+  for _ in 0..1 + rng.below(2) { world.starts.push(random_wish(edit rng)) }
   for link in Link.all {
     if rng.below(2) == 0 { world.limits[link] = Size.of(rng.below(4) - 1) }
   }
@@ -74,7 +97,7 @@ pub fn random_world(seed: u64) -> World {
 
 pub fn World.plan_source(self) -> Text {
   var text = ""
-  for (table, tag) in @starts { text.add("start {table_names[table]} where tag = {tag}\n") }
+  for start in @starts { text.add(start.source()) }
   for link, limit in @limits {
     text.add("children of {link.words}")
     text.add(if limit is some(count) { " limit {count}\n" } else { "\n" })
@@ -86,11 +109,11 @@ pub fn World.plan_source(self) -> Text {
 // A table's position and a row's.
 pub type Place = (Size, Size)
 
-pub fn World.starting_rows(self, start: (Size, Int)) -> List<Place> {
-  (table, tag) = start
+pub fn World.starting_rows(self, start: Wish) -> List<Place> {
   var places = List<Place>()
-  for at, row in @tables[table] {
-    if row.last() == Value.int(tag) { places.push((table, at)) }
+  for at, row in @tables[start.table] {
+    value = row[if start.is_by_key { 0 } else { row.size - 1 }]
+    if start.values.has(value) { places.push((start.table, at)) }
   }
 
   places

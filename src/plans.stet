@@ -3,7 +3,8 @@ import scan { Scanner }
 import ./conditions { Comparison, Condition, Test }
 import ./schemas { Column, Schema, Table }
 import ./syntax
-import ./values { Value }
+import ./value_lists { ValueList }
+import ./values { Kind, Value }
 
 // Chooses the table's rows that meet all the conditions.
 pub data Start { table: Size, conditions: List<Condition> }
@@ -53,6 +54,25 @@ fn parse_text(edit input: Scanner) -> Text {
   }
 }
 
+fn parse_value(edit input: Scanner, kind: Kind) -> Value {
+  match kind {
+    :int => :int(parse_int(edit input))
+    :text => :text(parse_text(edit input))
+  }
+}
+
+fn parse_list(edit input: Scanner, kind: Kind) -> ValueList {
+  var written = List<Value>()
+  input.expect_token("(")
+  loop {
+    written.push(parse_value(edit input, kind))
+    if not input.eat_token(",") { break }
+  }
+
+  input.expect_token(")")
+  ValueList(written)
+}
+
 fn parse_test(edit input: Scanner, column: Column) -> Test {
   if syntax.eat_keyword(edit input, "is") {
     is_negated = syntax.eat_keyword(edit input, "not")
@@ -60,14 +80,11 @@ fn parse_test(edit input: Scanner, column: Column) -> Test {
     return if is_negated { :is_not_null } else { :is_null }
   }
 
+  if syntax.eat_keyword(edit input, "in") { return :one_of(parse_list(edit input, column.kind)) }
+
   for comparison in Comparison.all {
     if not input.eat_token(comparison.symbol) { continue }
-    bound: Value = match column.kind {
-      :int => :int(parse_int(edit input))
-      :text => :text(parse_text(edit input))
-    }
-
-    return :compare(comparison, bound)
+    return :compare(comparison, parse_value(edit input, column.kind))
   }
 
   fail syntax.expected(edit input, "a comparison or `is`")

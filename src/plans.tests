@@ -28,6 +28,33 @@ test "the standard form reads back" (comparison: Comparison, id: Int, name: Text
   expect parse(plan.text(shop()), shop()) == plan
 }
 
+test "a list's standard form has each value once, in rising order" {
+  source = """
+    start customers where id in(10,9 , -1,  # Nine is here twice.
+      9) and name in ('a', 'O''Neil, #1)', '', 'a') and id in (7)
+    """
+  expect parse(source, shop()).text(shop())
+    == "start customers where id in (-1, 9, 10) and name in ('', 'O''Neil, #1)', 'a') and id in (7)"
+}
+
+type ListSize = Int where 1 <= it <= 300
+
+// So two plans whose lists have different values never have the same text.
+test "the standard form keeps every value of a list" (
+  ids: List<Int>,
+  names: List<Text>,
+  extra: ListSize,
+) {
+  all_ids = (ids + List.filled_by(extra, n => n)).map(id => Value.int(id))
+  all_names = (names + List.filled_by(extra, n => "{n}")).map(name => Value.text(name))
+  tests = [
+    Condition { column: 0, test: :one_of(ValueList(all_ids)) },
+    Condition { column: 1, test: :one_of(ValueList(all_names)) },
+  ]
+  plan = Plan { starts: [Start { table: 0, conditions: tests }], children: [] }
+  expect parse(plan.text(shop()), shop()) == plan
+}
+
 fn mistake(source: Str) -> Text {
   schema = shop()
   _ = parse(source, schema) catch e { return "{e.column}: {e.message}" }
@@ -35,16 +62,24 @@ fn mistake(source: Str) -> Text {
 }
 
 test mistake {
-  ""                               => "1: a plan needs a `start`"
-  "begin orders"                   => "1: expected `start` or `children`"
-  "start order"                    => "7: there's no table named order"
-  "start orders where name = 1"    => "20: orders has no column name"
-  "start orders where id"          => "22: expected a comparison or `is`"
-  "start orders where id is 1"     => "26: expected `null`"
-  "start orders where id = '1'"    => "25: expected an int"
+  ""                                         => "1: a plan needs a `start`"
+  "begin orders"                             => "1: expected `start` or `children`"
+  "start order"                              => "7: there's no table named order"
+  "start orders where name = 1"              => "20: orders has no column name"
+  "start orders where id"                    => "22: expected a comparison or `is`"
+  "start orders where id is 1"               => "26: expected `null`"
+  "start orders where id = '1'"              => "25: expected an int"
   "start orders where id = 9223372036854775808" => "25: expected an int"
-  "start orders where placed = 1"  => "29: expected a text in single quotes"
-  "start orders where placed = 'a" => "29: this quote isn't closed"
+  "start orders where placed = 1"            => "29: expected a text in single quotes"
+  "start orders where placed = 'a"           => "29: this quote isn't closed"
+  "start orders where id in 1"               => "26: expected `(`"
+  "start orders where id in ()"              => "27: expected an int"
+  "start orders where id in (1,)"            => "29: expected an int"
+  "start orders where id in (1 2)"           => "29: expected `)`"
+  "start orders where id in (1, null)"       => "30: expected an int"
+  "start orders where id in (1, '2')"        => "30: expected an int"
+  "start orders where placed in ('a', null)" => "36: expected a text in single quotes"
+  "start orders where placed in ('a', 1)"    => "36: expected a text in single quotes"
   "children of orders in customers (referrer)" => "34: the schema has no such reference"
   "children of orders in lines (order_id) limit -1" => "46: expected a number of children"
   "children of orders in lines (order_id) ".repeat(2) => "69: this relationship is listed twice"

@@ -3,6 +3,7 @@ import system { FakeDisk }
 import ./conditions { Comparison }
 import ./plans
 import ./trees { Tree }
+import ./value_lists { ValueList }
 
 with Fs, Disk, FileInfo, FileControl = FakeDisk.new()
 
@@ -36,17 +37,26 @@ type Draw =
   | is_not_null(Small)
   | compare(Small, Comparison, Small)
   | fix(Small, Small)
+  | one_of(Small, Small, List<Small>)
 
 type Draws = List<Draw> where it.size <= 4
+
+fn sample_value(column: Small, n: Small) -> Value {
+  if column % 2 == 0 { :int(n - 1) } else { :text("a".repeat(n)) }
+}
 
 fn Draw.condition(self) -> Condition {
   match self {
     :is_null(column) => Condition { column, test: :is_null }
     :is_not_null(column) => Condition { column, test: :is_not_null }
     :fix(column, n) => Draw.compare(column, :equal, n).condition()
-    :compare(column, comparison, n) => {
-      bound: Value = if column % 2 == 0 { :int(n - 1) } else { :text("a".repeat(n)) }
-      Condition { column, test: :compare(comparison, bound) }
+    :compare(column, comparison, n) => Condition {
+      column,
+      test: :compare(comparison, sample_value(column, n)),
+    }
+    :one_of(column, first, others) => {
+      listed = (others + [first]).map(n => sample_value(column, n))
+      Condition { column, test: :one_of(ValueList(listed)) }
     }
   }
 }
