@@ -1,5 +1,5 @@
 // A condition tests one column of a row.
-import ./value_lists { ValueList }
+import ./value_lists { Detail, ValueList }
 import ./values { Value }
 
 // Where one symbol begins with another, the longer is first, since they're tried in this order.
@@ -52,12 +52,12 @@ pub proof fn list_acts_as_equals(written: [Value], value: Value) {
     == any listed in written { Test.compare(:equal, listed).accepts(value) }
 }
 
-pub fn Test.text(self) -> Text {
+pub fn Test.text(self, detail: Detail) -> Text {
   match self {
     :is_null => "is null"
     :is_not_null => "is not null"
     :compare(comparison, bound) => "{comparison.symbol} {bound.literal()}"
-    :one_of(list) => "in {list.text()}"
+    :one_of(list) => "in {list.text(detail)}"
   }
 }
 

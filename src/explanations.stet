@@ -42,7 +42,7 @@ fn describe(schema: Schema, plan: Plan, reason: Reason) -> Text {
   match reason {
     :start(number) => {
       start = plan.starts.get(number) else fail broken_chain()
-      "matches: {start.text(schema)}"
+      "matches: {start.text(schema, :brief)}"
     }
     :child(number, parent) => {
       rule = plan.children.get(number) else fail broken_chain()

@@ -693,3 +693,49 @@ test "a copy resumes with a list in another order, but not with other values" wi
     expect dumps_of("small").map(output_of) == dumps_of("whole").map(output_of)
   })
 }
+
+const referrers_schema = `table customers { id: int country: text? referrer: int? key (id) reference (referrer) to customers }`
+
+const referrers_csv =
+  "id,country,referrer\n1,US,\n2,PT,1\n3,PT,\n4,US,3\n5,SE,\n6,,5\n7,SE,\n8,US,\n9,SE,2\n10,PT,\n"
+
+test "a long list is shown in brief, and still resumes only with all of its values" with scenarios {
+  with_example(() => {
+    write_file("shop.schema", byte_order_mark + referrers_schema)
+    write_file("customers.csv", referrers_csv)
+    _ = output_of("create shop shop.schema")
+    expect output_of("load shop customers.csv") == "loaded 10 rows\n"
+
+    write_file(
+      "plan",
+      """
+        {byte_order_mark}start customers where id in (9, 2, 7, 2, # two is here twice
+          4, 99, 6, 8) and country in ('SE', 'PT')
+        """,
+    )
+    command = "extract small --from shop --plan plan"
+    summary = "copied 4 rows\nbatches of keys: 1 by lookups, 1 by scans\n"
+    expect output_of(command) == summary
+    expect output_of("dump small customers")
+      == "id,country,referrer\n1,US,\n2,PT,1\n7,SE,\n9,SE,2\n"
+
+    shown = "start customers where id in (2, 4, 6, 7, 8, ... 7 values) and country in ('PT', 'SE')"
+    expect output_of("preview shop plan").starts_with("{shown}: ")
+    expect output_of("explain small customers 1").lines() == [
+      "customers (1) is required by customers (2), which refers to it in (referrer)",
+      "customers (2) matches: {shown}",
+    ]
+
+    write_file("plan", "start customers where id in (2,4,6,7,8,10,99) and country in ('PT', 'SE')")
+    expect run_command(command) == refusal("small was begun with another plan")
+
+    write_file(
+      "plan",
+      "start customers where id in (2,4,6,7,8,9,99) and country in ('PT','SE','PT')",
+    )
+    expect output_of(command) == summary
+
+    write_file("plan", "start customers where id in ()\n")
+    expect run_command("preview shop plan") == refusal("plan:1:30: expected an int")
+  })
+}

@@ -3,7 +3,7 @@ import scan { Scanner }
 import ./conditions { Comparison, Condition, Test }
 import ./schemas { Column, Schema, Table }
 import ./syntax
-import ./value_lists { ValueList }
+import ./value_lists { Detail, ValueList }
 import ./values { Kind, Value }
 
 // Chooses the table's rows that meet all the conditions.
@@ -14,10 +14,10 @@ pub data Children { reference: Size, limit: Size? }
 
 pub data Plan { starts: List<Start>, children: List<Children> }
 
-pub fn Start.text(self, schema: Schema) -> Text {
+pub fn Start.text(self, schema: Schema, detail: Detail) -> Text {
   table = schema.tables[@table]
   if @conditions.is_empty() { return "start {table.name}" }
-  tests = @conditions.map(each => "{table.columns[each.column].name} {each.test.text()}")
+  tests = @conditions.map(each => "{table.columns[each.column].name} {each.test.text(detail)}")
   "start {table.name} where {tests.join(" and ")}"
 }
 
@@ -29,9 +29,11 @@ pub fn Children.text(self, schema: Schema) -> Text {
   if @limit is some(limit) { "{text} limit {limit}" } else { text }
 }
 
-// Returns the plan in a standard form, without its comments and spacing.
+// Returns the plan in a standard form, without its comments and spacing. A copy resumes only if
+// this is the same, so it has every value of each list.
 pub fn Plan.text(self, schema: Schema) -> Text {
-  (@starts.map(start => start.text(schema)) + @children.map(rule => rule.text(schema))).join("\n")
+  starts = @starts.map(start => start.text(schema, :full))
+  (starts + @children.map(rule => rule.text(schema))).join("\n")
 }
 
 const number_bytes = ascii_set("-0123456789")

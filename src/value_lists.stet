@@ -14,4 +14,14 @@ pub fn ValueList.new(written: [Value]) -> ValueList {
 
 pub fn ValueList.has(self, value: Value) -> Bool { @members.has(value) }
 
-pub fn ValueList.text(self) -> Text { "({@rising.map(value => value.literal()).join(", ")})" }
+// A `brief` text is only for people to read, since different lists may have the same one.
+pub type Detail = full | brief
+
+const brief_count = 5
+
+pub fn ValueList.text(self, detail: Detail) -> Text {
+  shown = if detail is :brief { @rising.first_items(brief_count) } else { @rising[..] }
+  listed = shown.map(value => value.literal()).join(", ")
+  if shown.size == @rising.size { return "({listed})" }
+  "({listed}, ... {@rising.size.with_noun("value", "values")})"
+}
