@@ -130,7 +130,8 @@ fn preview(store: Store, plan_file: cli.File) {
   for start in read_plan(plan_file, store).starts {
     table = store.schema.tables[start.table]
     search = searches.choose(edit cursor, table, start.conditions)
-    Console.print("{start.text(store.schema, :brief)}: {search.text(edit cursor, table)}")
+    method = search.text(edit cursor, table, start.conditions)
+    Console.print("{start.text(store.schema, :brief)}: {method}")
   }
 }
 

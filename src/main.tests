@@ -720,7 +720,7 @@ test "a long list is shown in brief, and still resumes only with all of its valu
       == "id,country,referrer\n1,US,\n2,PT,1\n7,SE,\n9,SE,2\n"
 
     shown = "start customers where id in (2, 4, 6, 7, 8, ... 7 values) and country in ('PT', 'SE')"
-    expect output_of("preview shop plan").starts_with("{shown}: ")
+    expect output_of("preview shop plan") == "{shown}: scan 6 of 10 rows\n"
     expect output_of("explain small customers 1").lines() == [
       "customers (1) is required by customers (2), which refers to it in (referrer)",
       "customers (2) matches: {shown}",

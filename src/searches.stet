@@ -1,11 +1,12 @@
 // Finds the rows that meet some conditions, through an index or by scanning the table. Either way
-// it reads only the range of keys that the conditions allow, and tests each row that it finds.
+// it reads only the ranges of keys that the conditions allow, and tests each row that it finds.
 import ./batches
 import ./conditions { Condition, Test }
 import ./cursors { Cursor, Range }
 import ./plans { Start }
 import ./rows { Id }
 import ./schemas { Index, Schema, Table }
+import ./value_lists { ValueList }
 import ./values { Row, Value }
 
 // A search that's under way. `index` is a position in the table's indexes, or none for a scan.
@@ -39,45 +40,123 @@ fn range_of_test(index: Index, leading: [Value], test: Test) -> Range {
   }
 }
 
-// Returns a range of the index that has every row that meets the conditions. Each column narrows
-// it, up to the first that isn't fixed to one value.
-fn range_of(index: Index, conditions: [Condition]) -> Range {
-  var range = rows.whole(index), leading = Row()
-  for column in index.columns {
-    tests = conditions.filter(each => each.column == column).map(each => copy each.test)
-    for test in tests {
-      range = range.intersection(range_of_test(index, leading, test))
-    }
-
-    leading.push(tests.filter_map(only_value).first() else break)
+fn shortest_list(conditions: [Condition], column: Size) -> read ValueList? {
+  var shortest: read ValueList? = none
+  for each in conditions {
+    :one_of(list) = each.test else continue
+    if each.column != column { continue }
+    if shortest is some(other) and other.rising.size <= list.rising.size { continue }
+    shortest = list
   }
 
-  range
+  shortest
+}
+
+// Returns the lowest listed value that can follow `leading` in a key that isn't below `low`.
+fn first_listed(index: Index, leading: [Value], list: ValueList, low: [u8]) -> Value? {
+  var end = rows.prefix(index, leading)
+  leading_size = end.size
+  passed = list.rising.partition_point(value => {
+    end.truncate(leading_size)
+    value.encode_to(edit end)
+    end.push(values.above_all)
+    end[..] <= low
+  })
+
+  list.rising.get(passed)
+}
+
+// Keys that a search reads without a gap, and the key that it skips to after them.
+data Stretch { keys: Range, next: List<u8> }
+
+fn Stretch.gap_until(next: [u8]) -> Stretch {
+  Stretch { keys: Range { low: next, high: next }, next }
+}
+
+// Of the remaining keys below the result's `next`, only its `keys` can meet the conditions. Each
+// column narrows those, up to the first that isn't fixed to one value. A list fixes its column to
+// each value in turn, so without lists there's only one stretch.
+fn first_stretch(index: Index, conditions: [Condition], remaining: Range) -> Stretch {
+  var keys = copy remaining, next = copy remaining.high, leading = Row()
+  for column in index.columns {
+    var fixed: Value? = none
+    for each in conditions {
+      if each.column != column { continue }
+      keys = keys.intersection(range_of_test(index, leading, each.test))
+      if fixed is none { fixed = only_value(each.test) }
+    }
+
+    if keys.is_empty() { break }
+    list = shortest_list(conditions, column) else {
+      leading.push(fixed else break)
+      continue
+    }
+
+    value = first_listed(index, leading, list, keys.low) else return Stretch.gap_until(next)
+    is_wanted = conditions.all(each => each.column != column or each.test.accepts(value))
+    leading.push(value)
+    with_value = rows.starting_with(rows.prefix(index, leading))
+    (keys, next) = (keys.intersection(with_value), with_value.high)
+    if not is_wanted { return Stretch.gap_until(next) }
+  }
+
+  Stretch { keys, next }
+}
+
+fn Search.new(table: Table, index: Size?) -> Search {
+  Search { index, remaining: rows.whole(searched_index(table, index)) }
+}
+
+fn searched_index(table: Table, position: Size?) -> read Index {
+  from table
+
+  if position is some(at) { table.indexes[at] } else { table.key }
+}
+
+fn Search.stretch(self, table: Table, conditions: [Condition]) -> Stretch {
+  first_stretch(searched_index(table, @index), conditions, @remaining)
+}
+
+pub fn Search.is_finished(self) -> Bool { @remaining.is_empty() }
+
+// Goes on from the first entry that isn't below this key. That passes over any listed values that
+// no row has, so even with lists on several columns, there are at most two stretches for an entry.
+fn Search.skip_to(edit self, edit cursor: Cursor, take key: List<u8>) {
+  @remaining.low = key
+  if @is_finished() { return }
+  cursor.seek(@remaining.low)
+  @remaining.low = if cursor.is_below(@remaining.high) { cursor.key() } else { @remaining.high }
+}
+
+// Returns how many rows the rest of the search would test.
+fn Search.count(self, edit cursor: Cursor, table: Table, conditions: [Condition]) -> Int {
+  var rest = copy self, count = 0
+  while not rest.is_finished() {
+    stretch = rest.stretch(table, conditions)
+    count += cursor.count(stretch.keys)
+    rest.skip_to(edit cursor, stretch.next)
+  }
+
+  count
 }
 
 // Chooses the cheapest search. An index costs a lookup for each of its entries in range.
 pub fn choose(edit cursor: Cursor, table: Table, conditions: [Condition]) -> Search {
-  var best = Search { index: none, remaining: range_of(table.key, conditions) }
-  var best_cost = cursor.count(best.remaining)
-  for at, index in table.indexes {
-    range = range_of(index, conditions)
-    cost = cursor.count(range) * batches.lookup_cost
-    if cost < best_cost {
-      (best, best_cost) = (Search { index: at, remaining: range }, cost)
-    }
+  var best: Size? = none, best_cost = Search(table, none).count(edit cursor, table, conditions)
+  for at in 0..table.indexes.size {
+    cost = Search(table, at).count(edit cursor, table, conditions) * batches.lookup_cost
+    if cost < best_cost { (best, best_cost) = (at, cost) }
   }
 
-  best
+  Search(table, best)
 }
 
-pub fn Search.text(self, edit cursor: Cursor, table: Table) -> Text {
-  amount =
-    "{cursor.count(@remaining)} of {cursor.count(rows.whole(table.key)).with_noun("row", "rows")}"
+pub fn Search.text(self, edit cursor: Cursor, table: Table, conditions: [Condition]) -> Text {
+  count = @count(edit cursor, table, conditions)
+  amount = "{count} of {cursor.count(rows.whole(table.key)).with_noun("row", "rows")}"
   at = @index else return "scan {amount}"
   "look up {amount} by the index on {table.column_list(table.indexes[at])}"
 }
-
-pub fn Search.is_finished(self) -> Bool { @remaining.is_empty() }
 
 // Tests up to `batch_size` more rows, and returns those that match and how many it tested.
 fn Search.advance(
@@ -88,19 +167,27 @@ fn Search.advance(
   batch_size: Size,
 ) -> (List<Id>, Size) {
   var matches = List<Id>(), candidates = List<Id>(), tested_count: Size = 0
-  cursor.seek(@remaining.low)
-  while tested_count < batch_size and cursor.is_below(@remaining.high) {
-    if @index is not none {
-      candidates.push(rows.id_of_entry(table, cursor.key()))
-    } else if conditions.all_hold(tests, rows.decode(table, cursor.value())) {
-      matches.push(cursor.key())
+  while tested_count < batch_size and not @is_finished() {
+    Stretch { keys, next } = @stretch(table, tests)
+    cursor.seek(keys.low)
+    while tested_count < batch_size and cursor.is_below(keys.high) {
+      if @index is not none {
+        candidates.push(rows.id_of_entry(table, cursor.key()))
+      } else if conditions.all_hold(tests, rows.decode(table, cursor.value())) {
+        matches.push(cursor.key())
+      }
+
+      tested_count += 1
+      cursor.next()
     }
 
-    tested_count += 1
-    cursor.next()
+    if cursor.is_below(keys.high) {
+      @remaining.low = cursor.key()
+    } else {
+      @skip_to(edit cursor, next)
+    }
   }
 
-  @remaining.low = if cursor.is_below(@remaining.high) { cursor.key() } else { @remaining.high }
   candidates.sort()
   method = batches.begin_rows(edit cursor, candidates)
   for id in candidates {

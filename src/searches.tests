@@ -66,13 +66,16 @@ test "every way of searching finds just the matching rows" (draws: Draws, extra:
   tree = tree_of(table)
   tests = draws.map(draw => draw.condition())
   matching = sample_rows().filter(row => conditions.all_hold(tests, row))
-  for at, index in [table.key] + table.indexes {
-    var search = Search { index: Size.of(at - 1), remaining: range_of(index, tests) }
-    var cursor = tree.cursor(), found = List<Id>()
+  for at in 0..=table.indexes.size {
+    var search = Search(table, Size.of(at - 1)), cursor = tree.cursor(), found = List<Id>()
+    var untested = search.count(edit cursor, table, tests)
     while not search.is_finished() {
-      found.append(search.advance(edit cursor, table, tests, 1 + 5 * extra).0)
+      (matches, tested_count) = search.advance(edit cursor, table, tests, 1 + 5 * extra)
+      found.append(matches)
+      untested -= tested_count
     }
 
+    expect untested == 0  // It tested as many rows as `preview` would say.
     expect found.sorted() == matching.map(row => rows.id_of(table, row))
   }
 }
@@ -89,10 +92,52 @@ test "an index is chosen only if it narrows the search enough" {
     ("a >= 2 and a < 4 and c = 0 and d is null", "scan 6 of 48 rows"),
     ("a = 1 and b <= 'a'", "scan 2 of 48 rows"),
     ("a = 1 and a = 2", "scan 0 of 48 rows"),
+    ("a in (14, -1, 99)", "scan 6 of 48 rows"),
+    ("a in (14, -1) and b = 'a'", "scan 2 of 48 rows"),
+    ("a in (14, -1) and b in ('', 'aa')", "scan 4 of 48 rows"),
+    ("a = 3 and b in ('', 'aa')", "scan 2 of 48 rows"),
+    ("a in (0, 3, 6, 9, 14) and a in (0, 1, 9, 14) and a != 9 and a > 0", "scan 3 of 48 rows"),
+    ("b in ('', 'b')", "scan 48 of 48 rows"),
+    ("c in (-1, 1) and d is null", "look up 5 of 48 rows by the index on (c, d)"),
+    ("d in ('A', 'b')", "look up 0 of 48 rows by the index on (d)"),
+    ("d in ('', 'aa')", "scan 48 of 48 rows"),
   ]
   for (written, expected) in cases {
     var cursor = tree.cursor()
     tests = plans.parse("start t where {written}", schema).starts[0].conditions
-    expect choose(edit cursor, table, tests).text(edit cursor, table) == expected
+    expect choose(edit cursor, table, tests).text(edit cursor, table, tests) == expected
   }
+}
+
+type Lists = [(List<Small>, Small); 2]
+
+test "lists on the first columns lead to the rows that they name, and no others" (
+  lists: Lists,
+  column_count: Small,
+) {
+  table = schemas.parse(schema_source).tables[0]
+  tree = tree_of(table)
+  for at, index in [table.key] + table.indexes {
+    var tests = List<Condition>(), cursor = tree.cursor()
+    for depth, column in index.columns.first_items(column_count) {
+      tests.push(Draw.one_of(column, lists[depth].1, lists[depth].0).condition())
+    }
+
+    var search = Search(table, Size.of(at - 1))
+    (matches, tested_count) = search.advance(edit cursor, table, tests, 100)
+    expect search.is_finished() and tested_count == matches.size
+    expect matches.size == sample_rows().count(row => conditions.all_hold(tests, row))
+  }
+}
+
+test "a search that an earlier release saved, with only its own range left, goes on from there" {
+  schema = schemas.parse(schema_source)
+  table = schema.tables[0]
+  tree = tree_of(table)
+  start = plans.parse("start t where a >= 2 and a < 4", schema).starts[0]
+  ids = sample_rows().map(row => rows.id_of(table, row))
+  remaining = Range { low: ids[11], high: rows.prefix(table.key, [:int(4)]) }
+  var cursor = tree.cursor()
+  batch = next_batch(edit cursor, schema, start, Search { index: none, remaining }, 4)
+  expect batch.matches == ids[11..15] and batch.rest.is_finished()
 }
