@@ -48,8 +48,10 @@ pub fn Test.accepts(self, value: Value) -> Bool {
 
 // A list accepts just what `=` would accept for one of the values that were written in it.
 pub proof fn list_acts_as_equals(written: [Value], value: Value) {
-  claim Test.one_of(ValueList(written)).accepts(value)
-    == any listed in written { Test.compare(:equal, listed).accepts(value) }
+  claim if ValueList.new(written) returns list {
+    Test.one_of(list).accepts(value)
+      == any listed in written { Test.compare(:equal, listed).accepts(value) }
+  }
 }
 
 pub fn Test.text(self, detail: Detail) -> Text {
