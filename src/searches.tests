@@ -141,3 +141,23 @@ test "a search that an earlier release saved, with only its own range left, goes
   batch = next_batch(edit cursor, schema, start, Search { index: none, remaining }, 4)
   expect batch.matches == ids[11..15] and batch.rest.is_finished()
 }
+
+test "a short list reads only a few of a large table's blocks, however far apart its rows are" {
+  schema = schemas.parse(schema_source)
+  folder = io.Folder.open_to_edit(".")
+  var tree = trees.open(folder, "t", trees.Saved {}, trees.Tuning { block_bytes: 500 })
+  for n in 0..10_000 {
+    rows.insert(edit tree, folder, schema.tables[0], [:int(n), :text(""), :int(-n), :null])
+  }
+
+  tree.flush(folder)
+  written = each("a in (0, 5000, 9999)", "c in (0, -5000, -9999)")
+  start = plans.parse("start t where {written}", schema).starts[0]
+  var cursor = tree.cursor()
+  reads_before = Disk.read_at.calls.size
+  batch = next_batch(edit cursor, schema, start, none, 100)
+  expect batch.matches.size == 3 and batch.rest.is_finished()
+
+  // The rows fill some 800 blocks, and the index on (c, d) some 500.
+  expect 3 <= Disk.read_at.calls.size - reads_before <= 80
+}

@@ -129,7 +129,7 @@ assert run("explain", "circle", "customers", str(circle[-1])).count("\n") == len
 run(*write_plan("whole", "", ORDERS))
 expect_copy("whole", everything)
 
-# A list of ids takes a start for each.
+# A plan may have very many starts.
 listed = range(0, CUSTOMERS, 2)
 run(*write_plan("listed", "\nstart customers ".join(f"where id = {key}" for key in listed), 0))
 expect_copy("listed", expected_keys(listed, 0))
