@@ -32,7 +32,8 @@ None.
   print the lowest five and the count of all, as in `in (2, 4, 6, 7, 8, ... 7 values)`.
 - In a large table, a short list on the first column of a key or an index reads only the rows that
   it names, however far apart they lie. With no index to help, a start reads its table once.
-  `preview` says truly how the rows will be read.
+  `preview` says truly how the rows will be read. As with `=`, it calls reading by the key a scan of
+  that many rows, and an index isn't used if the list names an eighth of the table or more.
 - A checkpoint comes only between batches, even if one parent has millions of children.
 - A new store or copy needs a folder that's missing or empty. Nothing is ever overwritten.
 - An extraction resumes only with an unchanged source and the same plan, apart from comments,
