@@ -37,9 +37,9 @@ None.
 - A checkpoint comes only between batches, even if one parent has millions of children.
 - A new store or copy needs a folder that's missing or empty. Nothing is ever overwritten.
 - An extraction resumes only with an unchanged source and the same plan, apart from comments,
-  spacing, and the order and repeats in a list. A value that's added, dropped or changed makes
-  another plan, even if no row has it. Otherwise it's refused, and you remove the folder to start
-  over. Running a finished one again prints its summary and changes no rows.
+  spacing, and the order and repeats in a list. Otherwise it's refused, and you remove the folder to
+  start over. A value that's added, dropped or changed makes another plan, even if no row has it.
+  Running a finished extraction again prints its summary and changes no rows.
 - A row may have several reasons to be in a copy. `explain` gives the first that was found, which
   can depend on `--batch`. A chosen row is never explained as a required one.
 - A finished copy is an ordinary store, with the source's whole schema. It can be loaded into and
