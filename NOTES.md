@@ -5,11 +5,14 @@ None.
 
 ## Rules that must always hold
 1. Every reference in my copy points to a row in my copy, even when tables refer in circles.
-2. No row is in my copy twice, and each is exactly as it is in the source.
+2. No row is in my copy twice. A value in my copy differs from the source's only where I cut its
+   reference, and the row that it referred to wasn't copied.
 3. I get the rows that I asked for and the rows that they require, and no others. A row that is
-   there only as a required parent never brings in its other children.
-4. If an extraction is stopped in any way and I run it again, I get the same rows as if it hadn't
-   been. Until then, nobody can mistake the unfinished copy for a finished one.
+   there only as a required parent never brings in its other children. A cut reference requires
+   nothing.
+4. I get the same rows, with the same values cleared, whatever the batch size, and however often and
+   in whatever way the extraction is stopped. Until it ends, nobody can mistake the unfinished copy
+   for a finished one.
 5. Every row of my copy has a true explanation, which leads back to one of my starting conditions.
 6. My data is never lost or quietly wrong: an extraction doesn't change its source, a load happens
    completely or not at all, and a damaged file is reported.
@@ -34,14 +37,30 @@ None.
   it names, however far apart they lie. With no index to help, a start reads its table once.
   `preview` says truly how the rows will be read. As with `=`, it calls reading by the key a scan of
   that many rows, and an index isn't used if the list names an eighth of the table or more.
+- A cut reference keeps its value if the row that it refers to ends up in the copy, for any reason
+  and however late. Otherwise it's cleared. One that already refers to nothing is left alone, and
+  isn't counted. A cleared reference counts once, however many columns it has.
+- Clearing sets to null each of the reference's columns that may be null and belongs to no other
+  reference of its table, even one that's cut too. A cut with no such column, one that's listed
+  twice and one that isn't in the schema are refused, at the position of the cut's first column.
+- Starts and `children` lines go by the source's values, and so do the reasons that `explain` gives.
+  So a row may match a start by a value that's null in the copy.
+- With cuts, an extraction goes through its rows once more. Those batches count for `--stop-after`
+  and `--checkpoint`, but not in the `batches of keys` line.
+- What `extract`, `explain` and `summary` say of cleared references covers all of an extraction's
+  runs, and needs no source. A later load changes none of it, and restores no cleared value, even if
+  it adds the row that was referred to. `summary` doesn't count rows that were loaded later.
 - A checkpoint comes only between batches, even if one parent has millions of children.
 - A new store or copy needs a folder that's missing or empty. Nothing is ever overwritten.
 - An extraction resumes only with an unchanged source and the same plan, apart from comments,
   spacing, and the order and repeats in a list. Otherwise it's refused, and you remove the folder to
   start over. A value that's added, dropped or changed makes another plan, even if no row has it.
-  Running a finished extraction again prints its summary and changes no rows.
+  So does adding or dropping a cut, or changing the order of the cuts, but not moving one past a
+  start or a `children` line. Running a finished extraction again prints the same lines and changes
+  no rows.
 - A row may have several reasons to be in a copy. `explain` gives the first that was found, which
-  can depend on `--batch`. A chosen row is never explained as a required one.
+  can depend on `--batch`, and `summary` counts the row under that one. A chosen row is never
+  explained as a required one.
 - A finished copy is an ordinary store, with the source's whole schema. It can be loaded into and
   extracted from.
 - A CSV header has to name every column of its table, in any order. `dump` prints in order of key.
