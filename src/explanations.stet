@@ -59,17 +59,13 @@ fn describe(schema: Schema, plan: Plan, reason: Reason) -> Text {
 // Prints a line for each step from the row back to a start.
 pub fn explain<E>(edit store: Store, id: [u8], print: fn(Str) fails E) {
   schema = store.schema
-  extraction = store.extraction else fail Refused { message: "{store.folder.name} isn't a copy" }
+  plan = store.plan()
   name = rows.name_of(schema, id)
   if store.rows.get(id) is none {
     fail Refused { message: "{name} isn't in {store.folder.name}" }
   }
 
   if store.work.reason(id) is none { return print("{name} was loaded after the extraction") }
-
-  plan = plans.parse(extraction.origin.plan, schema) catch _ {
-    fail Damaged { what: "the copy's plan can't be read" }
-  }
 
   follow_reasons(edit store.work, id, step => {
     print("{rows.name_of(schema, step.id)} {describe(schema, plan, step.reason)}")

@@ -16,6 +16,7 @@ import ./rows
 import ./schemas
 import ./searches
 import ./stores { Store }
+import ./summaries
 import ./trees
 
 // A store's name may come to mean another folder while a command runs, so no file is ever changed
@@ -42,6 +43,7 @@ type Command =
   | preview(store: cli.File, plan: cli.File)  // show how a plan's starting rows would be found
   | extract(target: cli.File, Extract)  // copy a plan's rows to a new store, or resume doing so
   | explain(store: cli.File, table: Text, key: KeyValues)  // say why a row is in a copy
+  | summary(store: cli.File)  // count a copy's rows by why they're there
   | schema(store: cli.File)  // print a store's schema
 
 type CsvFiles = List<cli.File> where it.size > 0
@@ -159,9 +161,12 @@ fn extract(folder: Path, options: Extract) -> u8 {
   0
 }
 
+// A text in a key or a plan may have any characters.
+fn print_safely(line: Str) { Console.print(printf.replace_control_chars(line)) }
+
 fn explain(take store: Store, table_name: Str, key: [Text]) {
   id = explanations.parse_id(store.table(table_name), key)
-  explanations.explain(edit store, id, line => Console.print(printf.replace_control_chars(line)))
+  explanations.explain(edit store, id, print_safely)
 }
 
 // Returns the exit code.
@@ -175,6 +180,7 @@ fn run(command: Command) -> u8 {
     :preview(store, plan) => preview(stores.open_to_read(store.path()), plan)
     :extract(target, options) => return extract(target.path(), options)
     :explain(store, table, key) => explain(stores.open_to_read(store.path()), table, key)
+    :summary(store) => summaries.summarize(stores.open_to_read(store.path()), print_safely)
     :schema(store) => io.write_stdout(stores.open_to_read(store.path()).schema.source)
   }
 

@@ -739,3 +739,59 @@ test "a long list is shown in brief, and still resumes only with all of its valu
     expect run_command("preview shop plan") == refusal("plan:1:30: expected an int")
   })
 }
+
+test "summary counts a copy's rows by their first reasons, whatever is loaded later"
+    with scenarios {
+  with_shop(() => {
+    expect output_of(extract_ana).starts_with("copied 12 rows\n")
+    summary = output_of("summary small")
+    expect summary.lines() == [
+      "start customers where country = 'PT': 1 row",
+      "children of customers in orders (customer) limit 2: 2 rows",
+      "children of orders in lines (order_id): 3 rows",
+      "required by customers (referrer) to customers: 2 rows",
+      "required by customers (last_order) to orders: 2 rows",
+      "required by lines (product) to products: 2 rows",
+    ]
+    expect disk_changes("summary small") == 0
+
+    write_products("products.csv", "a")
+    _ = output_of("load small products.csv")
+    expect output_of("summary small") == summary
+  })
+}
+
+test "summary writes each line of the plan as explain does, even with no rows" with scenarios {
+  with_shop(() => {
+    write_file(
+      "ana.plan",
+      """
+        children of products in lines (product) limit 0
+        start products where code in ('tea', 'a', 'b', 'c', 'd', 'e', 'jam')
+        start products where code = 'tea'
+        start products where code != 'a\nb'
+        """,
+    )
+    _ = output_of(extract_ana)
+    explained = output_of("explain small products cup")
+    expect output_of("summary small").lines() == [
+      "start products where code in ('a', 'b', 'c', 'd', 'e', ... 7 values): 2 rows",
+      "start products where code = 'tea': 0 rows",
+      "{explained.trim().trim_prefix("products ('cup') matches: ")}: 2 rows",
+      "children of products in lines (product) limit 0: 0 rows",
+    ]
+  })
+}
+
+test "summary refuses all but a finished, sound copy" with scenarios {
+  with_shop(() => {
+    expect run_command("summary shop") == refusal("shop isn't a copy")
+    expect run_command("summary small") == refusal("small isn't a store")
+    expect run_command("{extract_ana} --stop-after 2").exit_code == 3
+    expect run_command("summary small") == refusal(small_is_unfinished)
+
+    _ = output_of(extract_ana.replace("small", "whole"))
+    write_file("whole/reasons-0.run", "")
+    expect run_command("summary whole") == refusal("the store is damaged: whole/reasons-0.run")
+  })
+}

@@ -33,6 +33,12 @@ pub fn Table.column_list(self, index: Index) -> Text {
   "({index.columns.map(at => copy @columns[at].name).join(", ")})"
 }
 
+// Returns a text such as `orders (customer) to customers`.
+pub fn Reference.text(self, schema: Schema) -> Text {
+  child = schema.tables[@child]
+  "{child.name} {child.column_list(@index)} to {schema.tables[@parent].name}"
+}
+
 pub fn Schema.table_named(self, input: Scanner, name: Name) -> Size {
   @find_table(name.text) else fail input.error_at(name.at, "there's no table named {name.text}")
 }

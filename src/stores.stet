@@ -5,6 +5,7 @@
 import file_trees
 import io
 import ./catalogs { Catalog, Extraction, Origin }
+import ./plans { Plan }
 import ./problems { Damaged, Refused }
 import ./schemas { Schema, Table }
 import ./trees { Tree, Tuning }
@@ -254,4 +255,12 @@ pub fn Store.table(self, name: Str) -> read Table {
 
   at = @schema.find_table(name) else fail Refused { message: "there's no table named {name}" }
   @schema.tables[at]
+}
+
+// Returns the plan that this copy was made with.
+pub fn Store.plan(self) -> Plan {
+  extraction = @extraction else fail Refused { message: "{@folder.name} isn't a copy" }
+  plans.parse(extraction.origin.plan, @schema) catch _ {
+    fail Damaged { what: "the copy's plan can't be read" }
+  }
 }

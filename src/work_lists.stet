@@ -124,17 +124,22 @@ pub fn WorkList.reason(edit self, id: [u8]) -> Reason? {
   bytes.try_decode<Reason>(try @reasons.get(id)) else fail unreadable()
 }
 
-// Reads all the reasons, to find any damage.
-pub fn WorkList.check_reasons(self) {
+// Visits the reason of each listed row, and fails unless there's just one for each.
+pub fn WorkList.for_each_reason<E>(self, visit: fn(Reason) fails E) {
   var cursor = @reasons.cursor(), count = 0
   cursor.seek([])
   while cursor.has_entry() {
-    if bytes.try_decode<Reason>(cursor.value()) is none { fail unreadable() }
+    visit(bytes.try_decode<Reason>(cursor.value()) else fail unreadable())
     count += 1
     cursor.next()
   }
 
   if count != @size { fail unreadable() }
+}
+
+// Reads all the reasons, to find any damage.
+pub fn WorkList.check_reasons(self) {
+  @for_each_reason(_ => {})
 }
 
 // A finished extraction needs only the reasons.
