@@ -1,8 +1,9 @@
-// A plan says which rows to start from, and which relationships bring in children.
+// A plan says which rows to start from, which relationships bring in children, and which references
+// bring in nothing.
 import scan { Scanner }
 import ./conditions { Comparison, Condition, Test }
 import ./schemas { Column, Schema, Table }
-import ./syntax
+import ./syntax { Name }
 import ./value_lists { Detail, ValueList }
 import ./values { Kind, Value }
 
@@ -12,7 +13,12 @@ pub data Start { table: Size, conditions: List<Condition> }
 // For each chosen parent, chooses the `limit` children that have the lowest keys, or all of them.
 pub data Children { reference: Size, limit: Size? }
 
-pub data Plan { starts: List<Start>, children: List<Children> }
+// The reference brings in no rows. Where it leads out of the copy, `columns` are set to null.
+pub data Cut { reference: Size, columns: List<Size> }
+
+pub data Plan { starts: List<Start>, children: List<Children>, cuts: List<Cut> = [] }
+
+pub fn Plan.is_cut(self, reference: Size) -> Bool { @cuts.any(cut => cut.reference == reference) }
 
 pub fn Start.text(self, schema: Schema, detail: Detail) -> Text {
   table = schema.tables[@table]
@@ -29,11 +35,15 @@ pub fn Children.text(self, schema: Schema) -> Text {
   if @limit is some(limit) { "{text} limit {limit}" } else { text }
 }
 
+pub fn Cut.text(self, schema: Schema) -> Text { "cut {schema.references[@reference].text(schema)}" }
+
 // Returns the plan in a standard form, without its comments and spacing. A copy resumes only if
 // this is the same, so it has every value of each list.
 pub fn Plan.text(self, schema: Schema) -> Text {
   starts = @starts.map(start => start.text(schema, :full))
-  (starts + @children.map(rule => rule.text(schema))).join("\n")
+  (starts + @children.map(rule => rule.text(schema)) + @cuts.map(cut => cut.text(schema))).join(
+    "\n"
+  )
 }
 
 const number_bytes = ascii_set("-0123456789")
@@ -112,17 +122,26 @@ fn parse_start(edit input: Scanner, schema: Schema) -> Start {
   }
 }
 
+fn find_reference(
+  input: Scanner,
+  schema: Schema,
+  child: Size,
+  names: [Name],
+  parent: Size,
+) -> Size {
+  columns = schema.tables[child].columns_named(input, names)
+  schema.references.find_where(each => {
+    each.parent == parent and each.child == child and each.index.columns == columns
+  }) else fail input.error_at(names[0].at, "the schema has no such reference")
+}
+
 fn parse_children(edit input: Scanner, schema: Schema, earlier: [Children]) -> Children {
   syntax.keyword(edit input, "of")
   parent = parse_table(edit input, schema)
   syntax.keyword(edit input, "in")
   child = parse_table(edit input, schema)
   names = syntax.column_names(edit input)
-  columns = schema.tables[child].columns_named(input, names)
-  reference = schema.references.find_where(each => {
-    each.parent == parent and each.child == child and each.index.columns == columns
-  }) else fail input.error_at(names[0].at, "the schema has no such reference")
-
+  reference = find_reference(input, schema, child, names, parent)
   if earlier.any(rule => rule.reference == reference) {
     fail input.error_at(names[0].at, "this relationship is listed twice")
   }
@@ -134,6 +153,25 @@ fn parse_children(edit input: Scanner, schema: Schema, earlier: [Children]) -> C
   Children { reference, limit }
 }
 
+fn parse_cut(edit input: Scanner, schema: Schema, earlier: Plan) -> Cut {
+  child = parse_table(edit input, schema)
+  names = syntax.column_names(edit input)
+  syntax.keyword(edit input, "to")
+  parent = parse_table(edit input, schema)
+  reference = find_reference(input, schema, child, names, parent)
+  if earlier.is_cut(reference) { fail input.error_at(names[0].at, "this cut is listed twice") }
+
+  columns = schema.clearable_columns(reference)
+  if columns.is_empty() {
+    fail input.error_at(
+      names[0].at,
+      "a cut needs a column that may be null and belongs to no other reference",
+    )
+  }
+
+  Cut { reference, columns }
+}
+
 pub fn parse(source: Str, schema: Schema) -> Plan {
   var input = syntax.scanner(source), plan = Plan { starts: [], children: [] }
   while syntax.has_more(edit input) {
@@ -141,8 +179,10 @@ pub fn parse(source: Str, schema: Schema) -> Plan {
       plan.starts.push(parse_start(edit input, schema))
     } else if syntax.eat_keyword(edit input, "children") {
       plan.children.push(parse_children(edit input, schema, plan.children))
+    } else if syntax.eat_keyword(edit input, "cut") {
+      plan.cuts.push(parse_cut(edit input, schema, plan))
     } else {
-      fail syntax.expected(edit input, "`start` or `children`")
+      fail syntax.expected(edit input, "`start`, `children` or `cut`")
     }
   }
 

@@ -55,6 +55,46 @@ test "the standard form keeps every value of a list" (
   expect parse(plan.text(shop()), shop()) == plan
 }
 
+test "cuts may stand anywhere, and keep their order in the standard form" {
+  (first, second) =
+    ("cut customers (last_order) to orders", "cut customers (referrer) to customers")
+  rule = "children of customers in customers (referrer)"
+  plan = parse("cut customers(last_order)to orders start orders {second} {rule}", shop())
+  expect plan.text(shop()).lines() == ["start orders", rule, first, second]
+  expect parse(plan.text(shop()), shop()) == plan
+}
+
+const nothing_to_clear = "a cut needs a column that may be null and belongs to no other reference"
+
+// The reference of `one` has a column at the same position as t's `own`.
+const overlapping = """
+  table one \{ a: int  up: int?  key (a)  reference (up) to one }
+  table two \{ a: int  b: int  key (a, b) }
+  table t \{
+    id: int  own: int?  shared: int?  extra: int?  x: int?  y: int?  both: int?
+    key (id)  index (own)
+    reference (id, own) to two  reference (shared) to one  reference (shared, extra) to two
+    reference (y, x) to two  reference (y, x) to two
+    reference (both) to one  reference (both) to t
+  }
+  """
+
+fn cleared_by(cuts: Str) -> Text {
+  schema = schemas.parse(overlapping)
+  plan = parse("start t {cuts}", schema) catch e { return e.message }
+  plan.cuts[0].columns.map(at => copy schema.tables[2].columns[at].name).join(" ")
+}
+
+test cleared_by {
+  "cut t (id, own) to two"                             => "own"
+  "cut t (shared, extra) to two"                       => "extra"
+  "cut t (y, x) to two"                                => "y x"
+  "cut t (x, y) to two"                                => "the schema has no such reference"
+  "cut t (shared) to one"                              => nothing_to_clear
+  "cut t (shared, extra) to two cut t (shared) to one" => nothing_to_clear
+  "cut t (both) to one cut t (both) to t"              => nothing_to_clear
+}
+
 fn mistake(source: Str) -> Text {
   schema = shop()
   _ = parse(source, schema) catch e { return "{e.column}: {e.message}" }
@@ -63,7 +103,7 @@ fn mistake(source: Str) -> Text {
 
 test mistake {
   ""                                         => "1: a plan needs a `start`"
-  "begin orders"                             => "1: expected `start` or `children`"
+  "begin orders"                             => "1: expected `start`, `children` or `cut`"
   "start order"                              => "7: there's no table named order"
   "start orders where name = 1"              => "20: orders has no column name"
   "start orders where id"                    => "22: expected a comparison or `is`"
@@ -83,4 +123,12 @@ test mistake {
   "children of orders in customers (referrer)" => "34: the schema has no such reference"
   "children of orders in lines (order_id) limit -1" => "46: expected a number of children"
   "children of orders in lines (order_id) ".repeat(2) => "69: this relationship is listed twice"
+  "cut customers (referrer) to customers"    => "38: a plan needs a `start`"
+  "cut customers referrer"                   => "15: expected `(`"
+  "cut customers (referrer) customers"       => "26: expected `to`"
+  "cut customers (referrer) to customer"     => "29: there's no table named customer"
+  "cut customers (friend) to customers"      => "16: customers has no column friend"
+  "cut customers (referrer) to orders"       => "16: the schema has no such reference"
+  "cut customers (referrer) to customers ".repeat(2) => "54: this cut is listed twice"
+  "cut orders (customer) to customers"       => "13: {nothing_to_clear}"
 }

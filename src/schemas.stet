@@ -39,6 +39,25 @@ pub fn Reference.text(self, schema: Schema) -> Text {
   "{child.name} {child.column_list(@index)} to {schema.tables[@parent].name}"
 }
 
+// Returns the columns of the reference with this number that can be set to null, without changing
+// what the row refers to in any other way.
+pub fn Schema.clearable_columns(self, number: Size) -> List<Size> {
+  reference = @references[number]
+  reference.index.columns.filter(column => {
+    @tables[reference.child].columns[column].is_optional and not @is_shared(number, column)
+  })
+}
+
+// True if another reference of the same table has this column.
+fn Schema.is_shared(self, number: Size, column: Size) -> Bool {
+  child = @references[number].child
+  for at, other in @references {
+    if at != number and other.child == child and other.index.columns.has(column) { return true }
+  }
+
+  false
+}
+
 pub fn Schema.table_named(self, input: Scanner, name: Name) -> Size {
   @find_table(name.text) else fail input.error_at(name.at, "there's no table named {name.text}")
 }
