@@ -9,11 +9,16 @@
 // No required parent is listed until stage 2 is over, so none can bring in children. No row is
 // listed twice, so each stage ends, even if the references go in circles.
 //
+// A cut reference adds no parent, and whether it keeps its value isn't known until the list is
+// complete. A row can't change once it's written. So if the plan has cuts, stage 3 writes nothing:
+// 4. Go down the list once more, clear the cut references that lead out of it, and copy each row.
+//
 // histories.stet defines the words that the claims use. `stet doc src/extraction.stet --code`
 // prints this file without them.
 import io
 import ./batches { Method }
 import ./catalogs { Extraction, Origin }
+import ./clearings
 import ./cursors { Cursor }
 import ./histories { History, copied_count }
 import ./integrity
@@ -200,17 +205,19 @@ fn Job.add_children(
   }
 }
 
-// Returns the rows that this one refers to. `position` is its table's.
-fn parents_of(schema: Schema, position: Size, id: Id, row: Row) -> List<Found> {
+// Returns the rows that this one requires. `position` is its table's.
+fn parents_of(schema: Schema, plan: Plan, position: Size, id: Id, row: Row) -> List<Found> {
   claim every request: Request {
-    if request.is_for(schema) and request.has_row(position, id, row) {
+    if request.is_for(schema)
+        and identical(request.plan, plan)
+        and request.has_row(position, id, row) {
       request.are_required_by([id], schema.references.size, result)
     }
   }
 
   var found = List<Found>()
   for number, reference in schema.references {
-    if reference.child != position { continue }
+    if reference.child != position or plan.is_cut(number) { continue }
     parent = rows.parent_of(schema, reference, row) else continue
     found.push(Found { id: parent, reason: :parent(number, id) })
   }
@@ -218,7 +225,7 @@ fn parents_of(schema: Schema, position: Size, id: Id, row: Row) -> List<Found> {
   found
 }
 
-// Copies these rows of one table, and returns the rows that they refer to.
+// Copies these rows of one table, unless that's left to stage 4, and returns what they require.
 fn Job.copy_rows(
   edit self,
   edit tree: Tree,
@@ -250,8 +257,8 @@ fn Job.copy_rows(
     }
 
     row = batches.read_row(edit @source, method, table, id)
-    rows.insert(edit tree, folder, table, row)
-    found.append(parents_of(@schema, position, id, row))
+    if @plan.cuts.is_empty() { rows.insert(edit tree, folder, table, row) }
+    found.append(parents_of(@schema, @plan, position, id, row))
   }
 
   done.count_read(method)
@@ -305,6 +312,44 @@ fn Job.copy_and_add_parents(edit self, edit target: Store, edit done: Progress, 
   }
 }
 
+// Returns the rows that aren't listed, of those that these rows of one table refer to by a cut.
+fn Job.missing_parents(edit self, edit work: WorkList, position: Size, ids: [Id]) -> Set<Id> {
+  proved require ids.is_sorted(), every id in ids { rows.is_in(id, position) }
+
+  if @plan.cuts.all(cut => @schema.references[cut.reference].child != position) { return Set() }
+
+  method = batches.begin_rows(edit @source, ids)
+  var parents = List<Id>()
+  for id in ids {
+    row = batches.read_row(edit @source, method, @schema.tables[position], id)
+    references = clearings.references_of(@schema, @plan.cuts, position, row)
+    parents.append(references.map(each => copy each.parent))
+  }
+
+  work.missing(parents)
+}
+
+// Copies these rows of one table, without their references to missing rows. It reads them twice,
+// since a batch of wide rows may not fit in memory.
+fn Job.clear_rows(edit self, edit target: Store, position: Size, ids: [Id]) {
+  proved require ids.is_sorted(), every id in ids { rows.is_in(id, position) }
+
+  table = @schema.tables[position]
+  missing = @missing_parents(edit target.work, position, ids)
+  method = batches.begin_rows(edit @source, ids)
+  for id in ids {
+    var row = batches.read_row(edit @source, method, table, id)
+    references = clearings.references_of(@schema, @plan.cuts, position, row)
+    cleared = references.filter(each => missing.has(each.parent))
+    clearings.clear(edit row, @plan.cuts, cleared)
+    rows.insert(edit target.rows, target.folder, table, row)
+  }
+}
+
+fn Job.clear_and_copy(edit self, edit target: Store, batch: [Id]) {
+  for position, ids in by_table(@schema, batch) { @clear_rows(edit target, position, ids) }
+}
+
 // Checks the copy by itself, without relying on how it was made.
 fn finish(edit target: Store, edit done: Progress) {
   claim target.work.size == old target.work.size
@@ -336,9 +381,10 @@ fn Job.step(edit self, edit target: Store, edit done: Progress) -> Int {
     }
   }
 
-  // Required parents are listed only in the last stage, which adds no children and never goes back.
-  claim if old done.stage is :copying(_) | :finished {
-    Job.add_children never called and done.stage is :copying(_) | :finished
+  // Required parents aren't listed before stage 3. From then on it adds no children, and never goes
+  // back to doing so.
+  claim if old done.stage is :copying(_) | :clearing(_) | :finished {
+    Job.add_children never called and done.stage is :copying(_) | :clearing(_) | :finished
   } else {
     Job.copy_and_add_parents never called
   }
@@ -375,7 +421,14 @@ fn Job.step(edit self, edit target: Store, edit done: Progress) -> Int {
       @copy_and_add_parents(edit target, edit done, batch)
       reached = next + batch.size
       done.stage = :copying(reached)
-      if reached == target.work.size { finish(edit target, edit done) }
+      if reached == target.work.size {
+        if @plan.cuts.is_empty() {
+          finish(edit target, edit done)
+        } else {
+          done.stage = :clearing(0)
+        }
+      }
+
       prove every history: History {
         if @fits(history) and history.is_right_at(:copying(next), old target.work.size) {
           history.is_right_at(done.stage, target.work.size)
@@ -384,6 +437,14 @@ fn Job.step(edit self, edit target: Store, edit done: Progress) -> Int {
         histories.parents_were_added(history, next, batch, old target.work.size, target.work.size)
       }
 
+      batch.size
+    }
+    :clearing(next) => {
+      batch = target.work.batch(next, @batch_size)
+      @clear_and_copy(edit target, batch)
+      reached = next + batch.size
+      done.stage = :clearing(reached)
+      if reached == target.work.size { finish(edit target, edit done) }
       batch.size
     }
     :finished => 0

@@ -11,6 +11,11 @@ const tiny = Tuning { buffer_bytes: 1500, block_bytes: 80 }
 
 type BatchSize = Int where 1 <= it <= 6
 
+fn world_of(seed: u64, has_cuts: Bool) -> World {
+  world = model.random_world(seed)
+  if has_cuts { world.with_cuts(seed) } else { world }
+}
+
 fn make_source(world: World) -> Store {
   stores.create("source", schemas.parse(model.schema_source))
   var store = stores.open_to_write("source", tiny)
@@ -53,6 +58,7 @@ fn expect_true_reason(world: World, edit made: Store, id: Id, steps_left: Int) -
     }
     :parent(reference, child) => {
       expect world.parent(Link.all[reference], place_of(world, made.schema, child)) == place
+      expect not world.cuts.has(Link.all[reference])
       _ = expect_true_reason(world, edit made, child, steps_left - 1)
     }
   }
@@ -73,7 +79,7 @@ fn expect_right_copy(world: World) {
 }
 
 test "a copy has just the rows that the model says" (seed: u64, batch_size: BatchSize) {
-  world = model.random_world(seed)
+  world = world_of(seed, each(false, true))
   source = make_source(world)
   _ = extract(source, plan_of(world, source), "copy", tiny, Pace {
     batch_size,
@@ -85,12 +91,12 @@ test "a copy has just the rows that the model says" (seed: u64, batch_size: Batc
 
 // Pauses an extraction after every batch, to note what its work list has gained. The last batch
 // adds nothing. A proof would say nothing if no real run met its conditions, so this checks them.
-fn history_of(seed: u64, batch_size: BatchSize) -> History {
+fn history_of(seed: u64, has_cuts: Bool, batch_size: BatchSize) -> History {
   tested claim if succeeds {
     began_rightly(result, result.request.schema, result.request.plan)
   }
 
-  world = model.random_world(seed)
+  world = world_of(seed, has_cuts)
   source = make_source(world)
   plan = plan_of(world, source)
   var request = Request { schema: source.schema, plan, source: Map() }, list = List<Found>()
@@ -111,11 +117,12 @@ fn history_of(seed: u64, batch_size: BatchSize) -> History {
 
 test "each run of an extraction is as the proofs assume" (seed: u64, batch_size: BatchSize) {
   set_time_limit(120s)
-  expect history_of(seed, batch_size).list.size == stores.open_to_read("copy").work.size
+  history = history_of(seed, each(false, true), batch_size)
+  expect history.list.size == stores.open_to_read("copy").work.size
 }
 
 test "pausing after every batch, and changing its size, gives the same rows" (seed: u64) {
-  world = model.random_world(seed)
+  world = world_of(seed, each(false, true))
   source = make_source(world)
   plan = plan_of(world, source)
   var rng = random.new(seed)
@@ -162,10 +169,11 @@ test "a copy with a dangling reference is never finished, whether or not its ind
 type CheckpointRows = Int where 1 <= it <= 200
 
 // The most that an extraction can have to look at: a whole table for each start, and then each row
-// of the copy as a child, as a parent of children, and to copy it.
+// of the copy as a child, as a parent of children, to copy it, and with cuts, to clear it.
 fn most_rows_handled(world: World) -> Int {
+  passes = if world.cuts.is_empty() { 3 } else { 4 }
   world.starts.sum(start => world.tables[start.table].size)
-    + 3 * world.expected_copy().sum(table_rows => table_rows.size)
+    + passes * world.expected_copy().sum(table_rows => table_rows.size)
 }
 
 test "whatever the batch size, each checkpoint but the last waits for its rows" (
@@ -173,7 +181,7 @@ test "whatever the batch size, each checkpoint but the last waits for its rows" 
   batch_size: Count,
   checkpoint_rows: CheckpointRows,
 ) {
-  world = model.random_world(seed)
+  world = world_of(seed, each(false, true))
   source = make_source(world)
   saves_before = Disk.publish.calls.size
   _ = extract(source, plan_of(world, source), "copy", tiny, Pace { batch_size, checkpoint_rows })

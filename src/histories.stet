@@ -66,7 +66,7 @@ pub spec fn History.has_children(self, count: Size, size: Size) -> Bool {
   }
 }
 
-// Each of the first `count` rows is in the source, and each row that it refers to is listed.
+// Each of the first `count` rows is in the source, and each row that it requires is listed.
 pub spec fn History.has_parents(self, count: Size, size: Size) -> Bool {
   (every id: Id {
     if @is_listed(id, count) { @request.source.has(id) }
@@ -101,6 +101,10 @@ pub spec fn History.is_right_at(self, stage: Stage, size: Size) -> Bool {
       and @has_starts(start_count, size)
       and @has_children(size, size)
       and @has_parents(next, size)
+    :clearing(next) => next <= size
+      and @has_starts(start_count, size)
+      and @has_children(size, size)
+      and @has_parents(size, size)
     :finished =>
       @has_starts(start_count, size) and @has_children(size, size) and @has_parents(size, size)
   }
@@ -152,7 +156,7 @@ pub proof fn finished_lists_agree(
 pub spec fn copied_count(stage: Stage, size: Size) -> Size {
   match stage {
     :starting(_, _) | :adding_children(_) => 0
-    :copying(next) => next
+    :copying(next) | :clearing(next) => next
     :finished => size
   }
 }

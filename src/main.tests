@@ -795,3 +795,122 @@ test "summary refuses all but a finished, sound copy" with scenarios {
     expect run_command("summary whole") == refusal("the store is damaged: whole/reasons-0.run")
   })
 }
+
+// An order's `shop` belongs to two references.
+const tills_schema = """
+  table customers \{
+    id: int  name: text  referrer: int?  last_order: int?  key (id)
+    reference (referrer) to customers  reference (last_order) to orders
+  }
+  table orders \{
+    id: int  customer: int  shop: int?  till: int?  key (id)
+    reference (customer) to customers  reference (shop) to shops  reference (shop, till) to tills
+  }
+  table shops \{ id: int  owner: int  key (id)  reference (owner) to customers }
+  table tills \{ shop: int  number: int  key (shop, number) }
+  """
+
+const tills_choices = """
+  start customers where id in (1, 2)
+  start tills where number = 2
+  start customers where id = 99
+  children of customers in orders (customer) limit 2
+  """
+
+const tills_cuts: List<Text> = [
+  "cut customers (last_order) to orders",
+  "cut customers (referrer) to customers",
+  "cut orders (shop, till) to tills",
+]
+
+const extract_cut = "extract small --from shop --plan small.plan"
+
+fn with_tills(scene: fn()) {
+  with_example(() => {
+    write_file("shop.schema", tills_schema)
+    write_file(
+      "customers.csv",
+      "id,name,referrer,last_order\n1,Ana,3,12\n2,Bo,4,13\n3,Cole,4,14\n4,Dee,,\n",
+    )
+    write_file(
+      "orders.csv",
+      "id,customer,shop,till\n10,1,7,1\n11,1,9,2\n12,1,8,1\n13,2,,5\n14,3,8,1\n",
+    )
+    write_file("shops.csv", "id,owner\n7,3\n8,4\n9,1\n")
+    write_file("tills.csv", "shop,number\n7,1\n8,1\n9,2\n")
+    write_file("small.plan", "{tills_choices}\n{tills_cuts.join("\n")}\n")
+    _ = output_of("create shop shop.schema")
+    expect output_of("load shop customers.csv orders.csv shops.csv tills.csv") == "loaded 15 rows\n"
+    scene()
+  })
+}
+
+const cut_report = "copied 9 rows\nbatches of keys: 2 by lookups, 4 by scans\n"
+
+// Cole comes in last, as the owner of a shop, and Ana's reference to him is kept. Order 13 has a
+// till and no shop, so it refers to no till.
+const cut_customers = "id,name,referrer,last_order\n1,Ana,3,\n2,Bo,,13\n3,Cole,,\n"
+const cut_orders = "id,customer,shop,till\n10,1,7,\n11,1,9,2\n13,2,,5\n"
+
+test "a cut reference is cleared unless its row is copied for another reason" with scenarios {
+  with_tills(() => {
+    expect output_of(extract_cut) == cut_report
+    expect output_of("dump small customers") == cut_customers
+    expect output_of("dump small orders") == cut_orders
+    expect output_of("check small")
+      == "customers: 3 rows\norders: 3 rows\nshops: 2 rows\ntills: 1 row\n"
+
+    write_file(
+      "plan",
+      "start customers where id = 3 children of customers in customers (referrer) start orders where till is null",
+    )
+    _ = output_of("extract again --from small --plan plan")
+    expect keys_in("again", "customers") == "1 3" and keys_in("again", "orders") == "10"
+  })
+}
+
+test "preview prints nothing for a cut, but refuses a bad one" with scenarios {
+  with_tills(() => {
+    write_file("plan", tills_choices)
+    expect output_of("preview shop small.plan") == output_of("preview shop plan")
+
+    write_file("shared.plan", "start orders\ncut orders (shop) to shops\n")
+    expect run_command("preview shop shared.plan") == refusal(
+      "shared.plan:2:13: a cut needs a column that may be null and belongs to no other reference"
+    )
+  })
+}
+
+test "starts and children go by the source's values, even in a cut reference" with scenarios {
+  with_tills(() => {
+    write_file(
+      "small.plan",
+      """
+        {tills_cuts.join(" ")}
+        start customers where referrer = 4 and last_order = 14
+        children of customers in customers (referrer)
+        """,
+    )
+    _ = output_of(extract_cut)
+    expect output_of("dump small customers") == "id,name,referrer,last_order\n1,Ana,3,\n3,Cole,,\n"
+  })
+}
+
+test "a copy resumes with its cuts in another place, but not with other cuts" with scenarios {
+  with_tills(() => {
+    begun = tills_cuts[..2]
+    write_file("small.plan", "{tills_choices} {begun.join(" ")}")
+    expect run_command("{extract_cut} --stop-after 2").exit_code == 3
+    for count in [0, 1, 3] {
+      write_file("small.plan", "{tills_choices} {tills_cuts[..count].join(" ")}")
+      expect run_command(extract_cut) == refusal("small was begun with another plan")
+    }
+
+    write_file("small.plan", "{tills_choices} {begun.reversed().join(" ")}")
+    expect run_command(extract_cut) == refusal("small was begun with another plan")
+
+    write_file("small.plan", "{begun[0]} {tills_choices} {begun[1]}")
+    _ = output_of(extract_cut)
+    expect output_of("dump small customers") == cut_customers
+  })
+}

@@ -30,6 +30,14 @@ pub table Link | child: Size | first: Size | width: Size | parent: Size | words:
   part         | 2           | 0           | 1           | 1            | "b in c (b_id)"
 }
 
+// Each column of these may be null, and belongs to no other reference.
+const cut_lines: List<(Link, Text)> = [
+  (:up, "cut a (up) to a"),
+  (:b_id, "cut a (b_id) to b"),
+  (:helper, "cut b (helper) to a"),
+  (:pair, "cut b (c_b, c_n) to c"),
+]
+
 pub fn Link.joins(self, child: Row, parent: Row) -> Bool {
   child[@first..@first + @width] == parent[..@width]
 }
@@ -38,7 +46,12 @@ pub fn Link.joins(self, child: Row, parent: Row) -> Bool {
 pub data Wish { table: Size, is_by_key: Bool, values: List<Value> }
 
 // Each table's rows are in order of key.
-pub data World { tables: List<List<Row>>, starts: List<Wish>, limits: Map<Link, Size?> }
+pub data World {
+  tables: List<List<Row>>,
+  starts: List<Wish>,
+  limits: Map<Link, Size?>,
+  cuts: Map<Link, Text> = Map(),
+}
 
 const tag_count = 9
 
@@ -95,9 +108,17 @@ pub fn random_world(seed: u64) -> World {
   world
 }
 
+// The same world, with one to four cuts in any order.
+pub fn World.with_cuts(take self, seed: u64) -> World {
+  var rng = random.new(~seed), lines = copy cut_lines
+  rng.shuffle(edit lines)
+  World { ..self, cuts: Map.of_pairs(lines[..1 + rng.below(lines.size)]) }
+}
+
 pub fn World.plan_source(self) -> Text {
   var text = ""
   for start in @starts { text.add(start.source()) }
+  for _, line in @cuts { text.add("{line}\n") }
   for link, limit in @limits {
     text.add("children of {link.words}")
     text.add(if limit is some(count) { " limit {count}\n" } else { "\n" })
@@ -140,12 +161,13 @@ pub fn World.parent(self, link: Link, child: Place) -> Place? {
 }
 
 // Applies every rule to every row, until nothing changes.
-pub fn World.expected_copy(self) -> List<List<Row>> {
+fn World.included(self) -> Set<Place> {
   var chosen = Set.of(@starts.flat_map(start => @starting_rows(start))), required = Set<Place>()
   loop {
     size_before = chosen.size + required.size
     for link in Link.all {
       for place in chosen.keys() { chosen.extend(@chosen_children(link, place)) }
+      if @cuts.has(link) { continue }
       for place in chosen.union(required) {
         if @parent(link, place) is some(parent) { required.add(parent) }
       }
@@ -154,10 +176,31 @@ pub fn World.expected_copy(self) -> List<List<Row>> {
     if chosen.size + required.size == size_before { break }
   }
 
-  var tables: List<List<Row>> = [[], [], []]
-  for (table, at) in chosen.union(required).keys().sorted() {
-    tables[table].push(@tables[table][at])
+  chosen.union(required)
+}
+
+// Each reference that's cleared, and the row that it referred to.
+pub fn World.cleared(self) -> Map<(Link, Place), Place> {
+  included = @included()
+  var cleared = Map<(Link, Place), Place>()
+  for link, _ in @cuts {
+    for place in included {
+      parent = @parent(link, place) else continue
+      if not included.has(parent) { cleared[(link, place)] = parent }
+    }
   }
+
+  cleared
+}
+
+pub fn World.expected_copy(self) -> List<List<Row>> {
+  var changed = copy @tables
+  for (link, (table, at)), _ in @cleared() {
+    for column in link.first..link.first + link.width { changed[table][at][column] = :null }
+  }
+
+  var tables: List<List<Row>> = [[], [], []]
+  for (table, at) in @included().keys().sorted() { tables[table].push(changed[table][at]) }
 
   tables
 }

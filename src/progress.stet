@@ -2,11 +2,13 @@
 import ./batches { Method }
 import ./searches { Search }
 
-// `number` is a position in the plan's starts, and `next` is one in the work list.
+// `number` is a position in the plan's starts, and `next` is one in the work list. Only a plan
+// with cuts comes to `clearing`, and its rows aren't written until then.
 pub type Stage =
   | starting(number: Size, search: Search?)
   | adding_children(next: Size)
   | copying(next: Size)
+  | clearing(next: Size)
   | finished
 
 // `lookups` and `scans` count the batches of keys that were read in each way.

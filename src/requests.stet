@@ -52,13 +52,15 @@ pub spec fn Request.chooses(self, number: Size, parent: Id, child: Id) -> Bool {
   }
 }
 
-// The child refers to the parent, by the schema's reference that has this number.
+// The child refers to the parent, by the schema's reference that has this number, which isn't cut.
 pub spec fn Request.requires(self, number: Size, child: Id, parent: Id) -> Bool {
   opaque
-  @schema.references.get(number) is some(reference) and @refers(reference, child, parent)
+  @schema.references.get(number) is some(reference)
+    and @refers(reference, child, parent)
+    and every cut in @plan.cuts { cut.reference != number }
 }
 
-// These rows are in the source, and `found` is just what they refer to by the schema's first
+// These rows are in the source, and `found` is just what they require by the schema's first
 // `count` references, each with its reason.
 pub spec fn Request.are_required_by(self, children: [Id], count: Int, found: [Found]) -> Bool {
   (every each in found {

@@ -105,6 +105,17 @@ pub fn WorkList.add(edit self, folder: io.Folder, take found: List<Found>) {
   }
 }
 
+// Returns those of these rows that aren't on the list.
+pub fn WorkList.missing(edit self, take ids: List<Id>) -> Set<Id> {
+  ids.sort()  // Lookups in order of key share their blocks.
+  var missing = Set<Id>()
+  for id in ids {
+    if not @has(id) { missing.add(id) }
+  }
+
+  missing
+}
+
 // Returns up to `count` rows, beginning with the one at `first`.
 pub fn WorkList.batch(edit self, first: Size, count: Size) -> List<Id> {
   require first <= @size

@@ -76,7 +76,7 @@ pub spec fn History.lists_children(self, count: Size, parents: [Id], size: Size)
   }
 }
 
-// These rows are in the source, and each row that they refer to is listed.
+// These rows are in the source, and each row that they require is listed.
 pub spec fn History.lists_parents(self, children: [Id], size: Size) -> Bool {
   every child in children {
     @request.source.has(child) and every number: Size, parent: Id {
