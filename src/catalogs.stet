@@ -17,6 +17,7 @@ pub data Catalog {
   rows: trees.Saved = trees.Saved {},  // The tables and their indexes.
   work: work_lists.Saved = work_lists.Saved {},
   extraction: Extraction? = none,
+  cleared: trees.Saved = trees.Saved {},  // The references that a plan's cuts have cleared.
 }
 
 pub Catalog is Bytes

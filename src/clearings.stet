@@ -1,7 +1,14 @@
-// Clears the cut references that lead out of a copy.
+// Clears the cut references that lead out of a copy. The copy keeps a record of them, in a tree:
+//
+//   the cut's number in the plan, the row's id  ->  the id of the row that it referred to
+//
+// So each cut's entries are one range, which the tree can count without reading it.
+import io
+import ./cursors { Range }
 import ./plans { Cut }
 import ./rows { Id }
 import ./schemas { Schema }
+import ./trees { Tree }
 import ./values { Row }
 
 // A row refers to `parent`, by the reference of the plan's cut that has this number.
@@ -24,4 +31,27 @@ pub fn clear(edit row: Row, cuts: [Cut], references: [CutReference]) {
   for reference in references {
     for column in cuts[reference.cut].columns { row[column] = :null }
   }
+}
+
+fn key_of(cut: Int, id: [u8]) -> List<u8> { concat([u64(cut).be_bytes(), id]) }
+
+// Notes that these references were cleared in this row.
+pub fn record(edit tree: Tree, folder: io.Folder, id: Id, references: [CutReference]) {
+  for each in references { tree.insert(folder, key_of(each.cut, id), each.parent) }
+}
+
+// Returns the row that this one referred to, if this cut cleared that reference.
+pub fn former_parent(edit tree: Tree, cut: Size, id: [u8]) -> Id? { tree.get(key_of(cut, id)) }
+
+// Counts the references that were cleared by the cuts from `first` up to, but not including, `end`.
+pub fn count(tree: Tree, first: Size, end: Size) -> Int {
+  var cursor = tree.cursor()
+  cursor.count(Range { low: key_of(first, []), high: key_of(end, []) })
+}
+
+// Reads the whole record, to find any damaged block.
+pub fn check(tree: Tree) {
+  var cursor = tree.cursor()
+  cursor.seek([])
+  while cursor.has_entry() { cursor.next() }
 }

@@ -1,4 +1,5 @@
 // Says why a row is in a copy, by following its reasons back to a starting condition.
+import ./clearings
 import ./plans { Plan }
 import ./problems { Damaged, Refused }
 import ./rows { Id }
@@ -56,7 +57,8 @@ fn describe(schema: Schema, plan: Plan, reason: Reason) -> Text {
   }
 }
 
-// Prints a line for each step from the row back to a start.
+// Prints a line for each step from the row back to a start, and then one for each of the row's own
+// references that was cleared.
 pub fn explain<E>(edit store: Store, id: [u8], print: fn(Str) fails E) {
   schema = store.schema
   plan = store.plan()
@@ -70,4 +72,9 @@ pub fn explain<E>(edit store: Store, id: [u8], print: fn(Str) fails E) {
   follow_reasons(edit store.work, id, step => {
     print("{rows.name_of(schema, step.id)} {describe(schema, plan, step.reason)}")
   })
+
+  for number, cut in plan.cuts {
+    parent = clearings.former_parent(edit store.cleared, number, id) else continue
+    print("{name} referred to {rows.name_of(schema, parent)}, cleared by: {cut.text(schema)}")
+  }
 }

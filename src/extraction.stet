@@ -343,6 +343,7 @@ fn Job.clear_rows(edit self, edit target: Store, position: Size, ids: [Id]) {
     cleared = references.filter(each => missing.has(each.parent))
     clearings.clear(edit row, @plan.cuts, cleared)
     rows.insert(edit target.rows, target.folder, table, row)
+    clearings.record(edit target.cleared, target.folder, id, cleared)
   }
 }
 
@@ -460,7 +461,7 @@ fn checkpoint(edit target: Store, origin: Origin, done: Progress) {
   target.commit()
 }
 
-pub data Outcome { rows: Size, progress: Progress }
+pub data Outcome { rows: Size, cleared: Int, progress: Progress }
 
 spec fn is_right(history: History, store: Store) -> Bool {
   store.extraction is some(extraction)
@@ -546,5 +547,6 @@ pub fn extract(source: Store, plan: Plan, folder: Path, tuning: Tuning, pace: Pa
     }
   }
 
-  Outcome { rows: target.work.size, progress: done }
+  cleared = clearings.count(target.cleared, 0, plan.cuts.size)
+  Outcome { rows: target.work.size, cleared, progress: done }
 }

@@ -66,10 +66,26 @@ fn expect_true_reason(world: World, edit made: Store, id: Id, steps_left: Int) -
   reason is not :parent(_, _)
 }
 
+fn expect_right_record(world: World, edit made: Store) {
+  expected = world.cleared()
+  for number, link in world.cuts.keys() {
+    expect clearings.count(made.cleared, number, number + 1)
+      == expected.count((key, _) => key.0 == link)
+    for position, table in made.schema.tables {
+      for at, row in world.tables[position] {
+        parent = clearings.former_parent(edit made.cleared, number, rows.id_of(table, row))
+        expect parent.map(id => place_of(world, made.schema, id))
+          == expected.get((link, (position, at)))
+      }
+    }
+  }
+}
+
 fn expect_right_copy(world: World) {
   var made = stores.open_to_read("copy")
   expect contents(made) == world.expected_copy()
   expect integrity.check_all(made.schema, made.rows) succeeds
+  expect_right_record(world, edit made)
   for at, table_rows in contents(made) {
     for row in table_rows {
       id = rows.id_of(made.schema.tables[at], row)

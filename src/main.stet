@@ -4,6 +4,7 @@ import io
 import printf
 import scan
 import system
+import ./clearings
 import ./csv_files
 import ./cursors { DuplicateKey }
 import ./explanations
@@ -117,6 +118,7 @@ fn dump(store: Store, table_name: Str) {
 
 fn check(store: Store) {
   store.work.check_reasons()
+  clearings.check(store.cleared)
   counts = integrity.check_all(store.schema, store.rows)
   for at, table in store.schema.tables {
     Console.print("{table.name}: {counts[at].with_noun("row", "rows")}")
@@ -158,6 +160,10 @@ fn extract(folder: Path, options: Extract) -> u8 {
 
   Console.print("copied {amount}")
   Console.print("batches of keys: {done.lookups} by lookups, {done.scans} by scans")
+  if not plan.cuts.is_empty() {
+    Console.print("cleared {outcome.cleared.with_noun("reference", "references")}")
+  }
+
   0
 }
 

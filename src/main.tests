@@ -310,11 +310,15 @@ test "a copy doesn't resume from a source with the same rows and another schema"
   })
 }
 
+fn catalog_of(store: Str) -> catalogs.Catalog {
+  saved = read_file_bytes("{store}/catalog") else panic("the store has a catalog")
+  catalogs.decode(saved) else panic("its catalog is sound")
+}
+
 test "a finished copy keeps no queue, and no run that was merged away" with scenarios {
   with_shop(() => {
     _ = output_of("{extract_ana} --batch 1 --checkpoint 1 --buffer 1")
-    saved = read_file_bytes("small/catalog") else panic("the copy has a catalog")
-    catalog = catalogs.decode(saved) else panic("its catalog is sound")
+    catalog = catalog_of("small")
     expect files_in("small").size == 1 + catalog.rows.runs.size + catalog.work.reasons.runs.size
   })
 }
@@ -845,7 +849,8 @@ fn with_tills(scene: fn()) {
   })
 }
 
-const cut_report = "copied 9 rows\nbatches of keys: 2 by lookups, 4 by scans\n"
+const cut_report =
+  "copied 9 rows\nbatches of keys: 2 by lookups, 4 by scans\ncleared 5 references\n"
 
 // Cole comes in last, as the owner of a shop, and Ana's reference to him is kept. Order 13 has a
 // till and no shop, so it refers to no till.
@@ -912,5 +917,100 @@ test "a copy resumes with its cuts in another place, but not with other cuts" wi
     write_file("small.plan", "{begun[0]} {tills_choices} {begun[1]}")
     _ = output_of(extract_cut)
     expect output_of("dump small customers") == cut_customers
+  })
+}
+
+const cole_explained = """
+  customers (3) is required by shops (7), which refers to it in (owner)
+  shops (7) is required by orders (10), which refers to it in (shop)
+  orders (10) is a child of customers (1), by: children of customers in orders (customer) limit 2
+  customers (1) matches: start customers where id in (1, 2)
+  customers (3) referred to orders (14), cleared by: cut customers (last_order) to orders
+  customers (3) referred to customers (4), cleared by: cut customers (referrer) to customers
+  """
+
+const cut_summary = """
+  start customers where id in (1, 2): 2 rows
+  start tills where number = 2: 1 row
+  start customers where id = 99: 0 rows
+  children of customers in orders (customer) limit 2: 3 rows
+  required by orders (shop) to shops: 2 rows
+  required by shops (owner) to customers: 1 row
+  cut customers (last_order) to orders: 2 cleared
+  cut customers (referrer) to customers: 2 cleared
+  cut orders (shop, till) to tills: 1 cleared
+  """
+
+test "a copy says what was cleared, after a load and without its source" with scenarios {
+  with_tills(() => {
+    _ = output_of(extract_cut)
+    if each(false, true) {
+      write_file("orders.csv", "id,customer,shop,till\n14,3,,\n")
+      _ = output_of("load small orders.csv")
+      expect output_of("explain small orders 14") == "orders (14) was loaded after the extraction\n"
+    }
+
+    expect output_of(extract_cut) == cut_report
+    main_host().run_function(() => io.remove_tree("shop"))
+    expect output_of("dump small customers") == cut_customers
+    expect output_of("explain small customers 3") == "{cole_explained}\n"
+    expect output_of("summary small") == "{cut_summary}\n"
+  })
+}
+
+test "a cut is reported even if it clears one reference, or none" with scenarios {
+  (condition, count, amount) =
+    each(("id = 1", 1, "1 reference"), ("id > 0", 0, "0 references"), ("id = 0", 0, "0 references"))
+  with_tills(() => {
+    write_file("small.plan", "start customers where {condition} {tills_cuts[1]}")
+    expect output_of(extract_cut).lines()[2..] == ["cleared {amount}"]
+    expect output_of("summary small").ends_with("\n{tills_cuts[1]}: {count} cleared\n")
+
+    // A copy of the copy has nothing left to clear.
+    expect output_of("extract again --from small --plan small.plan")
+      .ends_with("\ncleared 0 references\n")
+  })
+}
+
+test "the record of cleared references keeps no run that was merged away" with scenarios {
+  with_tills(() => {
+    _ = output_of("{extract_cut} --batch 1 --checkpoint 1")
+    catalog = catalog_of("small")
+    expect catalog.cleared.next_number > catalog.cleared.runs.size
+    expect files_in("small").size
+      == 1 + catalog.rows.runs.size + catalog.work.reasons.runs.size + catalog.cleared.runs.size
+  })
+}
+
+test "damage to the record of cleared references is reported" with scenarios {
+  with_tills(() => {
+    _ = output_of(extract_cut)
+    write_file("small/cleared-0.run", "")
+    for command in ["check small", "summary small", "explain small customers 3", extract_cut] {
+      outcome = run_command(command)
+      expect outcome.exit_code == 1
+      expect outcome.stderr == "excerpt: the store is damaged: small/cleared-0.run\n"
+    }
+  })
+}
+
+test "whatever stops an extraction with cuts, each reference is cleared and counted once"
+    with scenarios {
+  set_time_limit(120s)
+  with_tills(() => {
+    command = "{extract_cut} --batch 3 --checkpoint 3 --buffer 1"
+    report = output_of(command.replace("small ", "whole "))
+
+    // This leaves the last batch of stage 3, and the three of stage 4.
+    earlier = batches_left(command.replace("small ", "counted ")) - 4
+    expect run_command("{command} --stop-after {earlier}").exit_code == 3
+    if simulate(() => run_command(command)).exit_code == 0 { power_loss() }
+
+    expect output_of(command) == report
+    power_loss()
+    expect output_of("dump small customers") == cut_customers
+    expect output_of("dump small orders") == cut_orders
+    expect output_of("explain small customers 3") == "{cole_explained}\n"
+    expect output_of("summary small") == "{cut_summary}\n"
   })
 }

@@ -17,6 +17,7 @@ pub type Store {
   pub readonly schema: Schema,
   pub rows: Tree,
   pub work: WorkList,  // This is empty unless the store is a copy.
+  pub cleared: Tree,   // This is empty unless its plan has cuts too.
   pub extraction: Extraction?,
   committed_rows: trees.Saved,
   lock: io.Lock?,
@@ -51,23 +52,30 @@ fn read_catalog(folder: io.Folder) -> Catalog {
   catalog
 }
 
-fn open_trees(folder: io.Folder, catalog: Catalog, tuning: Tuning) -> (Tree, WorkList) {
-  (trees.open(folder, "rows", catalog.rows, tuning), work_lists.open(folder, catalog.work, tuning))
+data Trees { rows: Tree, work: WorkList, cleared: Tree }
+
+fn open_trees(folder: io.Folder, catalog: Catalog, tuning: Tuning) -> Trees {
+  Trees {
+    rows: trees.open(folder, "rows", catalog.rows, tuning),
+    work: work_lists.open(folder, catalog.work, tuning),
+    cleared: trees.open(folder, "cleared", catalog.cleared, tuning),
+  }
 }
 
 fn assemble(
   take folder: io.Folder,
   catalog: Catalog,
-  take rows: Tree,
-  take work: WorkList,
+  take opened: Trees,
   take lock: io.Lock?,
 ) -> Store {
   schema = schemas.parse(catalog.schema) catch _ { fail damaged_catalog(folder) }
+  Trees { rows, work, cleared } = take opened
   Store {
     folder,
     schema,
     rows,
     work,
+    cleared,
     extraction: catalog.extraction,
     committed_rows: catalog.rows,
     lock,
@@ -83,7 +91,7 @@ pub fn open_to_read(path: Path) -> Store {
 
   var catalog = read_catalog(folder)
   loop {
-    (rows, work) = open_trees(folder, catalog, Tuning {}) catch io.Error(e) {
+    opened = open_trees(folder, catalog, Tuning {}) catch io.Error(e) {
       // A writer may have committed, and removed runs that the earlier catalog named.
       latest = read_catalog(folder)
       if latest == catalog { fail e }
@@ -91,7 +99,7 @@ pub fn open_to_read(path: Path) -> Store {
       continue
     }
 
-    return assemble(folder, catalog, rows, work, none)
+    return assemble(folder, catalog, opened, none)
   }
 }
 
@@ -122,6 +130,7 @@ pub fn create(path: Path, schema: Schema) {
 fn remove_unused_runs(folder: io.Folder, catalog: Catalog) {
   trees.remove_unused_runs(folder, "rows", catalog.rows)
   work_lists.remove_unused_runs(folder, catalog.work)
+  trees.remove_unused_runs(folder, "cleared", catalog.cleared)
 }
 
 fn open_locked(
@@ -134,8 +143,8 @@ fn open_locked(
   // power cut could bring back a catalog that names them.
   folder.sync()
   remove_unused_runs(folder, catalog)
-  (rows, work) = open_trees(folder, catalog, tuning)
-  assemble(folder, catalog, rows, work, lock)
+  opened = open_trees(folder, catalog, tuning)
+  assemble(folder, catalog, opened, lock)
 }
 
 pub fn open_to_write(path: Path, tuning: Tuning) -> Store {
@@ -207,12 +216,13 @@ pub fn Store.commit(edit self) {
     last Catalog.encode(catalog) returned _
       and Tree.save returned catalog.rows
       and WorkList.save returned catalog.work
+      and Tree.save returned catalog.cleared
   }
 
-  // All three trees are saved, and then the folder is synced, which makes their runs' names
+  // All four trees are saved, and then the folder is synced, which makes their runs' names
   // durable.
   claim before io.Folder.save(_, _, _, _, _) {
-    Tree.save.calls.size == 3 and after Tree.save(_, _) returned _ { io.Folder.sync returned _ }
+    Tree.save.calls.size == 4 and after Tree.save(_, _) returned _ { io.Folder.sync returned _ }
   }
 
   claim before remove_unused_runs(_, _) { io.Folder.save returned _ }
@@ -232,6 +242,7 @@ pub fn Store.commit(edit self) {
     rows: @rows.save(@folder),
     work: @work.save(@folder),
     extraction: @extraction,
+    cleared: @cleared.save(@folder),
   }
 
   @folder.sync()

@@ -1,4 +1,5 @@
-// Counts a copy's rows by the reason that each was first given.
+// Counts a copy's rows by the reason that each was first given, and its cleared references by cut.
+import ./clearings
 import ./plans { Plan }
 import ./problems { Damaged }
 import ./stores { Store }
@@ -48,5 +49,10 @@ pub fn summarize<E>(store: Store, print: fn(Str) fails E) {
   for at, rule in plan.children { print("{rule.text(schema)}: {amount(counts.children[at])}") }
   for at in ranked(counts.parents) {
     print("required by {schema.references[at].text(schema)}: {amount(counts.parents[at])}")
+  }
+
+  for at, cut in plan.cuts {
+    count = clearings.count(store.cleared, at, at + 1)
+    print("{cut.text(schema)}: {count.with_commas()} cleared")
   }
 }
