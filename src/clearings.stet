@@ -6,18 +6,33 @@
 import io
 import ./cursors { Range }
 import ./plans { Cut }
+import ./requests { Request }
 import ./rows { Id }
 import ./schemas { Schema }
 import ./trees { Tree }
-import ./values { Row }
+import ./values { Row, Value }
 
 // A row refers to `parent`, by the reference of the plan's cut that has this number.
 pub data CutReference { cut: Size, parent: Id }
 
 // Returns what a row refers to by cut references. `position` is its table's.
 pub fn references_of(schema: Schema, cuts: [Cut], position: Size, row: Row) -> List<CutReference> {
+  claim every request: Request, id: Id {
+    if request.is_for(schema) and request.plan.cuts == cuts and request.has_row(position, id, row) {
+      request.are_cut(id, cuts.size, result)
+    }
+  }
+
   var found = List<CutReference>()
   for number, cut in cuts {
+    invariant every request: Request, id: Id {
+      if request.is_for(schema)
+          and request.plan.cuts == cuts
+          and request.has_row(position, id, row) {
+        request.are_cut(id, number, found)
+      }
+    }
+
     reference = schema.references[cut.reference]
     if reference.child != position { continue }
     parent = rows.parent_of(schema, reference, row) else continue
@@ -27,9 +42,20 @@ pub fn references_of(schema: Schema, cuts: [Cut], position: Size, row: Row) -> L
   found
 }
 
+pub spec fn clear_column(references: [CutReference], cuts: [Cut], column: Int) -> Bool {
+  any each in references {
+    cuts.get(each.cut) is some(cut) and any own in cut.columns { own == column }
+  }
+}
+
 pub fn clear(edit row: Row, cuts: [Cut], references: [CutReference]) {
-  for reference in references {
-    for column in cuts[reference.cut].columns { row[column] = :null }
+  claim row.size == old row.size
+  claim every at in 0..row.size {
+    row[at] == if clear_column(references, cuts, at) { Value.null } else { (old row)[at] }
+  }
+
+  for at in 0..row.size {
+    if references.any(each => cuts[each.cut].columns.has(at)) { row[at] = :null }
   }
 }
 

@@ -40,6 +40,8 @@ pub data Pace { batch_size: Count, checkpoint_rows: Count, stop_after: Count? = 
 
 type Job { schema: read Schema, plan: read Plan, source: Cursor, batch_size: Count }
 
+fn Job.has_cuts(self) -> Bool { not @plan.cuts.is_empty() }
+
 // The history is of this job's schema and plan, and agrees with all that has been read and listed.
 // The claims below hold of every such history.
 spec fn Job.fits(self, history: History) -> Bool {
@@ -236,11 +238,14 @@ fn Job.copy_rows(
 ) -> List<Found> {
   proved require ids.is_sorted(), every id in ids { rows.is_in(id, position) }
 
-  claim if succeeds { rows.insert.calls.size == ids.size }
+  claim if succeeds {
+    rows.insert.calls.size == if @has_cuts() { 0 } else { ids.size }
+  }
+
   claim every history: History {
     if succeeds and @fits(history) {
       history.request.are_required_by(ids, @schema.references.size, result)
-        and history.request.were_written(ids)
+        and (@has_cuts() or history.request.were_written(ids))
     }
   }
 
@@ -248,16 +253,16 @@ fn Job.copy_rows(
   method = batches.begin_rows(edit @source, ids)
   var found = List<Found>()
   for at, id in ids {
-    invariant rows.insert.calls.size == at
+    invariant rows.insert.calls.size == if @has_cuts() { 0 } else { at }
     invariant every history: History {
       if @fits(history) {
         history.request.are_required_by(ids[..at], @schema.references.size, found)
-          and history.request.were_written(ids[..at])
+          and (@has_cuts() or history.request.were_written(ids[..at]))
       }
     }
 
     row = batches.read_row(edit @source, method, table, id)
-    if @plan.cuts.is_empty() { rows.insert(edit tree, folder, table, row) }
+    if not @has_cuts() { rows.insert(edit tree, folder, table, row) }
     found.append(parents_of(@schema, @plan, position, id, row))
   }
 
@@ -267,9 +272,12 @@ fn Job.copy_rows(
 
 fn Job.copy_and_add_parents(edit self, edit target: Store, edit done: Progress, batch: [Id]) {
   spec size = old target.work.size
-  claim if succeeds { rows.insert.calls.size == batch.size }
+  claim if succeeds {
+    rows.insert.calls.size == if @has_cuts() { 0 } else { batch.size }
+  }
+
   claim every history: History {
-    if succeeds and @fits(history) { history.request.were_written(batch) }
+    if succeeds and @fits(history) { @has_cuts() or history.request.were_written(batch) }
   }
 
   claim every history: History {
@@ -283,8 +291,12 @@ fn Job.copy_and_add_parents(edit self, edit target: Store, edit done: Progress, 
   spec var copied = List<Id>()
   for position, ids in groups {
     invariant every id in copied { batch.has(id) }
-    invariant rows.insert.calls.size + _rest.entry_list().sum(entry => entry.value.size)
-      == batch.size
+    invariant if @has_cuts() {
+      rows.insert.calls.size == 0
+    } else {
+      rows.insert.calls.size + _rest.entry_list().sum(entry => entry.value.size) == batch.size
+    }
+
     invariant every each, group in groups {
       _rest.has(each) or every id in group { copied.has(id) }
     }
@@ -292,7 +304,7 @@ fn Job.copy_and_add_parents(edit self, edit target: Store, edit done: Progress, 
     invariant every history: History {
       if @fits(history) {
         history.request.are_required_by(copied, @schema.references.size, found)
-          and history.request.were_written(copied)
+          and (@has_cuts() or history.request.were_written(copied))
       }
     }
 
@@ -316,11 +328,26 @@ fn Job.copy_and_add_parents(edit self, edit target: Store, edit done: Progress, 
 fn Job.missing_parents(edit self, edit work: WorkList, position: Size, ids: [Id]) -> Set<Id> {
   proved require ids.is_sorted(), every id in ids { rows.is_in(id, position) }
 
+  claim work.size == old work.size
+  claim every history: History {
+    if succeeds and @fits(history) and work.size <= history.list.size {
+      history.are_missing(ids, result, work.size)
+    }
+  }
+
   if @plan.cuts.all(cut => @schema.references[cut.reference].child != position) { return Set() }
 
   method = batches.begin_rows(edit @source, ids)
   var parents = List<Id>()
-  for id in ids {
+  for at, id in ids {
+    invariant every history: History, number: Size, parent: Id {
+      every child in ids[..at] {
+        if @fits(history) and history.request.refers_by_cut(number, child, parent) {
+          parents.has(parent)
+        }
+      }
+    }
+
     row = batches.read_row(edit @source, method, @schema.tables[position], id)
     references = clearings.references_of(@schema, @plan.cuts, position, row)
     parents.append(references.map(each => copy each.parent))
@@ -334,21 +361,69 @@ fn Job.missing_parents(edit self, edit work: WorkList, position: Size, ids: [Id]
 fn Job.clear_rows(edit self, edit target: Store, position: Size, ids: [Id]) {
   proved require ids.is_sorted(), every id in ids { rows.is_in(id, position) }
 
+  spec size = old target.work.size
+  claim target.work.size == size
+  claim if succeeds { rows.insert.calls.size == ids.size }
+  claim every history: History {
+    if succeeds and @fits(history) and size <= history.list.size {
+      every id in ids { history.was_cleared(id, size) }
+    }
+  }
+
   table = @schema.tables[position]
   missing = @missing_parents(edit target.work, position, ids)
   method = batches.begin_rows(edit @source, ids)
-  for id in ids {
+  for at, id in ids {
+    invariant rows.insert.calls.size == at
+    invariant every history: History {
+      if @fits(history) and size <= history.list.size {
+        every earlier in ids[..at] { history.was_cleared(earlier, size) }
+      }
+    }
+
     var row = batches.read_row(edit @source, method, table, id)
     references = clearings.references_of(@schema, @plan.cuts, position, row)
     cleared = references.filter(each => missing.has(each.parent))
+    spec stored = row
     clearings.clear(edit row, @plan.cuts, cleared)
+    prove every history: History {
+      if @fits(history) and size <= history.list.size {
+        history.are_cleared(id, cleared, size) and history.is_copy_of(id, row, size)
+      }
+    } by {
+      prove history.are_cleared(id, cleared, size)
+      histories.row_was_cleared(history, id, stored, row, cleared, size)
+    }
+
     rows.insert(edit target.rows, target.folder, table, row)
     clearings.record(edit target.cleared, target.folder, id, cleared)
   }
 }
 
 fn Job.clear_and_copy(edit self, edit target: Store, batch: [Id]) {
-  for position, ids in by_table(@schema, batch) { @clear_rows(edit target, position, ids) }
+  spec size = old target.work.size
+  claim target.work.size == size
+  claim if succeeds { rows.insert.calls.size == batch.size }
+  claim every history: History {
+    if succeeds and @fits(history) and size <= history.list.size {
+      every id in batch { history.was_cleared(id, size) }
+    }
+  }
+
+  groups = by_table(@schema, batch)
+  for position, ids in groups {
+    invariant rows.insert.calls.size + _rest.entry_list().sum(entry => entry.value.size)
+      == batch.size
+    invariant every history: History {
+      if @fits(history) and size <= history.list.size {
+        every each, group in groups {
+          _rest.has(each) or every id in group { history.was_cleared(id, size) }
+        }
+      }
+    }
+
+    @clear_rows(edit target, position, ids)
+  }
 }
 
 // Checks the copy by itself, without relying on how it was made.
@@ -376,8 +451,9 @@ fn Job.step(edit self, edit target: Store, edit done: Progress) -> Int {
   claim every history: History {
     if succeeds and @fits(history) and history.is_right_at(old done.stage, old target.work.size) {
       history.wrote(
-        copied_count(old done.stage, old target.work.size),
-        copied_count(done.stage, target.work.size),
+        copied_count(@plan, old done.stage, old target.work.size),
+        copied_count(@plan, done.stage, target.work.size),
+        target.work.size,
       )
     }
   }
@@ -423,11 +499,7 @@ fn Job.step(edit self, edit target: Store, edit done: Progress) -> Int {
       reached = next + batch.size
       done.stage = :copying(reached)
       if reached == target.work.size {
-        if @plan.cuts.is_empty() {
-          finish(edit target, edit done)
-        } else {
-          done.stage = :clearing(0)
-        }
+        if @has_cuts() { done.stage = :clearing(0) } else { finish(edit target, edit done) }
       }
 
       prove every history: History {
@@ -476,14 +548,14 @@ spec fn began_rightly(history: History, schema: Schema, plan: Plan) -> Bool {
     and every stores.open_copy(_, _, _, _) returned opened { is_right(history, opened) }
 }
 
-spec fn rows_copied(store: Store) -> Size {
+spec fn rows_copied(plan: Plan, store: Store) -> Size {
   extraction = store.extraction else return 0
-  copied_count(extraction.progress.stage, store.work.size)
+  copied_count(plan, extraction.progress.stage, store.work.size)
 }
 
 // Earlier runs had copied this many rows.
-spec fn began_after(count: Size) -> Bool {
-  every stores.open_copy(_, _, _, _) returned opened { rows_copied(opened) == count }
+spec fn began_after(plan: Plan, count: Size) -> Bool {
+  every stores.open_copy(_, _, _, _) returned opened { rows_copied(plan, opened) == count }
 }
 
 // Begins or resumes the extraction into this folder.
@@ -498,8 +570,8 @@ pub fn extract(source: Store, plan: Plan, folder: Path, tuning: Tuning, pace: Pa
   // Each commit has this run's share of the rows: those that the list has passed since it began.
   claim before Store.commit(saved) {
     every history: History, first: Size {
-      if began_rightly(history, source.schema, plan) and began_after(first) {
-        history.wrote(first, rows_copied(saved))
+      if began_rightly(history, source.schema, plan) and began_after(plan, first) {
+        history.wrote(first, rows_copied(plan, saved), saved.work.size)
       }
     }
   }
@@ -533,8 +605,8 @@ pub fn extract(source: Store, plan: Plan, folder: Path, tuning: Tuning, pace: Pa
     }
 
     invariant every history: History, first: Size {
-      if began_rightly(history, source.schema, plan) and began_after(first) {
-        history.wrote(first, copied_count(done.stage, target.work.size))
+      if began_rightly(history, source.schema, plan) and began_after(plan, first) {
+        history.wrote(first, copied_count(plan, done.stage, target.work.size), target.work.size)
       }
     }
 

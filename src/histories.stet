@@ -2,10 +2,13 @@
 // here is built into the program.
 part proofs/histories
 
+import ./clearings { CutReference }
+import ./plans { Plan }
 import ./progress { Progress, Stage }
 import ./requests { Request }
 import ./rows { Id }
 import ./searches { Search }
+import ./values { Row, Value }
 import ./work_lists { Found }
 
 // `list` is all that the work list ever holds, through any number of runs. At each moment it has
@@ -102,6 +105,7 @@ pub spec fn History.is_right_at(self, stage: Stage, size: Size) -> Bool {
       and @has_children(size, size)
       and @has_parents(next, size)
     :clearing(next) => next <= size
+      and not @request.plan.cuts.is_empty()
       and @has_starts(start_count, size)
       and @has_children(size, size)
       and @has_parents(size, size)
@@ -115,7 +119,8 @@ pub proof fn empty_list_is_right(history: History) {
   claim history.is_right_at(Progress {}.stage, 0)
 }
 
-// A finished list has no row twice. Each of its rows is in the source, and refers only to its rows.
+// A finished list has no row twice. Each of its rows is in the source, and refers only to its rows,
+// unless the reference is cut.
 pub proof fn finished_list_is_consistent(history: History, size: Size) {
   require history.is_right_at(:finished, size)
 
@@ -125,11 +130,12 @@ pub proof fn finished_list_is_consistent(history: History, size: Size) {
   }
 
   claim every child in ids {
-    history.request.source.has(child) and every reference in history.request.schema.references {
-      every parent: Id {
-        if history.request.refers(reference, child, parent) { ids.has(parent) }
+    history.request.source.has(child)
+      and every number, reference in history.request.schema.references {
+        (any cut in history.request.plan.cuts { cut.reference == number }) or every parent: Id {
+          if history.request.refers(reference, child, parent) { ids.has(parent) }
+        }
       }
-    }
   }
 }
 
@@ -153,17 +159,64 @@ pub proof fn finished_lists_agree(
 }
 
 // How many of the list's rows have been copied at this stage.
-pub spec fn copied_count(stage: Stage, size: Size) -> Size {
+pub spec fn copied_count(plan: Plan, stage: Stage, size: Size) -> Size {
   match stage {
     :starting(_, _) | :adding_children(_) => 0
-    :copying(next) | :clearing(next) => next
+    :copying(next) => if plan.cuts.is_empty() { next } else { 0 }
+    :clearing(next) => next
     :finished => size
   }
 }
 
-// What has been written is this part of the list, with nothing missing, added or repeated.
-pub spec fn History.wrote(self, first: Size, end: Size) -> Bool {
-  first <= end <= @list.size
-    and rows.insert.calls.size == end - first
-    and every at in first..end { @request.was_written(@list[at].id) }
+// The child refers to the parent by this cut, and the parent isn't among the first `size` rows.
+pub spec fn History.leads_out(self, number: Size, child: Id, parent: Id, size: Size) -> Bool {
+  @request.refers_by_cut(number, child, parent) and not @is_listed(parent, size)
+}
+
+// The column belongs to a cut whose reference leads out of the copy, in this row.
+pub spec fn History.clears(self, id: Id, column: Int, size: Size) -> Bool {
+  any number: Size, parent: Id {
+    @leads_out(number, id, parent, size)
+      and @request.plan.cuts.get(number) is some(cut)
+      and any own in cut.columns { own == column }
+  }
+}
+
+// The row has null in the columns that are cleared, and the source's values in all the others.
+pub spec fn History.is_copy_of(self, id: Id, row: [Value], size: Size) -> Bool {
+  opaque
+  stored = @request.source.get(id) else return false
+  row.size == stored.size and every at in 0..row.size {
+    row[at] == if @clears(id, at, size) { Value.null } else { stored[at] }
+  }
+}
+
+// These are just the row's references that lead out of the copy.
+pub spec fn History.are_cleared(self, id: Id, references: [CutReference], size: Size) -> Bool {
+  opaque
+  (every each in references { @leads_out(each.cut, id, each.parent, size) })
+    and every number: Size, parent: Id {
+      if @leads_out(number, id, parent, size) {
+        any each in references { each.cut == number and each.parent == parent }
+      }
+    }
+}
+
+// The row has been cleared and written to its own table, and what was cleared has been recorded.
+pub spec fn History.was_cleared(self, id: Id, size: Size) -> Bool {
+  (any rows.insert(_, _, table, row) returned _ {
+    @request.is_table_of(id, table) and @is_copy_of(id, row, size)
+  })
+    and any clearings.record(_, _, child, references) returned _ {
+      child == id and @are_cleared(id, references, size)
+    }
+}
+
+// What has been written is this part of the list, with nothing missing, added or repeated. With
+// cuts, nothing is written until `size` is final.
+pub spec fn History.wrote(self, first: Size, end: Size, size: Size) -> Bool {
+  first <= end <= @list.size and rows.insert.calls.size == end - first and every at in first..end {
+    id = @list[at].id
+    if @request.plan.cuts.is_empty() { @request.was_written(id) } else { @was_cleared(id, size) }
+  }
 }

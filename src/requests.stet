@@ -1,5 +1,6 @@
 // What a plan asks of a source, in words for the proofs. Nothing here is built into the program.
 import ./batches
+import ./clearings { CutReference }
 import ./plans { Plan, Start }
 import ./rows { Id }
 import ./schemas { Reference, Schema, Table }
@@ -58,6 +59,23 @@ pub spec fn Request.requires(self, number: Size, child: Id, parent: Id) -> Bool 
   @schema.references.get(number) is some(reference)
     and @refers(reference, child, parent)
     and every cut in @plan.cuts { cut.reference != number }
+}
+
+// The child refers to the parent, by the reference of the plan's cut that has this number.
+pub spec fn Request.refers_by_cut(self, number: Size, child: Id, parent: Id) -> Bool {
+  opaque
+  cut = @plan.cuts.get(number) else return false
+  @schema.references.get(cut.reference) is some(reference) and @refers(reference, child, parent)
+}
+
+// `found` is just what the child refers to by the plan's first `count` cuts.
+pub spec fn Request.are_cut(self, child: Id, count: Int, found: [CutReference]) -> Bool {
+  (every each in found { @refers_by_cut(each.cut, child, each.parent) })
+    and every number: Size, parent: Id {
+      if number < count and @refers_by_cut(number, child, parent) {
+        any each in found { each.cut == number and each.parent == parent }
+      }
+    }
 }
 
 // These rows are in the source, and `found` is just what they require by the schema's first
@@ -127,10 +145,10 @@ pub spec fn Request.were_written(self, ids: [Id]) -> Bool {
   every id in ids { @was_written(id) }
 }
 
+pub spec fn Request.is_table_of(self, id: Id, table: Table) -> Bool {
+  id.be32(0) is some(space) and @schema.tables.get(space) is some(own) and identical(own, table)
+}
+
 spec fn Request.is_row(self, id: Id, table: Table, row: [Value]) -> Bool {
-  id.be32(0) is some(space)
-    and @schema.tables.get(space) is some(own)
-    and identical(own, table)
-    and @source.get(id) is some(stored)
-    and stored == row
+  @is_table_of(id, table) and @source.get(id) is some(stored) and stored == row
 }

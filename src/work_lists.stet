@@ -107,9 +107,20 @@ pub fn WorkList.add(edit self, folder: io.Folder, take found: List<Found>) {
 
 // Returns those of these rows that aren't on the list.
 pub fn WorkList.missing(edit self, take ids: List<Id>) -> Set<Id> {
+  claim @size == old @size
+  claim every list: List<Found>, id: Id {
+    if succeeds and holds(list) { result.has(id) == (ids.has(id) and place(list, id) >= @size) }
+  }
+
   ids.sort()  // Lookups in order of key share their blocks.
   var missing = Set<Id>()
-  for id in ids {
+  for done, id in ids {
+    invariant every list: List<Found>, each: Id {
+      if holds(list) {
+        missing.has(each) == (ids[..done].has(each) and place(list, each) >= @size)
+      }
+    }
+
     if not @has(id) { missing.add(id) }
   }
 

@@ -209,3 +209,35 @@ proof fn has_no_extra_rows(history: History, count: Size, other: History, size: 
 
   if count > 0 { has_no_extra_rows(history, count - 1, other, size) }
 }
+
+// Of the rows that these children refer to by cuts, `missing` has just those that aren't listed.
+pub spec fn History.are_missing(self, children: [Id], missing: Set<Id>, size: Size) -> Bool {
+  every child in children {
+    every number: Size, parent: Id {
+      if @request.refers_by_cut(number, child, parent) {
+        missing.has(parent) == not @is_listed(parent, size)
+      }
+    }
+  }
+}
+
+pub proof fn row_was_cleared(
+  history: History,
+  id: Id,
+  stored: Row,
+  row: Row,
+  cleared: [CutReference],
+  size: Size,
+) {
+  require history.request.source.get(id) == stored, history.are_cleared(id, cleared, size)
+  require row.size == stored.size and every at in 0..row.size {
+    row[at]
+      == if clearings.clear_column(cleared, history.request.plan.cuts, at) {
+        Value.null
+      } else {
+        stored[at]
+      }
+  }
+
+  claim history.is_copy_of(id, row, size)
+}
