@@ -466,6 +466,12 @@ fn Job.step(edit self, edit target: Store, edit done: Progress) -> Int {
     Job.copy_and_add_parents never called
   }
 
+  // No row is listed once clearing has begun, so none can arrive after a reference to it is
+  // cleared.
+  claim if old done.stage is :clearing(_) | :finished {
+    target.work.size == old target.work.size and done.stage is :clearing(_) | :finished
+  }
+
   // A copy isn't finished until it has passed its check.
   claim if done.stage is :finished and old done.stage is not :finished {
     integrity.check_all returned _

@@ -191,6 +191,90 @@ pub spec fn History.is_copy_of(self, id: Id, row: [Value], size: Size) -> Bool {
   }
 }
 
+// Once a row of a finished list is cleared, whatever it still refers to is listed, even by a cut.
+pub proof fn no_reference_dangles(
+  history: History,
+  size: Size,
+  id: Id,
+  row: Row,
+  number: Size,
+  parent: Id,
+) {
+  spec schema = history.request.schema
+
+  require every cut in history.request.plan.cuts { cut.suits(schema) }
+  require history.is_right_at(:finished, size),
+    history.is_listed(id, size),
+    history.is_copy_of(id, row, size)
+  require number < schema.references.size, rows.is_in(id, schema.references[number].child)
+  require every at in schema.references[number].index.columns { at < row.size }
+
+  claim if rows.refers_to(schema, schema.references[number], row, parent) {
+    history.is_listed(parent, size)
+  }
+
+  reference = schema.references[number]
+  stored = history.request.source[id]
+  if rows.refers_to(schema, reference, row, parent) {
+    space = schema.tables[reference.parent].key.space
+    rows.same_values_same_key(space, stored, row, reference.index.columns)
+    prove history.request.refers(reference, id, parent)
+    if history.request.plan.cuts.find_where(cut => cut.reference == number) is some(at) {
+      column = history.request.plan.cuts[at].columns[0]
+      prove reference.index.columns.has(column)
+      prove history.request.refers_by_cut(at, id, parent)
+      prove not history.clears(id, column, size)
+    } else {
+      prove history.request.requires(number, id, parent)
+    }
+  }
+}
+
+// A reference to a listed row keeps all of its values, whichever of the row's others are cleared.
+pub proof fn no_reference_is_lost(
+  history: History,
+  size: Size,
+  id: Id,
+  row: Row,
+  number: Size,
+  parent: Id,
+) {
+  spec schema = history.request.schema
+
+  require every cut in history.request.plan.cuts { cut.suits(schema) }
+  require history.is_copy_of(id, row, size), history.is_listed(parent, size)
+  require number < schema.references.size,
+    history.request.refers(schema.references[number], id, parent)
+
+  claim rows.refers_to(schema, schema.references[number], row, parent)
+
+  reference = schema.references[number]
+  stored = history.request.source[id]
+  prove every at in reference.index.columns { not history.clears(id, at, size) }
+  space = schema.tables[reference.parent].key.space
+  rows.same_values_same_key(space, stored, row, reference.index.columns)
+}
+
+// Two extractions of one plan from one source clear the same values.
+pub proof fn cleared_rows_agree(
+  first: History,
+  first_size: Size,
+  second: History,
+  second_size: Size,
+  id: Id,
+  first_row: Row,
+  second_row: Row,
+) {
+  require identical(first.request, second.request)
+  require first.is_right_at(:finished, first_size), second.is_right_at(:finished, second_size)
+  require first.is_copy_of(id, first_row, first_size),
+    second.is_copy_of(id, second_row, second_size)
+
+  claim first_row == second_row
+
+  finished_lists_agree(first, first_size, second, second_size)
+}
+
 // These are just the row's references that lead out of the copy.
 pub spec fn History.are_cleared(self, id: Id, references: [CutReference], size: Size) -> Bool {
   opaque

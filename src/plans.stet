@@ -16,6 +16,12 @@ pub data Children { reference: Size, limit: Size? }
 // The reference brings in no rows. Where it leads out of the copy, `columns` are set to null.
 pub data Cut { reference: Size, columns: List<Size> }
 
+// It has a column to clear, and its columns are just those that may be cleared.
+pub spec fn Cut.suits(self, schema: Schema) -> Bool {
+  not @columns.is_empty()
+    and every column: Size { @columns.has(column) == schema.may_clear(@reference, column) }
+}
+
 pub data Plan { starts: List<Start>, children: List<Children>, cuts: List<Cut> = [] }
 
 pub fn Plan.is_cut(self, reference: Size) -> Bool { @cuts.any(cut => cut.reference == reference) }
@@ -154,6 +160,8 @@ fn parse_children(edit input: Scanner, schema: Schema, earlier: [Children]) -> C
 }
 
 fn parse_cut(edit input: Scanner, schema: Schema, earlier: Plan) -> Cut {
+  claim if succeeds { result.suits(schema) }
+
   child = parse_table(edit input, schema)
   names = syntax.column_names(edit input)
   syntax.keyword(edit input, "to")
@@ -173,6 +181,10 @@ fn parse_cut(edit input: Scanner, schema: Schema, earlier: Plan) -> Cut {
 }
 
 pub fn parse(source: Str, schema: Schema) -> Plan {
+  claim if succeeds {
+    every cut in result.cuts { cut.suits(schema) }
+  }
+
   var input = syntax.scanner(source), plan = Plan { starts: [], children: [] }
   while syntax.has_more(edit input) {
     if syntax.eat_keyword(edit input, "start") {

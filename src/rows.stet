@@ -38,6 +38,18 @@ pub spec fn laid_out(space: u32, row: [Value], columns: [Size]) -> [u8] {
     + columns.flat_map(at => values.encoded(row.get(at) else :null))
 }
 
+// A key depends only on its own columns.
+pub proof fn same_values_same_key(space: u32, first: [Value], second: [Value], columns: [Size]) {
+  require every at in columns { first.get(at) == second.get(at) }
+  decreases columns.size
+
+  claim laid_out(space, first, columns) == laid_out(space, second, columns)
+
+  if not columns.is_empty() {
+    same_values_same_key(space, first, second, columns[..columns.size - 1])
+  }
+}
+
 // The id is that of a row of the table at this position.
 pub spec fn is_in(id: [u8], table: Int) -> Bool { id.be32(0) is some(space) and space == table }
 

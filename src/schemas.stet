@@ -39,9 +39,24 @@ pub fn Reference.text(self, schema: Schema) -> Text {
   "{child.name} {child.column_list(@index)} to {schema.tables[@parent].name}"
 }
 
+// The column is one of this reference's, may be null, and belongs to no other reference of its
+// table.
+pub spec fn Schema.may_clear(self, number: Size, column: Size) -> Bool {
+  reference = @references.get(number) else return false
+  table = @tables.get(reference.child) else return false
+  reference.index.columns.has(column)
+    and table.columns.get(column) is some(own)
+    and own.is_optional
+    and every at, other in @references {
+      at == number or other.child != reference.child or not other.index.columns.has(column)
+    }
+}
+
 // Returns the columns of the reference with this number that can be set to null, without changing
 // what the row refers to in any other way.
 pub fn Schema.clearable_columns(self, number: Size) -> List<Size> {
+  claim every column: Size { result.has(column) == @may_clear(number, column) }
+
   reference = @references[number]
   reference.index.columns.filter(column => {
     @tables[reference.child].columns[column].is_optional and not @is_shared(number, column)
