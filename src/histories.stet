@@ -218,10 +218,14 @@ pub proof fn no_reference_dangles(
   if rows.refers_to(schema, reference, row, parent) {
     space = schema.tables[reference.parent].key.space
     rows.same_values_same_key(space, stored, row, reference.index.columns)
+
+    // None of its columns is null, so none was cleared, and the source has this reference too.
     prove history.request.refers(reference, id, parent)
     if history.request.plan.cuts.find_where(cut => cut.reference == number) is some(at) {
       column = history.request.plan.cuts[at].columns[0]
       prove reference.index.columns.has(column)
+
+      // So if the parent weren't listed, this cut would have cleared that column.
       prove history.request.refers_by_cut(at, id, parent)
       prove not history.clears(id, column, size)
     } else {
@@ -250,6 +254,8 @@ pub proof fn no_reference_is_lost(
 
   reference = schema.references[number]
   stored = history.request.source[id]
+
+  // Its own cut clears nothing here, and no other cut may clear one of its columns.
   prove every at in reference.index.columns { not history.clears(id, at, size) }
   space = schema.tables[reference.parent].key.space
   rows.same_values_same_key(space, stored, row, reference.index.columns)
