@@ -1,12 +1,22 @@
 # Notes
 
 ## Open questions
-None.
+The ticket on masks doesn't mention keys or references, and some masks on them would break the rules
+below. Those rules win for now.
+- **Should a key's column be maskable?** It's refused. One value for every row would repeat keys
+  (rule 2) and strand the rows that refer to them (rule 1), and `explain` finds and names rows by
+  their keys (rule 5). So an email address that's a key can't be hidden. That would take a different
+  stand-in for each value.
+- **Should a mask on a reference bring in the row that it names?** It doesn't, since `extract` has
+  to print what it would without masks. If that row isn't copied, the mask is refused (rule 1).
+- **Should `explain` hide what a masked reference referred to?** It doesn't, since it has to print
+  what it would without masks. So whoever has the copy can learn that key, as they can the values in
+  the plan's starts.
 
 ## Rules that must always hold
 1. Every reference in my copy points to a row in my copy, even when tables refer in circles.
-2. No row is in my copy twice. A value in my copy differs from the source's only where I cut its
-   reference, and the row that it referred to wasn't copied.
+2. No row is in my copy twice. A value in my copy differs from the source's only where I masked its
+   column, or where I cut its reference, and the row that it referred to wasn't copied.
 3. I get the rows that I asked for and the rows that they require, and no others. A row that is
    there only as a required parent never brings in its other children. A cut reference requires
    nothing.
@@ -18,6 +28,7 @@ None.
    completely or not at all, and a damaged file is reported.
 7. A list gives me the same rows as one start for each of its values would.
 8. An extraction never resumes with a plan that asks for other rows, however long its lists are.
+9. A finished copy keeps nothing that a mask replaced, in its rows or its indexes.
 
 ## Other rules
 - Every reference that has a value is required, even in a column that may be null.
@@ -43,8 +54,17 @@ None.
 - Clearing sets to null each of the reference's columns that may be null and belongs to no other
   reference of its table, even one that's cut too. A cut with no such column, one that's listed
   twice and one that isn't in the schema are refused, at the position of the cut's first column.
-- Starts and `children` lines go by the source's values, and so do the reasons that `explain` gives.
-  So a row may match a start by a value that's null in the copy.
+- Starts, `children` lines, required rows and cuts go by the source's values, and so do the reasons
+  that `explain` gives. So a row may match a start by a value that's cleared or masked in the copy,
+  and a masked reference still brings in the row that it had referred to, unless it's cut.
+- A mask leaves a null as it is, even one that a cut has just made. An empty text is masked.
+- A mask is refused with its position if its table or column isn't in the schema, if it names
+  several columns, if its column is already masked or belongs to the key, or if its value is of the
+  wrong kind, or is `null` where the column can't be null.
+- A reference's column may be masked with `null`, or with a value that leaves it leading to a row of
+  the copy. Otherwise the mask is refused with its position. If the reference has one column and the
+  source has no such row, `preview` and `extract` say so at once. Any other is found at the end of
+  the extraction, and that copy is never finished.
 - With cuts, an extraction goes through its rows once more. Those batches count for `--stop-after`
   and `--checkpoint`, but not in the `batches of keys` line.
 - What `extract`, `explain` and `summary` say of cleared references covers all of an extraction's
@@ -55,14 +75,14 @@ None.
 - An extraction resumes only with an unchanged source and the same plan, apart from comments,
   spacing, and the order and repeats in a list. Otherwise it's refused, and you remove the folder to
   start over. A value that's added, dropped or changed makes another plan, even if no row has it.
-  So does adding or dropping a cut, or changing the order of the cuts, but not moving one past a
-  start or a `children` line. Running a finished extraction again prints the same lines and changes
-  no rows.
+  So does adding, dropping or changing a cut or a mask, or changing the order of the cuts or of the
+  masks, but not moving one past a line of another kind. Running a finished extraction again prints
+  the same lines and changes no rows.
 - A row may have several reasons to be in a copy. `explain` gives the first that was found, which
   can depend on `--batch`, and `summary` counts the row under that one. A chosen row is never
   explained as a required one.
 - A finished copy is an ordinary store, with the source's whole schema. It can be loaded into and
-  extracted from.
+  extracted from. Its masks don't apply to what's loaded later, or to a copy of it.
 - A CSV header has to name every column of its table, in any order. `dump` prints in order of key.
 - One command at a time may write a store, and another is refused at once. Readers never wait, and
   see the store as it was at one commit.
