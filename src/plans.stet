@@ -1,5 +1,5 @@
-// A plan says which rows to start from, which relationships bring in children, and which references
-// bring in nothing.
+// A plan says which rows to start from, which relationships bring in children, which references
+// bring in nothing, and which columns are masked.
 import scan { Scanner }
 import ./conditions { Comparison, Condition, Test }
 import ./schemas { Column, Schema, Table }
@@ -22,7 +22,17 @@ pub spec fn Cut.suits(self, schema: Schema) -> Bool {
     and every column: Size { @columns.has(column) == schema.may_clear(@reference, column) }
 }
 
-pub data Plan { starts: List<Start>, children: List<Children>, cuts: List<Cut> = [] }
+// In the copy, `value` stands in for each of the column's values that isn't null.
+pub data Mask { table: Size, column: Size, value: Value }
+
+fn Mask.is_on(self, table: Size, column: Size) -> Bool { @table == table and @column == column }
+
+pub data Plan {
+  starts: List<Start>,
+  children: List<Children>,
+  cuts: List<Cut> = [],
+  masks: List<Mask> = [],
+}
 
 pub fn Plan.is_cut(self, reference: Size) -> Bool { @cuts.any(cut => cut.reference == reference) }
 
@@ -43,13 +53,19 @@ pub fn Children.text(self, schema: Schema) -> Text {
 
 pub fn Cut.text(self, schema: Schema) -> Text { "cut {schema.references[@reference].text(schema)}" }
 
+pub fn Mask.text(self, schema: Schema) -> Text {
+  table = schema.tables[@table]
+  "mask {table.name} ({table.columns[@column].name}) with {@value.literal()}"
+}
+
 // Returns the plan in a standard form, without its comments and spacing. A copy resumes only if
 // this is the same, so it has every value of each list.
 pub fn Plan.text(self, schema: Schema) -> Text {
-  starts = @starts.map(start => start.text(schema, :full))
-  (starts + @children.map(rule => rule.text(schema)) + @cuts.map(cut => cut.text(schema))).join(
-    "\n"
-  )
+  var lines = @starts.map(start => start.text(schema, :full))
+  lines += @children.map(rule => rule.text(schema))
+  lines += @cuts.map(cut => cut.text(schema))
+  lines += @masks.map(mask => mask.text(schema))
+  lines.join("\n")
 }
 
 const number_bytes = ascii_set("-0123456789")
@@ -180,6 +196,36 @@ fn parse_cut(edit input: Scanner, schema: Schema, earlier: Plan) -> Cut {
   Cut { reference, columns }
 }
 
+fn parse_stand_in(edit input: Scanner, column: Column) -> Value {
+  at = syntax.next_offset(edit input)
+  if not syntax.eat_keyword(edit input, "null") { return parse_value(edit input, column.kind) }
+  if not column.is_optional { fail input.error_at(at, "{column.name} can't be null") }
+  :null
+}
+
+fn parse_mask(edit input: Scanner, schema: Schema, earlier: [Mask]) -> Mask {
+  position = parse_table(edit input, schema)
+  table = schema.tables[position]
+  names = syntax.column_names(edit input)
+  if names.size > 1 {
+    fail input.error_at(names[1].at, "a mask names just one column")
+  }
+
+  name = names[0]
+  column = table.column_named(input, name)
+  if earlier.any(mask => mask.is_on(position, column)) {
+    fail input.error_at(name.at, "{name.text} is already masked")
+  }
+
+  // A key is what tells a row from the others, and what its references and its reasons name it by.
+  if table.key.columns.has(column) {
+    fail input.error_at(name.at, "a key's columns can't be masked")
+  }
+
+  syntax.keyword(edit input, "with")
+  Mask { table: position, column, value: parse_stand_in(edit input, table.columns[column]) }
+}
+
 pub fn parse(source: Str, schema: Schema) -> Plan {
   claim if succeeds {
     every cut in result.cuts { cut.suits(schema) }
@@ -193,8 +239,10 @@ pub fn parse(source: Str, schema: Schema) -> Plan {
       plan.children.push(parse_children(edit input, schema, plan.children))
     } else if syntax.eat_keyword(edit input, "cut") {
       plan.cuts.push(parse_cut(edit input, schema, plan))
+    } else if syntax.eat_keyword(edit input, "mask") {
+      plan.masks.push(parse_mask(edit input, schema, plan.masks))
     } else {
-      fail syntax.expected(edit input, "`start`, `children` or `cut`")
+      fail syntax.expected(edit input, "`start`, `children`, `cut` or `mask`")
     }
   }
 

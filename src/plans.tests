@@ -64,6 +64,44 @@ test "cuts may stand anywhere, and keep their order in the standard form" {
   expect parse(plan.text(shop()), shop()) == plan
 }
 
+test "masks may stand anywhere, and keep their order in the standard form" {
+  cut = "cut customers (referrer) to customers"
+  source = """
+    mask products(title)with null start orders mask customers (name) with 'O''Neil #1'
+    {cut} mask orders (placed) with 'null' mask customers (last_order) with -07
+    """
+  expect parse(source, shop()).text(shop()).lines() == [
+    "start orders",
+    cut,
+    "mask products (title) with null",
+    "mask customers (name) with 'O''Neil #1'",
+    "mask orders (placed) with 'null'",
+    "mask customers (last_order) with -7",
+  ]
+}
+
+// So two plans whose masks have different values never have the same text.
+test "the standard form keeps a mask's value" (title: Text?, referrer: Int?) {
+  wanted: List<Value> = [
+    title.map(text => Value.text(text)) else :null,
+    referrer.map(id => Value.int(id)) else :null,
+  ]
+  source = """
+    start orders
+    mask products (title) with {wanted[0].literal()}
+    mask customers (referrer) with {wanted[1].literal()}
+    """
+  plan = parse(source, shop())
+  expect plan.masks.map(mask => copy mask.value) == wanted
+  expect plan.text(shop()) == source
+}
+
+test "the words of a mask can still be names" {
+  schema = schemas.parse(`table mask { mask: int  with: int  null: int?  key (mask) }`)
+  source = "start mask\nstart mask where mask = 1 and null is null\nmask mask (with) with 2"
+  expect parse(source, schema).text(schema) == source
+}
+
 const nothing_to_clear = "a cut needs a column that may be null and belongs to no other reference"
 
 // The reference of `one` has a column at the same position as t's `own`.
@@ -103,7 +141,7 @@ fn mistake(source: Str) -> Text {
 
 test mistake {
   ""                                         => "1: a plan needs a `start`"
-  "begin orders"                             => "1: expected `start`, `children` or `cut`"
+  "begin orders"                             => "1: expected `start`, `children`, `cut` or `mask`"
   "start order"                              => "7: there's no table named order"
   "start orders where name = 1"              => "20: orders has no column name"
   "start orders where id"                    => "22: expected a comparison or `is`"
@@ -131,4 +169,18 @@ test mistake {
   "cut customers (referrer) to orders"       => "16: the schema has no such reference"
   "cut customers (referrer) to customers ".repeat(2) => "54: this cut is listed twice"
   "cut orders (customer) to customers"       => "13: {nothing_to_clear}"
+  "mask products (title) with null"          => "32: a plan needs a `start`"
+  "mask product (title) with ''"             => "6: there's no table named product"
+  "mask products title"                      => "15: expected `(`"
+  "mask products () with ''"                 => "16: expected a column's name"
+  "mask products (name) with ''"             => "16: products has no column name"
+  "mask customers (name, country) with ''"   => "23: a mask names just one column"
+  "mask products (title) with '' ".repeat(2) => "46: title is already masked"
+  "mask products (title) ''"                 => "23: expected `with`"
+  "mask products (title) with"               => "27: expected a text in single quotes"
+  "mask products (title) with 1"             => "28: expected a text in single quotes"
+  "mask customers (referrer) with '1'"       => "32: expected an int"
+  "mask customers (name) with null"          => "28: name can't be null"
+  "mask products (code) with 'x'"            => "16: a key's columns can't be masked"
+  "mask lines (line) with 1"                 => "13: a key's columns can't be masked"
 }
