@@ -13,6 +13,8 @@
 // complete. A row can't change once it's written. So if the plan has cuts, stage 3 writes nothing:
 // 4. Go down the list once more, clear the cut references that lead out of it, and copy each row.
 //
+// Masks come last, as a row is copied, so they change nothing that's listed or cleared.
+//
 // histories.stet defines the words that the claims use. `stet doc src/extraction.stet --code`
 // prints this file without them.
 import io
@@ -22,6 +24,7 @@ import ./clearings
 import ./cursors { Cursor }
 import ./histories { History, copied_count }
 import ./integrity
+import ./masking
 import ./plans { Plan }
 import ./progress { Progress, Stage }
 import ./requests { Request }
@@ -261,9 +264,11 @@ fn Job.copy_rows(
       }
     }
 
-    row = batches.read_row(edit @source, method, table, id)
-    if not @has_cuts() { rows.insert(edit tree, folder, table, row) }
+    var row = batches.read_row(edit @source, method, table, id)
     found.append(parents_of(@schema, @plan, position, id, row))
+    if @has_cuts() { continue }
+    masking.apply(edit row, @plan.masks, position)
+    rows.insert(edit tree, folder, table, row)
   }
 
   done.count_read(method)
@@ -395,6 +400,7 @@ fn Job.clear_rows(edit self, edit target: Store, position: Size, ids: [Id]) {
       histories.row_was_cleared(history, id, stored, row, cleared, size)
     }
 
+    masking.apply(edit row, @plan.masks, position)
     rows.insert(edit target.rows, target.folder, table, row)
     clearings.record(edit target.cleared, target.folder, id, cleared)
   }

@@ -11,9 +11,10 @@ const tiny = Tuning { buffer_bytes: 1500, block_bytes: 80 }
 
 type BatchSize = Int where 1 <= it <= 6
 
-fn world_of(seed: u64, has_cuts: Bool) -> World {
-  world = model.random_world(seed)
-  if has_cuts { world.with_cuts(seed) } else { world }
+fn world_of(seed: u64, has_cuts: Bool, has_masks: Bool = false) -> World {
+  var world = model.random_world(seed)
+  if has_cuts { world = world.with_cuts(seed) }
+  if has_masks { world.with_masks(seed) } else { world }
 }
 
 fn make_source(world: World) -> Store {
@@ -95,7 +96,7 @@ fn expect_right_copy(world: World) {
 }
 
 test "a copy has just the rows that the model says" (seed: u64, batch_size: BatchSize) {
-  world = world_of(seed, each(false, true))
+  world = world_of(seed, each(false, true), each(false, true))
   source = make_source(world)
   _ = extract(source, plan_of(world, source), "copy", tiny, Pace {
     batch_size,
@@ -138,7 +139,8 @@ test "each run of an extraction is as the proofs assume" (seed: u64, batch_size:
 }
 
 test "pausing after every batch, and changing its size, gives the same rows" (seed: u64) {
-  world = world_of(seed, each(false, true))
+  set_time_limit(120s)
+  world = world_of(seed, each(false, true), each(false, true))
   source = make_source(world)
   plan = plan_of(world, source)
   var rng = random.new(seed)

@@ -1014,3 +1014,145 @@ test "whatever stops an extraction with cuts, each reference is cleared and coun
     expect output_of("summary small") == "{cut_summary}\n"
   })
 }
+
+const people_schema = """
+  table customers \{
+    id: int  name: text  email: text?  born: int?  referrer: int?
+    key (id)  index (email)  index (born, name)  reference (referrer) to customers
+  }
+  table orders \{ id: int  customer: int  note: text?  key (id)  reference (customer) to customers }
+  """
+
+const people_csv = """
+  id,name,email,born,referrer
+  1,Ana,ana@mail.example,1990,3
+  2,Bo,,1985,4
+  3,Cole,cole@mail.example,,
+  4,Dee,"",1970,5
+  5,Eli,eli@mail.example,2001,
+  6,Fay,fay@mail.example,1999,1
+  """
+
+const masked_plan = """
+  mask customers (name) with 'A. N. O''Ther'
+  start customers where email = 'ana@mail.example'
+  start customers where id = 2
+  mask customers (email) with 'x@test.example'
+  children of customers in orders (customer)
+  mask customers (born) with null
+  """
+
+const masked_cut_plan = """
+  start customers where born < 1988
+  mask orders (note) with ''
+  children of customers in orders (customer) limit 1
+  mask customers (born) with 2000
+  cut customers (referrer) to customers
+  """
+
+const masked_customers = """
+  id,name,email,born,referrer
+  1,A. N. O'Ther,x@test.example,,3
+  2,A. N. O'Ther,,,4
+  3,A. N. O'Ther,x@test.example,,
+  4,A. N. O'Ther,x@test.example,,5
+  5,A. N. O'Ther,x@test.example,,
+  """
+
+const extract_masked = "extract small --from shop --plan masked.plan"
+
+fn with_people(plan: Str, scene: fn()) {
+  with_example(() => {
+    write_file("shop.schema", people_schema)
+    write_file("customers.csv", people_csv)
+    write_file(
+      "orders.csv",
+      "id,customer,note\n10,1,ring twice\n11,2,leave with Dee\n12,2,gift\n13,4,\n14,6,fragile\n",
+    )
+    write_file("masked.plan", plan)
+    _ = output_of("create shop shop.schema")
+    expect output_of("load shop customers.csv orders.csv") == "loaded 11 rows\n"
+    scene()
+  })
+}
+
+test "a mask replaces all but the nulls, in chosen rows and required ones" with scenarios {
+  with_people(masked_plan, () => {
+    expect output_of(extract_masked) == "copied 8 rows\nbatches of keys: 1 by lookups, 4 by scans\n"
+    expect output_of("dump small customers") == "{masked_customers}\n"
+    expect output_of("dump small orders")
+      == "id,customer,note\n10,1,ring twice\n11,2,leave with Dee\n12,2,gift\n"
+    expect output_of("check small") == "customers: 5 rows\norders: 3 rows\n"
+    expect output_of("dump shop customers") == "{people_csv}\n"
+  })
+}
+
+test "masks work beside cuts" with scenarios {
+  with_people(masked_cut_plan, () => {
+    expect output_of(extract_masked)
+      == "copied 4 rows\nbatches of keys: 0 by lookups, 3 by scans\ncleared 1 reference\n"
+    expect output_of("dump small customers")
+      == "id,name,email,born,referrer\n2,Bo,,2000,4\n4,Dee,\"\",2000,\n"
+    expect output_of("dump small orders") == "id,customer,note\n11,2,\"\"\n13,4,\n"
+  })
+}
+
+test "a bad mask is refused with its position, before a copy is begun" with scenarios {
+  with_people("start customers\nmask customers (name) with null\n", () => {
+    refused = refusal("masked.plan:2:28: name can't be null")
+    expect run_command("preview shop masked.plan") == refused
+    expect run_command(extract_masked) == refused and files_in("small") == []
+  })
+}
+
+test "preview, extract and explain print what they would without masks" with scenarios {
+  plan = each(masked_plan, masked_cut_plan) + "\nmask customers (referrer) with null"
+  with_people(plan, () => {
+    write_file("bare.plan", plan.lines().filter(line => not line.starts_with("mask")).join("\n"))
+    expect output_of("preview shop masked.plan") == output_of("preview shop bare.plan")
+    expect output_of(extract_masked) == output_of("extract bare --from shop --plan bare.plan")
+    for table in ["customers", "orders"] {
+      for id in keys_in("bare", table).words() {
+        expect output_of("explain small {table} {id}") == output_of("explain bare {table} {id}")
+      }
+    }
+  })
+}
+
+test "rows that are loaded into a copy aren't masked, even in a copy of that" with scenarios {
+  with_people(masked_plan, () => {
+    _ = output_of(extract_masked)
+    gus = "7,Gus,gus@mail.example,1960,1"
+    write_file("customers.csv", "id,name,email,born,referrer\n{gus}\n")
+    _ = output_of("load small customers.csv")
+    _ = output_of(extract_masked)
+    write_file("plan", "start customers")
+    _ = output_of("extract again --from small --plan plan")
+    expect output_of("dump small customers") == "{masked_customers}\n{gus}\n"
+    expect output_of("dump again customers") == "{masked_customers}\n{gus}\n"
+  })
+}
+
+test "a copy resumes with its masks in another place, but not with other masks" with scenarios {
+  with_people(masked_plan, () => {
+    expect run_command("{extract_masked} --batch 1 --stop-after 16").exit_code == 3
+    masks = masked_plan.lines().filter(line => line.starts_with("mask"))
+    rest = masked_plan.lines().filter(line => not line.starts_with("mask")).join(" ")
+    others: List<Text> = [
+      copy rest,
+      "{rest} {masks[1..].join(" ")}",
+      "{rest} {masks.reversed().join(" ")}",
+      "{masked_plan} mask orders (note) with null",
+      masked_plan.replace("x@test", "y@test"),
+      masked_plan.replace("(born) with null", "(referrer) with null"),
+    ]
+    for other in others {
+      write_file("masked.plan", other)
+      expect run_command(extract_masked) == refusal("small was begun with another plan")
+    }
+
+    write_file("masked.plan", "{masks.join(" ")} {rest}")
+    _ = output_of(extract_masked)
+    expect output_of("dump small customers") == "{masked_customers}\n"
+  })
+}

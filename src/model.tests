@@ -45,12 +45,22 @@ pub fn Link.joins(self, child: Row, parent: Row) -> Bool {
 // Asks for the rows that have any of these values, in their first column or else as their tag.
 pub data Wish { table: Size, is_by_key: Bool, values: List<Value> }
 
+// Each copied row of the table gets this value in the column, unless it has a null there.
+pub data Disguise { table: Size, column: Size, value: Value }
+
+const column_names: List<List<Text>> = [
+  ["id", "up", "b_id", "tag"],
+  ["id", "owner", "helper", "c_b", "c_n", "tag"],
+  ["b_id", "n", "tag"],
+]
+
 // Each table's rows are in order of key.
 pub data World {
   tables: List<List<Row>>,
   starts: List<Wish>,
   limits: Map<Link, Size?>,
   cuts: Map<Link, Text> = Map(),
+  masks: List<Disguise> = [],
 }
 
 const tag_count = 9
@@ -115,8 +125,32 @@ pub fn World.with_cuts(take self, seed: u64) -> World {
   World { ..self, cuts: Map.of_pairs(lines[..1 + rng.below(lines.size)]) }
 }
 
+// The same world, with one to eight masks in any order. They replace tags, which the starts go by,
+// and put null in references.
+pub fn World.with_masks(take self, seed: u64) -> World {
+  var rng = random.new(seed +% 1), masks = List<Disguise>()
+  for table, names in column_names {
+    masks.push(Disguise { table, column: names.size - 1, value: :int(rng.below(2 * tag_count)) })
+  }
+
+  for (link, _) in cut_lines {
+    for column in link.first..link.first + link.width {
+      masks.push(Disguise { table: link.child, column, value: :null })
+    }
+  }
+
+  rng.shuffle(edit masks)
+  masks.truncate(1 + rng.below(masks.size))
+  World { ..self, masks }
+}
+
 pub fn World.plan_source(self) -> Text {
   var text = ""
+  for mask in @masks {
+    column = column_names[mask.table][mask.column]
+    text.add("mask {table_names[mask.table]} ({column}) with {mask.value.literal()}\n")
+  }
+
   for start in @starts { text.add(start.source()) }
   for _, line in @cuts { text.add("{line}\n") }
   for link, limit in @limits {
@@ -197,6 +231,12 @@ pub fn World.expected_copy(self) -> List<List<Row>> {
   var changed = copy @tables
   for (link, (table, at)), _ in @cleared() {
     for column in link.first..link.first + link.width { changed[table][at][column] = :null }
+  }
+
+  for mask in @masks {
+    for edit row in changed[mask.table] {
+      if row[mask.column] != :null { row[mask.column] = mask.value }
+    }
   }
 
   var tables: List<List<Row>> = [[], [], []]
