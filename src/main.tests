@@ -1156,3 +1156,31 @@ test "a copy resumes with its masks in another place, but not with other masks" 
     expect output_of("dump small customers") == "{masked_customers}\n"
   })
 }
+
+test "summary ends with the masks, in the plan's order" with scenarios {
+  with_people(masked_cut_plan, () => {
+    _ = output_of(extract_masked)
+    expect output_of("summary small").lines() == [
+      "start customers where born < 1988: 2 rows",
+      "children of customers in orders (customer) limit 1: 2 rows",
+      "cut customers (referrer) to customers: 1 cleared",
+      "mask orders (note) with ''",
+      "mask customers (born) with 2000",
+    ]
+  })
+}
+
+test "summary lists a mask even if it changed nothing, and on one line" with scenarios {
+  start = "start customers where id = 5"
+  with_people(
+    "mask orders(note)with'O''\nNeil' {start} mask customers (referrer) with null",
+    () => {
+      _ = output_of(extract_masked)
+      expect output_of("summary small").lines() == [
+        "{start}: 1 row",
+        printf.replace_control_chars("mask orders (note) with 'O''\nNeil'"),
+        "mask customers (referrer) with null",
+      ]
+    },
+  )
+}

@@ -1,4 +1,5 @@
 // Counts a copy's rows by the reason that each was first given, and its cleared references by cut.
+// Then it lists the masks.
 import ./clearings
 import ./plans { Plan }
 import ./problems { Damaged }
@@ -55,4 +56,6 @@ pub fn summarize<E>(store: Store, print: fn(Str) fails E) {
     count = clearings.count(store.cleared, at, at + 1)
     print("{cut.text(schema)}: {count.with_commas()} cleared")
   }
+
+  for mask in plan.masks { print(mask.text(schema)) }
 }
