@@ -25,7 +25,7 @@ import ./cursors { Cursor }
 import ./histories { History, copied_count }
 import ./integrity
 import ./masking
-import ./plans { Plan }
+import ./plans { Mask, Plan }
 import ./progress { Progress, Stage }
 import ./requests { Request }
 import ./rows { Id }
@@ -433,12 +433,13 @@ fn Job.clear_and_copy(edit self, edit target: Store, batch: [Id]) {
 }
 
 // Checks the copy by itself, without relying on how it was made.
-fn finish(edit target: Store, edit done: Progress) {
+fn finish(edit target: Store, edit done: Progress, masks: [Mask]) {
   claim target.work.size == old target.work.size
   claim if succeeds { done.stage is :finished and integrity.check_all returned _ }
   claim if fails { done.stage == old done.stage }
 
   target.rows.flush(target.folder)
+  masking.check_copy(target.schema, masks, target.rows)
   integrity.check_all(target.schema, target.rows)
   target.work.drop_queue()
   done.stage = :finished
@@ -511,7 +512,11 @@ fn Job.step(edit self, edit target: Store, edit done: Progress) -> Int {
       reached = next + batch.size
       done.stage = :copying(reached)
       if reached == target.work.size {
-        if @has_cuts() { done.stage = :clearing(0) } else { finish(edit target, edit done) }
+        if @has_cuts() {
+          done.stage = :clearing(0)
+        } else {
+          finish(edit target, edit done, @plan.masks)
+        }
       }
 
       prove every history: History {
@@ -529,7 +534,7 @@ fn Job.step(edit self, edit target: Store, edit done: Progress) -> Int {
       @clear_and_copy(edit target, batch)
       reached = next + batch.size
       done.stage = :clearing(reached)
-      if reached == target.work.size { finish(edit target, edit done) }
+      if reached == target.work.size { finish(edit target, edit done, @plan.masks) }
       batch.size
     }
     :finished => 0

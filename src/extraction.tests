@@ -106,6 +106,24 @@ test "a copy has just the rows that the model says" (seed: u64, batch_size: Batc
   expect_right_copy(world)
 }
 
+test "a mask on a reference is refused just when it would leave one dangling" (
+  seed: u64,
+  batch_size: BatchSize,
+) {
+  world = world_of(seed, each(false, true)).with_redirections(seed)
+  source = make_source(world)
+  plan = plan_of(world, source)
+  masking.check_source(source.schema, plan.masks, source.rows)
+  pace = Pace { batch_size, checkpoint_rows: 5 }
+  if model.has_dangling_reference(world.expected_copy()) {
+    expect extract(source, plan, "copy", tiny, pace) fails masking.Dangling { .. }
+    expect stores.open_to_read("copy") fails Refused { .. }
+  } else {
+    _ = extract(source, plan, "copy", tiny, pace)
+    expect_right_copy(world)
+  }
+}
+
 // Pauses an extraction after every batch, to note what its work list has gained. The last batch
 // adds nothing. A proof would say nothing if no real run met its conditions, so this checks them.
 fn history_of(seed: u64, has_cuts: Bool, batch_size: BatchSize) -> History {

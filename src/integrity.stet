@@ -3,21 +3,30 @@ import xxh
 import ./cursors { Cursor, DuplicateKey }
 import ./problems { Damaged, Refused }
 import ./rows
-import ./schemas { Schema, Table }
+import ./schemas { Reference, Schema, Table }
 import ./trees { Tree }
 
-// Checks the references of the rows in `children`. Each index is in order of parent, so this goes
+// Checks one reference of the rows in `children`. Its index is in order of parent, so this goes
 // through both sides once.
+pub fn check_reference(
+  schema: Schema,
+  reference: Reference,
+  edit children: Cursor,
+  edit parents: Cursor,
+) {
+  children.for_each(rows.whole(reference.index), (entry, _) => {
+    parent = rows.parent_of_entry(schema, reference, entry) else return
+    if not parents.find(parent) {
+      child_name = rows.name_of(schema, entry)
+      parent_name = rows.name_of(schema, parent)
+      fail Refused { message: "{child_name} refers to {parent_name}, which isn't there" }
+    }
+  })
+}
+
 fn check_references(schema: Schema, edit children: Cursor, edit parents: Cursor) {
   for reference in schema.references {
-    children.for_each(rows.whole(reference.index), (entry, _) => {
-      parent = rows.parent_of_entry(schema, reference, entry) else return
-      if not parents.find(parent) {
-        child_name = rows.name_of(schema, entry)
-        parent_name = rows.name_of(schema, parent)
-        fail Refused { message: "{child_name} refers to {parent_name}, which isn't there" }
-      }
-    })
+    check_reference(schema, reference, edit children, edit parents)
   }
 }
 

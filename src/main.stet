@@ -11,6 +11,7 @@ import ./explanations
 import ./extraction { Count }
 import ./integrity
 import ./loading
+import ./masking { Dangling }
 import ./plans { Plan }
 import ./problems { Damaged, Refused }
 import ./rows
@@ -86,11 +87,15 @@ fn without_mark(contents: Str) -> Str {
   text
 }
 
+fn mistake(file: cli.File, at: scan.Position, message: Str) -> Refused {
+  Refused { message: "{file.text()}:{at.line}:{at.column}: {message}" }
+}
+
 // Reads and parses a file, and says where in it any mistake is.
 fn parse_file<T: Owned>(file: cli.File, parse: fn(Str) -> T fails scan.ParseError) -> T {
   text = io.read_text(file.path())
   parse(without_mark(text)) catch e {
-    fail Refused { message: "{file.text()}:{e.line}:{e.column}: {e.message}" }
+    fail mistake(file, scan.Position { line: e.line, column: e.column }, e.message)
   }
 }
 
@@ -126,7 +131,12 @@ fn check(store: Store) {
 }
 
 fn read_plan(file: cli.File, store: Store) -> Plan {
-  parse_file(file, text => plans.parse(text, store.schema))
+  plan = parse_file(file, text => plans.parse(text, store.schema))
+  masking.check_source(store.schema, plan.masks, store.rows) catch Dangling(e) {
+    fail mistake(file, e.at, e.message)
+  }
+
+  plan
 }
 
 fn preview(store: Store, plan_file: cli.File) {
@@ -150,7 +160,16 @@ fn extract(folder: Path, options: Extract) -> u8 {
     stop_after: options.stop_after,
   }
 
-  outcome = extraction.extract(source, plan, folder, tuning(options.buffer), pace)
+  outcome = extraction.extract(
+    source,
+    plan,
+    folder,
+    tuning(options.buffer),
+    pace,
+  ) catch Dangling(e) {
+    fail mistake(options.plan, e.at, e.message)
+  }
+
   done = outcome.progress
   amount = outcome.rows.with_noun("row", "rows")
   if done.stage is not :finished {

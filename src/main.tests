@@ -1184,3 +1184,60 @@ test "summary lists a mask even if it changed nothing, and on one line" with sce
     },
   )
 }
+
+const dee_and_orders = "start customers where id = 4 children of customers in orders (customer)"
+
+test "a reference may be masked with a row that's copied, even as a required one" with scenarios {
+  with_people("{dee_and_orders} mask orders (customer) with 5", () => {
+    _ = output_of(extract_masked)
+    expect output_of("dump small orders") == "id,customer,note\n13,5,\n"
+    expect output_of("check small") == "customers: 2 rows\norders: 1 row\n"
+  })
+}
+
+test "a mask that refers to a row which the source lacks is refused at once" with scenarios {
+  with_people("{dee_and_orders}\nmask orders (customer) with 0", () => {
+    refused =
+      refusal("masked.plan:2:29: this mask refers to customers (0), which isn't in the source")
+    expect run_command("preview shop masked.plan") == refused
+    expect run_command(extract_masked) == refused and files_in("small") == []
+  })
+}
+
+test "a copy is never finished if a mask refers to a row that it lacks" with scenarios {
+  with_people("{dee_and_orders} mask orders (note) with 'x'\nmask orders (customer) with 6", () => {
+    for _ in 0..2 {
+      expect run_command("{extract_masked} --checkpoint 1") == refusal(
+        "masked.plan:2:29: with this mask, orders (13) refers to customers (6), which isn't there"
+      )
+      expect run_command("dump small orders") == refusal(small_is_unfinished)
+    }
+  })
+}
+
+test "a reference that's both cut and masked stays null where it's cleared" with scenarios {
+  with_people("{masked_cut_plan} mask customers (referrer) with 2", () => {
+    expect output_of(extract_masked).ends_with("\ncleared 1 reference\n")
+    expect output_of("dump small customers")
+      == "id,name,email,born,referrer\n2,Bo,,2000,2\n4,Dee,\"\",2000,\n"
+  })
+}
+
+test "a mask on a column that two references share has to suit both" with scenarios {
+  with_tills(() => {
+    write_file(
+      "small.plan",
+      "start orders where id = 10 start shops start tills\nmask orders (shop) with 8",
+    )
+    _ = output_of(extract_cut.replace("small ", "suited "))
+    expect output_of("dump suited orders").contains("\n10,1,8,1\n")
+
+    write_file(
+      "small.plan",
+      "start orders where id = 10 start shops start tills\nmask orders (shop) with 9",
+    )
+    expect run_command(extract_cut) == refusal(
+      "small.plan:2:25: with this mask, orders (10) refers to tills (9, 1), which isn't there"
+    )
+  })
+}

@@ -144,6 +144,25 @@ pub fn World.with_masks(take self, seed: u64) -> World {
   World { ..self, masks }
 }
 
+// The same world, with one or two columns of references masked by values that the source has.
+pub fn World.with_redirections(take self, seed: u64) -> World {
+  var rng = random.new(seed +% 2), masks = List<Disguise>()
+  for _ in 0..2 {
+    link = Link.all[rng.below(Link.all.size - 1)]  // The last is a part of its table's key.
+    parents = @tables[link.parent]
+    offset = rng.below(link.width)
+    column = link.first + offset
+    if masks.any(mask => mask.table == link.child and mask.column == column) { continue }
+    masks.push(Disguise {
+      table: link.child,
+      column,
+      value: parents[rng.below(parents.size)][offset],
+    })
+  }
+
+  World { ..self, masks }
+}
+
 pub fn World.plan_source(self) -> Text {
   var text = ""
   for mask in @masks {

@@ -2,7 +2,7 @@
 // bring in nothing, and which columns are masked.
 import scan { Scanner }
 import ./conditions { Comparison, Condition, Test }
-import ./schemas { Column, Schema, Table }
+import ./schemas { Column, Reference, Schema, Table }
 import ./syntax { Name }
 import ./value_lists { Detail, ValueList }
 import ./values { Kind, Value }
@@ -22,10 +22,16 @@ pub spec fn Cut.suits(self, schema: Schema) -> Bool {
     and every column: Size { @columns.has(column) == schema.may_clear(@reference, column) }
 }
 
-// In the copy, `value` stands in for each of the column's values that isn't null.
-pub data Mask { table: Size, column: Size, value: Value }
+// In the copy, `value` stands in for each of the column's values that isn't null. `written_at` is
+// where it stands in the plan, since it may turn out not to suit the data.
+pub data Mask { table: Size, column: Size, value: Value, written_at: scan.Position }
 
 fn Mask.is_on(self, table: Size, column: Size) -> Bool { @table == table and @column == column }
+
+// True if the mask may make this reference lead to another row. A null leads to none.
+pub fn Mask.redirects(self, reference: Reference) -> Bool {
+  @value is not :null and @table == reference.child and reference.index.columns.has(@column)
+}
 
 pub data Plan {
   starts: List<Start>,
@@ -223,7 +229,9 @@ fn parse_mask(edit input: Scanner, schema: Schema, earlier: [Mask]) -> Mask {
   }
 
   syntax.keyword(edit input, "with")
-  Mask { table: position, column, value: parse_stand_in(edit input, table.columns[column]) }
+  at = syntax.next_offset(edit input)
+  value = parse_stand_in(edit input, table.columns[column])
+  Mask { table: position, column, value, written_at: scan.position(input.text, at) }
 }
 
 pub fn parse(source: Str, schema: Schema) -> Plan {
