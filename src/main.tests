@@ -6,6 +6,7 @@ import server/scenarios {
   read_file_bytes, run_command, set_disk_fault, start_command, wait_for, write_file,
 }
 import ./catalogs
+import ./values { Value }
 
 const example = embed "../example/"
 
@@ -1239,5 +1240,60 @@ test "a mask on a column that two references share has to suit both" with scenar
     expect run_command(extract_cut) == refusal(
       "small.plan:2:25: with this mask, orders (10) refers to tills (9, 1), which isn't there"
     )
+  })
+}
+
+// Returns those of these values that any file in the folder has, as a row or an index would.
+fn traces_in(folder: Str, wanted: [Value]) -> List<Value> {
+  contents = files_in(folder).map(path => main_host().edit_disk(disk => copy disk.files[path]))
+  wanted.filter(value => contents.any(bytes => bytes.contains(values.encode([copy value]))))
+}
+
+test "whatever stops an extraction, no file of the finished copy has what a mask replaced"
+    with scenarios {
+  set_time_limit(120s)
+  cut = each("", "cut customers (referrer) to customers")
+  real: List<Value> = [
+    :text("Ana"),
+    :text("Cole"),
+    :text("ana@mail.example"),
+    :text("cole@mail.example"),
+    :int(1990),
+    :int(2001),
+  ]
+  masks = masked_plan.lines().filter(line => line.starts_with("mask")).join(" ")
+  with_people("start customers where id <= 5 {masks} {cut}", () => {
+    expect traces_in("shop", real) == real
+    command = "{extract_masked} --batch 2 --checkpoint 4 --buffer 1"
+    if simulate(() => run_command(command)).exit_code == 0 { power_loss() }
+
+    _ = output_of(command)
+    expect output_of("dump small customers") == "{masked_customers}\n"
+    expect traces_in("small", real) == []
+  })
+}
+
+test "a copy's indexes have its masked values, and not the real ones" with scenarios {
+  with_people(masked_plan, () => {
+    lines = List.filled_by(200, n => "{100 + n},N{n},n{n}@mail.example,{1800 + n},\n")
+    write_file("customers.csv", "id,name,email,born,referrer\n{lines.join("")}")
+    _ = output_of("load shop customers.csv")
+    write_file(
+      "masked.plan",
+      "start customers mask customers (email) with 'x' mask customers (born) with 7",
+    )
+    _ = output_of(extract_masked)
+
+    write_file(
+      "plan",
+      "start customers where email = 'n5@mail.example' start customers where born = 1805 start customers where born = 7 and name = 'N5'",
+    )
+    expect output_of("preview small plan").lines().map(line => line.cut(':').1) == [
+      " look up 0 of 206 rows by the index on (email)",
+      " look up 0 of 206 rows by the index on (born, name)",
+      " look up 1 of 206 rows by the index on (born, name)",
+    ]
+    _ = output_of("extract again --from small --plan plan")
+    expect output_of("dump again customers") == "id,name,email,born,referrer\n105,N5,x,7,\n"
   })
 }
