@@ -391,16 +391,17 @@ fn Job.clear_rows(edit self, edit target: Store, position: Size, ids: [Id]) {
     cleared = references.filter(each => missing.has(each.parent))
     spec stored = row
     clearings.clear(edit row, @plan.cuts, cleared)
+    spec unmasked = row
+    masking.apply(edit row, @plan.masks, position)
     prove every history: History {
       if @fits(history) and size <= history.list.size {
         history.are_cleared(id, cleared, size) and history.is_copy_of(id, row, size)
       }
     } by {
       prove history.are_cleared(id, cleared, size)
-      histories.row_was_cleared(history, id, stored, row, cleared, size)
+      histories.row_was_cleared(history, id, position, stored, unmasked, row, cleared, size)
     }
 
-    masking.apply(edit row, @plan.masks, position)
     rows.insert(edit target.rows, target.folder, table, row)
     clearings.record(edit target.cleared, target.folder, id, cleared)
   }

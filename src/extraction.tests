@@ -126,12 +126,12 @@ test "a mask on a reference is refused just when it would leave one dangling" (
 
 // Pauses an extraction after every batch, to note what its work list has gained. The last batch
 // adds nothing. A proof would say nothing if no real run met its conditions, so this checks them.
-fn history_of(seed: u64, has_cuts: Bool, batch_size: BatchSize) -> History {
+fn history_of(seed: u64, has_cuts: Bool, has_masks: Bool, batch_size: BatchSize) -> History {
   tested claim if succeeds {
     began_rightly(result, result.request.schema, result.request.plan)
   }
 
-  world = world_of(seed, has_cuts)
+  world = world_of(seed, has_cuts, has_masks)
   source = make_source(world)
   plan = plan_of(world, source)
   var request = Request { schema: source.schema, plan, source: Map() }, list = List<Found>()
@@ -150,9 +150,13 @@ fn history_of(seed: u64, has_cuts: Bool, batch_size: BatchSize) -> History {
   History { request, list }
 }
 
-test "each run of an extraction is as the proofs assume" (seed: u64, batch_size: BatchSize) {
+test "each run of an extraction is as the proofs assume" (
+  seed: u64,
+  has_masks: Bool,
+  batch_size: BatchSize,
+) {
   set_time_limit(120s)
-  history = history_of(seed, each(false, true), batch_size)
+  history = history_of(seed, each(false, true), has_masks, batch_size)
   expect history.list.size == stores.open_to_read("copy").work.size
 }
 

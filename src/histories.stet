@@ -3,6 +3,7 @@
 part proofs/histories
 
 import ./clearings { CutReference }
+import ./masking
 import ./plans { Plan }
 import ./progress { Progress, Stage }
 import ./requests { Request }
@@ -182,16 +183,49 @@ pub spec fn History.clears(self, id: Id, column: Int, size: Size) -> Bool {
   }
 }
 
-// The row has null in the columns that are cleared, and the source's values in all the others.
+// The row has null in the columns that are cleared, and the source's values in all the others,
+// as the masks show them.
 pub spec fn History.is_copy_of(self, id: Id, row: [Value], size: Size) -> Bool {
   opaque
   stored = @request.source.get(id) else return false
+  table = id.be32(0) else return false
   row.size == stored.size and every at in 0..row.size {
-    row[at] == if @clears(id, at, size) { Value.null } else { stored[at] }
+    real = if @clears(id, at, size) { Value.null } else { stored[at] }
+    masking.shows(@request.plan.masks, table, at, real, row[at])
+  }
+}
+
+// So what follows holds of the rows that are written without cuts, too.
+pub proof fn masked_row_is_a_copy(history: History, size: Size, id: Id, row: Row) {
+  require history.request.plan.cuts.is_empty(), history.request.is_masked(id, row)
+  claim history.is_copy_of(id, row, size)
+}
+
+// A masked column gives away nothing but whether it's null.
+pub proof fn no_masked_value_is_kept(history: History, size: Size, id: Id, row: Row) {
+  require plans.are_distinct(history.request.plan.masks), history.is_copy_of(id, row, size)
+
+  claim every mask in history.request.plan.masks {
+    if rows.is_in(id, mask.table) and row.get(mask.column) is some(value) {
+      value is :null or value == mask.value
+    }
+  }
+}
+
+// A value differs from the source's only where its column is masked, or a cut has cleared it. A
+// null never does.
+pub proof fn no_other_value_changes(history: History, size: Size, id: Id, table: Size, row: Row) {
+  require rows.is_in(id, table), history.is_copy_of(id, row, size)
+
+  claim history.request.source.get(id) is some(stored) and every at, value in row {
+    value == stored[at]
+      or (stored[at] is not :null
+        and (plans.has_mask(history.request.plan.masks, table, at) or history.clears(id, at, size)))
   }
 }
 
 // Once a row of a finished list is cleared, whatever it still refers to is listed, even by a cut.
+// That leaves out a reference that's masked with a value, which `extraction.finish` checks.
 pub proof fn no_reference_dangles(
   history: History,
   size: Size,
@@ -208,6 +242,11 @@ pub proof fn no_reference_dangles(
     history.is_copy_of(id, row, size)
   require number < schema.references.size, rows.is_in(id, schema.references[number].child)
   require every at in schema.references[number].index.columns { at < row.size }
+  require every mask in history.request.plan.masks {
+    mask.value is :null
+      or mask.table != schema.references[number].child
+      or not schema.references[number].index.columns.has(mask.column)
+  }
 
   claim if rows.refers_to(schema, schema.references[number], row, parent) {
     history.is_listed(parent, size)
@@ -234,7 +273,8 @@ pub proof fn no_reference_dangles(
   }
 }
 
-// A reference to a listed row keeps all of its values, whichever of the row's others are cleared.
+// A reference to a listed row keeps all of its values, unless it's masked, whichever of the row's
+// others are cleared or masked.
 pub proof fn no_reference_is_lost(
   history: History,
   size: Size,
@@ -249,6 +289,9 @@ pub proof fn no_reference_is_lost(
   require history.is_copy_of(id, row, size), history.is_listed(parent, size)
   require number < schema.references.size,
     history.request.refers(schema.references[number], id, parent)
+  require every at in schema.references[number].index.columns {
+    not plans.has_mask(history.request.plan.masks, schema.references[number].child, at)
+  }
 
   claim rows.refers_to(schema, schema.references[number], row, parent)
 
@@ -261,7 +304,7 @@ pub proof fn no_reference_is_lost(
   rows.same_values_same_key(space, stored, row, reference.index.columns)
 }
 
-// Two extractions of one plan from one source clear the same values.
+// Two extractions of one plan from one source clear and mask the same values.
 pub proof fn cleared_rows_agree(
   first: History,
   first_size: Size,
@@ -273,6 +316,7 @@ pub proof fn cleared_rows_agree(
 ) {
   require identical(first.request, second.request)
   require first.is_right_at(:finished, first_size), second.is_right_at(:finished, second_size)
+  require plans.are_distinct(first.request.plan.masks)
   require first.is_copy_of(id, first_row, first_size),
     second.is_copy_of(id, second_row, second_size)
 
@@ -292,7 +336,8 @@ pub spec fn History.are_cleared(self, id: Id, references: [CutReference], size: 
     }
 }
 
-// The row has been cleared and written to its own table, and what was cleared has been recorded.
+// The row has been cleared, masked and written to its own table, and what was cleared has been
+// recorded.
 pub spec fn History.was_cleared(self, id: Id, size: Size) -> Bool {
   (any rows.insert(_, _, table, row) returned _ {
     @request.is_table_of(id, table) and @is_copy_of(id, row, size)

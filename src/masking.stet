@@ -7,11 +7,27 @@ import ./problems { Refused }
 import ./rows
 import ./schemas { Schema }
 import ./trees { Tree }
-import ./values { Row }
+import ./values { Row, Value }
+
+// A column shows its mask's value, unless it has no mask or its real value is null.
+pub spec fn shows(masks: [Mask], table: Int, column: Int, real: Value, shown: Value) -> Bool {
+  if real is :null or not plans.has_mask(masks, table, column) { return shown == real }
+  any mask in masks {
+    mask.table == table and mask.column == column and shown == mask.value
+  }
+}
+
+pub spec fn is_masked(row: [Value], real: [Value], masks: [Mask], table: Int) -> Bool {
+  row.size == real.size and every at in 0..row.size { shows(masks, table, at, real[at], row[at]) }
+}
 
 // `position` is that of the row's table.
 pub fn apply(edit row: Row, masks: [Mask], position: Size) {
-  for mask in masks {
+  claim is_masked(row, old row, masks, position)
+
+  for done, mask in masks {
+    invariant is_masked(row, old row, masks[..done], position)
+
     if mask.table == position and row[mask.column] is not :null { row[mask.column] = mask.value }
   }
 }

@@ -26,6 +26,30 @@ pub spec fn Cut.suits(self, schema: Schema) -> Bool {
 // where it stands in the plan, since it may turn out not to suit the data.
 pub data Mask { table: Size, column: Size, value: Value, written_at: scan.Position }
 
+pub spec fn has_mask(masks: [Mask], table: Int, column: Int) -> Bool {
+  any mask in masks { mask.table == table and mask.column == column }
+}
+
+// No column has two masks.
+pub spec fn are_distinct(masks: [Mask]) -> Bool {
+  every later, mask in masks {
+    every at in 0..later {
+      masks[at].table != mask.table or masks[at].column != mask.column
+    }
+  }
+}
+
+// Its column is in the schema, is no part of a key, and can hold its value.
+pub spec fn Mask.suits(self, schema: Schema) -> Bool {
+  table = schema.tables.get(@table) else return false
+  column = table.columns.get(@column) else return false
+  not table.key.columns.has(@column) and match @value {
+    :null => column.is_optional
+    :int(_) => column.kind is :int
+    :text(_) => column.kind is :text
+  }
+}
+
 fn Mask.is_on(self, table: Size, column: Size) -> Bool { @table == table and @column == column }
 
 // True if the mask may make this reference lead to another row. A null leads to none.
@@ -210,6 +234,10 @@ fn parse_stand_in(edit input: Scanner, column: Column) -> Value {
 }
 
 fn parse_mask(edit input: Scanner, schema: Schema, earlier: [Mask]) -> Mask {
+  claim if succeeds {
+    result.suits(schema) and not has_mask(earlier, result.table, result.column)
+  }
+
   position = parse_table(edit input, schema)
   table = schema.tables[position]
   names = syntax.column_names(edit input)
@@ -237,6 +265,10 @@ fn parse_mask(edit input: Scanner, schema: Schema, earlier: [Mask]) -> Mask {
 pub fn parse(source: Str, schema: Schema) -> Plan {
   claim if succeeds {
     every cut in result.cuts { cut.suits(schema) }
+  }
+
+  claim if succeeds {
+    are_distinct(result.masks) and every mask in result.masks { mask.suits(schema) }
   }
 
   var input = syntax.scanner(source), plan = Plan { starts: [], children: [] }

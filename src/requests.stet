@@ -1,6 +1,7 @@
 // What a plan asks of a source, in words for the proofs. Nothing here is built into the program.
 import ./batches
 import ./clearings { CutReference }
+import ./masking
 import ./plans { Plan, Start }
 import ./rows { Id }
 import ./schemas { Reference, Schema, Table }
@@ -136,7 +137,8 @@ spec fn Request.had_right_matches(self) -> Bool {
   }
 }
 
-// The source's row that has this id has been written to its own table, as it is.
+// The source's row that has this id has been written to its own table, as it is but for its
+// masks.
 pub spec fn Request.was_written(self, id: Id) -> Bool {
   any rows.insert(_, _, table, row) returned _ { @is_row(id, table, row) }
 }
@@ -150,5 +152,12 @@ pub spec fn Request.is_table_of(self, id: Id, table: Table) -> Bool {
 }
 
 spec fn Request.is_row(self, id: Id, table: Table, row: [Value]) -> Bool {
-  @is_table_of(id, table) and @source.get(id) is some(stored) and stored == row
+  @is_table_of(id, table) and @is_masked(id, row)
+}
+
+// This is the source's row that has this id, with the plan's masks applied.
+pub spec fn Request.is_masked(self, id: Id, row: [Value]) -> Bool {
+  opaque
+  stored = @source.get(id) else return false
+  id.be32(0) is some(space) and masking.is_masked(row, stored, @plan.masks, space)
 }

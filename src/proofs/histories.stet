@@ -224,8 +224,10 @@ pub spec fn History.are_missing(self, children: [Id], missing: Set<Id>, size: Si
 pub proof fn row_was_cleared(
   history: History,
   id: Id,
+  position: Size,
   stored: Row,
   row: Row,
+  masked: Row,
   cleared: [CutReference],
   size: Size,
 ) {
@@ -239,5 +241,8 @@ pub proof fn row_was_cleared(
       }
   }
 
-  claim history.is_copy_of(id, row, size)
+  require rows.is_in(id, position),
+    masking.is_masked(masked, row, history.request.plan.masks, position)
+
+  claim history.is_copy_of(id, masked, size)
 }
