@@ -69,15 +69,12 @@ fn Job.find_starts(
 
   batch = searches.next_batch(edit @source, @schema, @plan.starts[number], begun, @batch_size)
   found = batch.matches.map(id => Found { id, reason: :start(number) })
-  spec matches = found
   work.add(folder, found)
   prove every history: History {
     if @fits(history) and history.is_right_at(:starting(number, begun), size) {
       history.is_right_at(:starting(number, batch.rest), work.size)
     }
   } by {
-    prove history.is_adding(size, size, matches, false)
-    prove every id in batch.matches { history.is_found(id, size, matches) }
     histories.search_goes_on(history, number, begun, batch.rest, size, work.size)
   }
 

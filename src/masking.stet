@@ -25,9 +25,7 @@ pub spec fn is_masked(row: [Value], real: [Value], masks: [Mask], table: Int) ->
 pub fn apply(edit row: Row, masks: [Mask], position: Size) {
   claim is_masked(row, old row, masks, position)
 
-  for done, mask in masks {
-    invariant is_masked(row, old row, masks[..done], position)
-
+  for mask in masks {
     if mask.table == position and row[mask.column] is not :null { row[mask.column] = mask.value }
   }
 }
