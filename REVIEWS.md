@@ -70,3 +70,67 @@ README.md or NOTES.md names the first three, so they aren't bugs. I tried each, 
 
 One small thing: with their output on a full disk, `check` and `summary` say so but exit with 101,
 where `dump` and `schema` exit with README.md's 1.
+
+## 2027-01-07, a second review, of commit cdaa7d1
+One new bug, which gives wrong rows without warning. The code is as the first review saw it.
+
+### Bug: an extraction resumes from a source that has changed, and mixes old rows with new
+**Input.** Account 19 holds 500, and the others hold nothing. An extraction is paused, and the
+source is rebuilt from a newer export, in which that money has moved to account 2876. Rebuilding is
+the only way to change a value in a store.
+
+    echo 'table accounts { id: int  balance: int  key (id) }' > s
+    echo 'start accounts' > p
+    build() {
+      (echo id,balance; seq 5000 | awk -v n=$1 '{print $1 "," ($1 == n ? 500 : 0)}') > accounts.csv
+      rm -rf db; excerpt create db s; excerpt load db accounts.csv
+    }
+    build 19
+    excerpt extract copy --from db --plan p --batch 1000 --stop-after 11
+    build 2876
+    excerpt extract copy --from db --plan p
+    excerpt dump copy accounts | grep ',500$'
+
+**Right answer.** The second `extract` is refused with "the source has changed", as it is after
+`build 2875` or `build 2877`. NOTES.md says that an extraction resumes only with an unchanged
+source, and SPEC.md says that a resumed one gives the same rows as an uninterrupted one.
+
+**What it did.** It printed `copied 5,000 rows` and exited with 0, and `check` passes. The copy has
+**both `19,500` and `2876,500`**, so it holds 1,000 where each source held 500.
+- With the two builds in the other order, the copy holds no money at all.
+- If the first extraction had finished, the second reports success and leaves the old rows.
+- With the first store's `rows-0.run` put in place of the second's, `check db` passes, and `dump`
+  gives the old balances.
+- It's rare, but it takes only ordinary edits. Of all the pairs of accounts that the money could
+  move between, 720 give two sources with identical catalogs, or about 1 in 17,000. Among 3,000
+  users with indexed addresses of varied lengths, moving a flag from one user to another did so for
+  about 1 pair in 4,400.
+
+### For the owner to decide
+1. **A comment can swallow a mask, if the plan's lines end in a lone CR.** With
+   `printf "start u where id = 1 # Ana\rmask u (email) with 'x'\r"` as the plan, `extract` succeeds
+   and copies the real address. Without the comment, it's masked. Few editors save such files. A CSV
+   file with a lone CR is refused: should a plan be too?
+2. **`summary` can make a copy look safer than it is.** Rows that are loaded later aren't masked or
+   counted, as you asked. So after a load of real addresses, `summary` still ends with
+   `mask u (email) with 'x'`, and shows no sign of them. Should it say that rows were added?
+3. **A copy of a private store isn't private.** After `chmod -R go-rwx db`, a copy of `db` could be
+   read by everyone, under the usual umask. Should it take its source's permissions?
+
+### What I tried
+Apart from the above, all of this gave the right answers.
+- Stores, paused copies and finished copies made by five older builds (6ee8044, 4d8d7e0, 8b00eb4,
+  bb9c695 and 62aa60b), and taken up by this one. About 4,000 of those copies were paused.
+- About 22,000 random extractions, including those, against a model of my own. They went three deep,
+  as copies of copies with loads in between, and had indexed texts larger than a block. I checked
+  the rows, the totals in `summary`, and that every line of 120,000 explanations was true.
+- A store of 4.6 GB, a chain of a million random text keys, 500 tables that each had a `children`
+  line, a cut and a mask, 3,000 loads of one row, keys of 6 KB, and 999 conditions in one start.
+  None took over 32 s or 222 MB.
+- Loads and extractions that hit a limit on file size and were run again, and four extractions
+  racing for one folder.
+- Odd paths, options in any order, plans from a pipe, closed standard streams, and CSV with Latin-1,
+  NULs, lone CRs, blank lines and byte-order marks inside cells.
+
+One small thing: `preview` prints a start's line breaks and terminal escapes as they are, where
+`summary` prints U+FFFD for each, even in a mask's value.
