@@ -1297,3 +1297,64 @@ test "a copy's indexes have its masked values, and not the real ones" with scena
     expect output_of("dump again customers") == "id,name,email,born,referrer\n105,N5,x,7,\n"
   })
 }
+
+// A bank's files, and four stores that commit c6c3e85 made. `older` is `build_bank("older", 200,
+// 19)`, and `finished` and `paused` are copies of it by bank.plan, in batches of 20. The paused one
+// has its first 20 accounts. `commented` is empty, and a comment in its schema has a lone CR.
+const bank = embed "../test/older/"
+
+fn with_bank(scene: fn()) { scenarios.run(main, autostart: false, files: bank, scene) }
+
+// Makes this store afresh. Of its accounts, only the one numbered `rich` has any money.
+fn build_bank(store: Str, count: Size, rich: Int) {
+  main_host().run_function(() => io.remove_tree("./{store}"))
+  lines = List.filled_by(count, at => "{at + 1},{if at + 1 == rich { 500 } else { 0 }}\n")
+  write_file("accounts.csv", "id,balance\n{lines.join("")}")
+  _ = output_of("create {store} bank.schema")
+  _ = output_of("load {store} accounts.csv people.csv orders.csv")
+}
+
+fn bank_contents(store: Str) -> List<Text> {
+  ["accounts", "people", "orders"].map(table => output_of("dump {store} {table}"))
+}
+
+test "an older release's copy resumes from its source, even if that's rebuilt" with scenarios {
+  made = each("paused", "finished")
+  with_bank(() => {
+    if each(false, true) { build_bank("older", 200, 19) }
+    options = "--from older --plan bank.plan --batch 20"
+    expect output_of("extract {made} {options} --stop-after 1")
+      == output_of("extract whole {options}")
+    expect bank_contents(made) == bank_contents("whole")
+    expect output_of("summary {made}") == output_of("summary whole")
+    expect output_of("check {made}") == "accounts: 29 rows\npeople: 0 rows\norders: 2 rows\n"
+  })
+}
+
+test "an older release's store takes a load, and its damage is reported" with scenarios {
+  with_bank(() => {
+    build_bank("newer", 200, 19)
+    count = each(1, 300)  // The larger load merges the older run away.
+    write_file("accounts.csv", "id,balance\n" + List.filled_by(count, n => "{-n},7\n").join(""))
+    for store in ["older", "newer"] { _ = output_of("load {store} accounts.csv") }
+    expect bank_contents("older") == bank_contents("newer")
+    expect output_of("check older") == output_of("check newer")
+
+    path = "older/rows-{catalog_of("older").rows.runs[0].number}.run"
+    var contents = read_file_bytes(path) else panic("the store has that file")
+    contents[100] ^= 1
+    write_file(path, contents)
+    expect run_command("check older") == refusal("the store is damaged: {path}")
+  })
+}
+
+test "an older release's store works, even with a lone CR in its schema's comment" with scenarios {
+  with_bank(() => {
+    write_file("plan", "start people")
+    _ = output_of("load commented people.csv")
+    expect run_command("extract small --from commented --plan plan --stop-after 1").exit_code == 3
+    _ = output_of("extract small --from commented --plan plan")
+    expect output_of("check small") == "people: 2 rows\n"
+    expect output_of("schema small").contains("# all\rtable lost")
+  })
+}

@@ -1,0 +1,3 @@
+email
+ana@mail.example
+shop@mail.example
