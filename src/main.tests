@@ -1358,3 +1358,39 @@ test "an older release's store works, even with a lone CR in its schema's commen
     expect output_of("schema small").contains("# all\rtable lost")
   })
 }
+
+const source_changed = "was begun from another source, or the source has changed"
+
+test "a copy doesn't resume once money has moved between two accounts" with scenarios {
+  set_time_limit(120s)
+  with_bank(() => {
+    write_file("plan", "start accounts")
+    options = "--plan plan --batch 1000"
+    build_bank("bank", 5000, 19)
+    expect run_command("extract small --from bank {options} --stop-after 11").exit_code == 3
+    report = output_of("extract whole --from bank {options}")
+
+    build_bank("bank", 5000, 2876)
+    build_bank("rebuilt", 5000, 19)
+    for made in ["small", "whole"] {
+      expect run_command("extract {made} --from bank {options}")
+        == refusal("{made} {source_changed}")
+      expect output_of("extract {made} --from rebuilt {options}") == report
+      expect output_of("dump {made} accounts") == read_file("accounts.csv")
+    }
+  })
+}
+
+test "the file of rows from another version of a store is damage" with scenarios {
+  set_time_limit(120s)
+  with_bank(() => {
+    build_bank("bank", 5000, 19)
+    build_bank("other", 5000, 2876)
+    main_host().run_function(() => io.rename("other/rows-0.run", "bank/rows-0.run"))
+    for command in ["check bank", "dump bank accounts"] {
+      outcome = run_command(command)
+      expect outcome.exit_code == 1
+      expect outcome.stderr == "excerpt: the store is damaged: bank/rows-0.run\n"
+    }
+  })
+}
