@@ -6,7 +6,7 @@ import ./progress { Progress }
 import ./trees
 import ./work_lists
 
-// What a copy is extracted from. `source` describes the source's runs, with checksums that cover
+// What a copy is extracted from. `source` describes the source's runs, with hashes that cover
 // all of its rows, so it's different after any load. `plan` is in its standard form.
 pub data Origin { source: trees.Saved, plan: Text }
 

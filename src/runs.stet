@@ -1,16 +1,21 @@
 // A run is a file of sorted entries that never changes once it's written. Its blocks make a B-tree
 // that's built from the bottom up. The leaves hold the entries, and a branch holds, for each block
 // below it, that block's last key and a pointer to it.
+//
+// In the file, a branch is followed by a seal for each of those blocks. Older releases wrote just
+// the same blocks, with no seals. Their copies know a source only by its roots' pointers, so the
+// blocks have to stay as they are, or a source that's rebuilt would seem to have changed.
 import crc
 import cursor
 import io
 import leb128
+import xxh
 import ./blocks { Block }
 import ./problems { Damaged }
 
 // `entries_before` counts the run's entries that come before the block's, which lets the planner
-// count a range without reading it. The checksum is here and not in the block, so that a sound
-// block in the wrong place is noticed too.
+// count a range without reading it. `offset` leaves out the seals, so it and `checksum` serve to
+// read the block only in a run that has none.
 pub data Pointer { offset: Size, size: Size, checksum: u32, entries_before: Size }
 
 fn Pointer.encode(self) -> List<u8> {
@@ -28,32 +33,78 @@ fn decode_pointer(bytes: [u8]) -> Pointer {
   Pointer { offset, size, checksum: input.le32(), entries_before }
 }
 
-// What's needed to read a run. `height` is the number of levels of branches.
-pub data Layout { root: Pointer, height: u8, entries: Size }
+// The part of the file that holds a block and any seals after it. The hash is here and not in the
+// block, so the root's covers the whole run. A CRC wouldn't do: in a CRC of CRCs, the changes to
+// two blocks can cancel out.
+pub data Seal { offset: Size, size: Size, hash: u64 }
 
-pub fn Layout.file_size(self) -> Int { @root.offset + @root.size }
+const seal_bytes = 24
+
+fn Seal.encode_to(self, edit out: List<u8>) {
+  for number in [u64(@offset), u64(@size), @hash] { out.put_le64(number) }
+}
+
+fn decode_seal(seals: [u8], at: Size) -> Seal? {
+  start = at * seal_bytes
+  offset = try Size.of(try seals.le64(start))
+  size = try Size.of(try seals.le64(start + 8))
+  Seal { offset, size, hash: try seals.le64(start + 16) }
+}
+
+// What's needed to read a run. `height` is the number of levels of branches.
+pub data Layout { root: Pointer, height: u8, entries: Size, root_seal: Seal? = none }
+
+pub fn Layout.size_of_blocks(self) -> Int { @root.offset + @root.size }
 
 pub data Run { file: io.File, layout: Layout }
 
 fn Run.damage(self) -> Damaged { Damaged { what: @file.name } }
 
-fn Run.read_block(self, pointer: Pointer) -> Block {
+// A block and the seals that follow it.
+data Node { block: Block, seals: List<u8> }
+
+fn Run.read_checked(self, pointer: Pointer, seal: Seal?) -> List<u8> {
+  if seal is some(sealed) {
+    bytes = @file.read_exact(sealed.offset, sealed.size) else fail @damage()
+    if xxh.xxh64(bytes) != sealed.hash or sealed.size < pointer.size { fail @damage() }
+    return bytes
+  }
+
   bytes = @file.read_exact(pointer.offset, pointer.size) else fail @damage()
   if crc.crc32c(0, bytes) != pointer.checksum { fail @damage() }
-  blocks.parse(bytes) else fail @damage()
+  bytes
+}
+
+fn Run.read_node(self, pointer: Pointer, seal: Seal?) -> Node {
+  var bytes = @read_checked(pointer, seal)
+  seals = bytes.split_off(pointer.size)
+  Node { block: blocks.parse(bytes) else fail @damage(), seals }
+}
+
+// Returns what's needed to read the block that one of a branch's entries points to.
+fn Run.child_of(self, branch: Node, at: Size) -> (Pointer, Seal?) {
+  pointer = decode_pointer(branch.block.value(at)) catch _ { fail @damage() }
+  if @layout.root_seal is none { return (pointer, none) }
+  (pointer, decode_seal(branch.seals, at) else fail @damage())
 }
 
 const write_buffer_bytes = 1 << 18
 
 // The block that's being filled on one level of the tree.
-type Level { block: blocks.Builder, last_key: List<u8> = [], entries_before: Size = 0 }
+type Level {
+  block: blocks.Builder,
+  seals: List<u8> = [],
+  last_key: List<u8> = [],
+  entries_before: Size = 0,
+}
 
 pub type Writer {
   file: io.File,
   block_bytes: Size,
   levels: List<Level> = [],  // The leaves' level is first.
   unwritten: List<u8> = [],
-  size: Size = 0,
+  size_of_blocks: Size = 0,
+  file_size: Size = 0,
   entries: Size = 0,
 }
 
@@ -83,28 +134,36 @@ fn Writer.add_to_level(edit self, depth: Size, key: [u8], value: [u8], entries_b
 
 // Writes the level's block, and points to it from the level above.
 fn Writer.close_block(edit self, depth: Size) {
-  pointer = @write_block(depth)
+  (pointer, seal) = @write_block(depth)
   @add_to_level(depth + 1, @levels[depth].last_key, pointer.encode(), pointer.entries_before)
+  seal.encode_to(edit @levels[depth + 1].seals)
 }
 
-fn Writer.write_block(edit self, depth: Size) -> Pointer {
+fn Writer.write_block(edit self, depth: Size) -> (Pointer, Seal) {
   edit level = @levels[depth]
   pointer = Pointer {
-    offset: @size,
+    offset: @size_of_blocks,
     size: level.block.bytes.size,
     checksum: crc.crc32c(0, level.block.bytes),
     entries_before: level.entries_before,
   }
 
+  start = @unwritten.size
   @unwritten.extend(level.block.bytes)
+  @unwritten.extend(level.seals)
+  sealed = @unwritten[start..]
+  seal = Seal { offset: @file_size, size: sealed.size, hash: xxh.xxh64(sealed) }
+
   level.block.clear()
-  @size += pointer.size
+  level.seals.clear()
+  @size_of_blocks += pointer.size
+  @file_size += seal.size
   if @unwritten.size >= write_buffer_bytes { @flush() }
-  pointer
+  (pointer, seal)
 }
 
 fn Writer.flush(edit self) {
-  @file.write_at(@size - @unwritten.size, @unwritten)
+  @file.write_at(@file_size - @unwritten.size, @unwritten)
   @unwritten.clear()
 }
 
@@ -118,12 +177,13 @@ pub fn Writer.finish(take self) -> Run {
     depth += 1
   }
 
-  layout = Layout { root: @write_block(depth), height: u8(depth), entries: @entries }
+  (root, root_seal) = @write_block(depth)
+  layout = Layout { root, height: u8(depth), entries: @entries, root_seal }
   @flush()
   Run { file: take @file, layout }
 }
 
-type Frame { block: Block, entries_before: Size, at: Size = 0 }
+type Frame { node: Node, entries_before: Size, at: Size = 0 }
 
 // A position in a run, which has to be given the same run at every call. It keeps the blocks from
 // the root down to that position, so seeking to a nearby key reads nothing.
@@ -136,12 +196,12 @@ pub fn Position.new() -> Position { Position {} }
 
 // Reads the block that the path's last entry points to.
 fn Position.descend(edit self, run: Run) {
-  pointer = match @path.last() {
-    none => run.layout.root
-    some(parent) => decode_pointer(parent.block.value(parent.at)) catch _ { fail run.damage() }
+  (pointer, seal) = match @path.last() {
+    none => (run.layout.root, run.layout.root_seal)
+    some(parent) => run.child_of(parent.node, parent.at)
   }
 
-  @path.push(Frame { block: run.read_block(pointer), entries_before: pointer.entries_before })
+  @path.push(Frame { node: run.read_node(pointer, seal), entries_before: pointer.entries_before })
 }
 
 // Moves to another entry at this depth, and forgets the blocks below the old one.
@@ -156,8 +216,8 @@ pub fn Position.seek(edit self, run: Run, key: [u8]) {
   @has_entry = false
   for depth in 0..=Int(run.layout.height) {
     if depth == @path.size { @descend(run) }
-    at = @path[depth].block.count_below(key, guess: @path[depth].at)
-    if at == @path[depth].block.count() { return }
+    at = @path[depth].node.block.count_below(key, guess: @path[depth].at)
+    if at == @path[depth].node.block.count() { return }
     @move_to(depth, at)
   }
 
@@ -168,7 +228,7 @@ pub fn Position.next(edit self, run: Run) {
   require @has_entry
 
   @has_entry = false
-  turn = @path.find_last_where(frame => frame.at + 1 < frame.block.count()) else return
+  turn = @path.find_last_where(frame => frame.at + 1 < frame.node.block.count()) else return
   @move_to(turn, @path[turn].at + 1)
   while @path.size <= run.layout.height { @descend(run) }
   @has_entry = true
@@ -180,9 +240,9 @@ fn Position.leaf(self) -> read Frame {
   @path[@path.size - 1]
 }
 
-pub fn Position.key(self) -> [u8] { @leaf().block.key(@leaf().at) }
+pub fn Position.key(self) -> [u8] { @leaf().node.block.key(@leaf().at) }
 
-pub fn Position.value(self) -> [u8] { @leaf().block.value(@leaf().at) }
+pub fn Position.value(self) -> [u8] { @leaf().node.block.value(@leaf().at) }
 
 // Returns the number of entries before the one that the last seek or step came to.
 pub fn Position.rank(self, run: Run) -> Int {

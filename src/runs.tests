@@ -56,7 +56,7 @@ test "every key of a tall run is found, and so is every gap" {
 
 test "any changed byte is noticed, and so is a short file" {
   layout = write_run(numbered_keys(12), 16).layout
-  at = each(0..layout.file_size())
+  at = each(0..Fs.files["run"].size)
   if each(true, false) { Fs.files["run"][at] ^= 1 } else { Fs.files["run"].truncate(at) }
   run = Run { file: io.open("run"), layout }
   expect keys_from(run, []) fails Damaged { what: "run" }

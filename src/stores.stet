@@ -163,14 +163,18 @@ pub fn open_to_write(path: Path, tuning: Tuning) -> Store {
 spec fn Store.carries_on_from(self, found: Catalog?) -> Bool {
   match found {
     none => @work.size == 0 and @extraction?.progress == Progress {}
-    some(catalog) => @work.size == catalog.work.size and @extraction == catalog.extraction
+    some(catalog) => @work.size == catalog.work.size
+      and (@extraction, catalog.extraction) is (some(resumed), some(earlier))
+      and resumed.progress == earlier.progress
+      and resumed.origin.plan == earlier.origin.plan
+      and resumed.origin.source.matches(earlier.origin.source)
   }
 }
 
 // Begins a copy in a folder that's missing or empty, or opens the one that was begun there from the
 // same source and plan.
 pub fn open_copy(path: Path, source: Store, plan: Str, tuning: Tuning) -> Store {
-  // The copy has the source's schema, and was begun from these same runs with this same plan.
+  // The copy has the source's schema, and goes on from these same runs with this same plan.
   claim if succeeds {
     result.schema.source == source.schema.source
       and result.extraction is some(begun)
@@ -194,7 +198,7 @@ pub fn open_copy(path: Path, source: Store, plan: Str, tuning: Tuning) -> Store 
   }
 
   earlier = catalog.extraction else fail Refused { message: "{folder.name} already holds a store" }
-  if earlier.origin.source != origin.source or catalog.schema != source.schema.source {
+  if not origin.source.matches(earlier.origin.source) or catalog.schema != source.schema.source {
     fail Refused {
       message: "{folder.name} was begun from another source, or the source has changed",
     }
@@ -204,7 +208,9 @@ pub fn open_copy(path: Path, source: Store, plan: Str, tuning: Tuning) -> Store 
     fail Refused { message: "{folder.name} was begun with another plan" }
   }
 
-  open_locked(folder, catalog, tuning, lock)
+  // If an older release built the source and this one has rebuilt it, the copy takes up its seals.
+  resumed = Catalog { ..catalog, extraction: Extraction { ..earlier, origin } }
+  open_locked(folder, resumed, tuning, lock)
 }
 
 // Makes all that has been inserted durable, at one stroke.

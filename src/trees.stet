@@ -18,6 +18,25 @@ const entry_overhead_bytes = 112
 pub data SavedRun { number: Size, layout: runs.Layout }
 pub data Saved { runs: List<SavedRun> = [], next_number: Size = 0 }
 
+fn SavedRun.unsealed(self) -> SavedRun {
+  SavedRun { ..self, layout: runs.Layout { ..@layout, root_seal: none } }
+}
+
+// True if these are the runs that were recorded, or would be but for seals that the record lacks.
+pub fn Saved.matches(self, recorded: Saved) -> Bool {
+  claim if self == recorded { result }
+  claim if result and recorded.runs.all(run => run.layout.root_seal is not none) {
+    self == recorded
+  }
+
+  if @next_number != recorded.next_number or @runs.size != recorded.runs.size { return false }
+  for at, run in @runs {
+    if recorded.runs[at] != run and recorded.runs[at] != run.unsealed() { return false }
+  }
+
+  true
+}
+
 fn run_name(tree: Str, number: Int) -> Text { "{tree}-{number}.run" }
 
 // Removes the tree's runs that were merged away before this save, or written after it.
@@ -138,7 +157,7 @@ fn first_to_merge(sizes: [Size]) -> Size? {
 
 // Leaves the first `kept` runs as they are.
 fn Tree.merge_small_runs(edit self, folder: io.Folder, kept: Size) {
-  first = kept + (first_to_merge(@runs[kept..].map(run => run.layout.file_size())) else return)
+  first = kept + (first_to_merge(@runs[kept..].map(run => run.layout.size_of_blocks())) else return)
   var writer = @start_run(folder), merged = Cursor(@runs[first..])
   merged.seek([])
   while merged.has_entry() {
