@@ -106,6 +106,22 @@ test "a copy has just the rows that the model says" (seed: u64, batch_size: Batc
   expect_right_copy(world)
 }
 
+test "a copy agrees with its source wherever it's paused, and not with one that lacks its rows" (
+  seed: u64,
+  batches: u8,
+) {
+  world = world_of(seed, each(false, true), each(false, true))
+  source = make_source(world)
+  plan = plan_of(world, source)
+  pace = Pace { batch_size: 4, checkpoint_rows: 50, stop_after: 1 + Int(batches) % 30 }
+  outcome = extract(source, plan, "copy", tiny, pace)
+  made = stores.open_copy("copy", source, plan.text(source.schema), tiny)
+  expect made.agrees_with(source)
+
+  stores.create("empty", source.schema)
+  expect made.agrees_with(stores.open_to_read("empty")) == (outcome.rows == 0)
+}
+
 test "a mask on a reference is refused just when it would leave one dangling" (
   seed: u64,
   batch_size: BatchSize,

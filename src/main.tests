@@ -1394,3 +1394,26 @@ test "the file of rows from another version of a store is damage" with scenarios
     }
   })
 }
+
+test "a copy of an older store has its rows compared with a rebuilt one's" with scenarios {
+  made = each("paused", "finished", "new")
+  with_bank(() => {
+    command = "extract {made} --from older --plan bank.plan --batch 20"
+    if made == "new" {
+      expect run_command("{command} --stop-after 8").exit_code == 3
+    }
+
+    // This balance has the bits of CRC-32C's polynomial, so the older checksums take it for 0.
+    build_bank("other", 200, 19)
+    accounts = read_file("accounts.csv") else panic("that file was just written")
+    write_file("accounts.csv", accounts.replace("\n7,0\n", "\n7,{0xf176ec0501}\n"))
+    older_root = catalog_of("older").rows.runs[0].layout.root
+    main_host().run_function(() => io.remove_tree("older"))
+    _ = output_of("create older bank.schema")
+    _ = output_of("load older accounts.csv people.csv orders.csv")
+    expect catalog_of("older").rows.runs[0].layout.root == older_root
+
+    expect run_command(command) == refusal("{made} {source_changed}")
+    expect output_of(command.replace("older", "other")).starts_with("copied 31 rows\n")
+  })
+}

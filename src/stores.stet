@@ -5,10 +5,14 @@
 import file_trees
 import io
 import ./catalogs { Catalog, Extraction, Origin }
+import ./clearings
+import ./masking
 import ./plans { Plan }
 import ./problems { Damaged, Refused }
+import ./rows
 import ./schemas { Schema, Table }
 import ./trees { Tree, Tuning }
+import ./values { Row }
 import ./work_lists { WorkList }
 import ./progress { Progress }
 
@@ -171,6 +175,39 @@ spec fn Store.carries_on_from(self, found: Catalog?) -> Bool {
   }
 }
 
+fn changed_source(folder: io.Folder) -> Refused {
+  Refused { message: "{folder.name} was begun from another source, or the source has changed" }
+}
+
+// True if the source has each row that this copy has listed, with the values that it has copied.
+pub fn Store.agrees_with(self, source: Store) -> Bool {
+  plan = @plan()
+  var listed = @work.cursor(), copied = @rows.cursor(), original = source.rows.cursor()
+  listed.seek([])
+  while listed.has_entry() {
+    if not original.find(listed.key()) { return false }
+    if copied.find(listed.key()) {
+      position = rows.table_of_id(@schema, listed.key())
+      row = rows.decode(@schema.tables[position], copied.value())
+      real = rows.decode(@schema.tables[position], original.value())
+      if not could_become(@schema, plan, position, real, row) { return false }
+    }
+
+    listed.next()
+  }
+
+  true
+}
+
+// True if the plan's masks and cuts account for all that differs. `position` is the rows' table's.
+fn could_become(schema: Schema, plan: Plan, position: Size, take real: Row, copied: Row) -> Bool {
+  cleared = clearings.references_of(schema, plan.cuts, position, real)
+    .filter(each => plan.cuts[each.cut].columns.all(at => copied[at] is :null))
+  clearings.clear(edit real, plan.cuts, cleared)
+  masking.apply(edit real, plan.masks, position)
+  real == copied
+}
+
 // Begins a copy in a folder that's missing or empty, or opens the one that was begun there from the
 // same source and plan.
 pub fn open_copy(path: Path, source: Store, plan: Str, tuning: Tuning) -> Store {
@@ -199,9 +236,7 @@ pub fn open_copy(path: Path, source: Store, plan: Str, tuning: Tuning) -> Store 
 
   earlier = catalog.extraction else fail Refused { message: "{folder.name} already holds a store" }
   if not origin.source.matches(earlier.origin.source) or catalog.schema != source.schema.source {
-    fail Refused {
-      message: "{folder.name} was begun from another source, or the source has changed",
-    }
+    fail changed_source(folder)
   }
 
   if earlier.origin.plan != plan {
@@ -209,8 +244,14 @@ pub fn open_copy(path: Path, source: Store, plan: Str, tuning: Tuning) -> Store 
   }
 
   // If an older release built the source and this one has rebuilt it, the copy takes up its seals.
+  // All that has been compared then is their CRCs, which can miss a change.
   resumed = Catalog { ..catalog, extraction: Extraction { ..earlier, origin } }
-  open_locked(folder, resumed, tuning, lock)
+  store = open_locked(folder, resumed, tuning, lock)
+  if earlier.origin != origin and not store.agrees_with(source) {
+    fail changed_source(store.folder)
+  }
+
+  store
 }
 
 // Makes all that has been inserted durable, at one stroke.

@@ -2,6 +2,7 @@
 // is included and why, and `queue` lists the rows in the order that they were found.
 import bytes { Bytes }
 import io
+import ./cursors { Cursor }
 import ./problems { Damaged }
 import ./rows { Id }
 import ./trees { Tree, Tuning }
@@ -158,6 +159,9 @@ pub fn WorkList.for_each_reason<E>(self, visit: fn(Reason) fails E) {
 
   if count != @size { fail unreadable() }
 }
+
+// Its keys are the ids of the listed rows. The list has to be as it was last saved.
+pub fn WorkList.cursor(self) -> Cursor { @reasons.cursor() }
 
 // Reads all the reasons, to find any damage.
 pub fn WorkList.check_reasons(self) {
