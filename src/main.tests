@@ -1417,3 +1417,22 @@ test "a copy of an older store has its rows compared with a rebuilt one's" with 
     expect output_of(command.replace("older", "other")).starts_with("copied 31 rows\n")
   })
 }
+
+const order_explained = """
+  orders (1) matches: start orders
+  orders (1) referred to a row of people, cleared by: cut orders (buyer) to people
+  orders (1) referred to people ('shop@mail.example'), cleared by: cut orders (seller) to people
+  """
+
+test "a copy doesn't keep an address that's both cleared and masked" with scenarios {
+  with_bank(() => {
+    expect output_of("extract small --from older --plan bank.plan")
+      == "copied 31 rows\nbatches of keys: 0 by lookups, 2 by scans\ncleared 3 references\n"
+    expect output_of("explain small orders 1") == "{order_explained}\n"
+    expect traces_in("small", [:text("ana@mail.example"), :text("shop@mail.example")])
+      == [:text("shop@mail.example")]
+
+    // An older release's copy has the address in its files, but it isn't shown.
+    expect output_of("explain finished orders 1") == "{order_explained}\n"
+  })
+}
