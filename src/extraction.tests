@@ -75,8 +75,12 @@ fn expect_right_record(world: World, edit made: Store) {
     for position, table in made.schema.tables {
       for at, row in world.tables[position] {
         parent = clearings.former_parent(edit made.cleared, number, rows.id_of(table, row))
-        expect parent.map(id => place_of(world, made.schema, id))
-          == expected.get((link, (position, at)))
+        former = expected.get((link, (position, at)))
+        if world.is_masked(link) {
+          expect parent == former.map(_ => Id())
+        } else {
+          expect parent.map(id => place_of(world, made.schema, id)) == former
+        }
       }
     }
   }

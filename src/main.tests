@@ -1436,3 +1436,84 @@ test "a copy doesn't keep an address that's both cleared and masked" with scenar
     expect output_of("explain finished orders 1") == "{order_explained}\n"
   })
 }
+
+// A letter's `town` belongs to two references, so the cut of its address clears only the others.
+const letters_schema = """
+  table towns \{ name: text  key (name) }
+  table homes \{ town: text  street: text  door: text  key (town, street, door) }
+  table people \{ email: text  key (email) }
+  table letters \{
+    id: int  town: text?  street: text?  door: text?  sender: text?  note: text?  key (id)
+    reference (town) to towns  reference (town, street, door) to homes  reference (sender) to people
+  }
+  """
+
+const letters_plan = """
+  start letters where sender > 'a'
+  cut letters (town, street, door) to homes
+  cut letters (sender) to people
+  """
+
+type LetterColumn = town | street | door | sender | note
+
+// 'Bath' suits a mask on any column.
+//
+// Of the many letters, just two have a sender. So the start goes through that index, and a
+// checkpoint between the two has the second's sender in it.
+fn with_letters(plan: Str, scene: fn()) {
+  with_example(() => {
+    write_file("schema", letters_schema)
+    write_file("towns.csv", "name\nBath\n")
+    write_file("homes.csv", "town,street,door\nBath,Mill Lane,Rose Cottage\n")
+    write_file("people.csv", "email\nana@mail.example\nBath\n")
+    lines = List.filled_by(30, id => {
+      if id < 2 { "{id},Bath,Mill Lane,Rose Cottage,ana@mail.example,Hi\n" } else { "{id},,,,,\n" }
+    })
+
+    write_file("letters.csv", "id,town,street,door,sender,note\n{lines.join("")}")
+    write_file("plan", plan)
+    _ = output_of("create post schema")
+    _ = output_of("load post towns.csv homes.csv people.csv letters.csv")
+    scene()
+  })
+}
+
+const extract_letters = "extract small --from post --plan plan --batch 1 --checkpoint 1"
+
+test "a copy keeps what a cleared reference held just if none of its columns is masked" (
+  is_null_by_column: Map<LetterColumn, Bool>,
+) with scenarios {
+  masks = is_null_by_column.map((column, is_null) => {
+    "mask letters ({column.name}) with {if is_null { "null" } else { "'Bath'" }}\n"
+  })
+
+  hides_home = [LetterColumn.town, :street, :door].any(column => is_null_by_column.has(column))
+  hides_sender = is_null_by_column.has(:sender)
+  with_letters(masks.join("") + letters_plan, () => {
+    expect output_of(extract_letters).ends_with("\ncleared 4 references\n")
+    expect traces_in("small", [:text("Mill Lane"), :text("Rose Cottage")]).is_empty() == hides_home
+    expect traces_in("small", [:text("ana@mail.example")]).is_empty() == hides_sender
+
+    home = if hides_home { "a row of homes" } else { "homes ('Bath', 'Mill Lane', 'Rose Cottage')" }
+    sender = if hides_sender { "a row of people" } else { "people ('ana@mail.example')" }
+    expect output_of("explain small letters 1").lines()[1..] == [
+      "letters (1) referred to {home}, cleared by: cut letters (town, street, door) to homes",
+      "letters (1) referred to {sender}, cleared by: cut letters (sender) to people",
+    ]
+  })
+}
+
+test "whatever stops an extraction, the finished copy has no key that's cleared and masked"
+    with scenarios {
+  set_time_limit(120s)
+  masks = "mask letters (door) with 'x' mask letters (sender) with null"
+  with_letters("{letters_plan} {masks}", () => {
+    if simulate(() => run_command(extract_letters)).exit_code != 0 {
+      _ = output_of(extract_letters)
+    }
+
+    power_loss()
+    held: List<Value> = [:text("Mill Lane"), :text("Rose Cottage"), :text("ana@mail.example")]
+    expect traces_in("post", held) == held and traces_in("small", held) == []
+  })
+}

@@ -246,6 +246,13 @@ pub fn World.cleared(self) -> Map<(Link, Place), Place> {
   cleared
 }
 
+// A copy mustn't say what such a reference held before it was cleared.
+pub fn World.is_masked(self, link: Link) -> Bool {
+  @masks.any(
+    mask => mask.table == link.child and link.first <= mask.column < link.first + link.width
+  )
+}
+
 pub fn World.expected_copy(self) -> List<List<Row>> {
   var changed = copy @tables
   for (link, (table, at)), _ in @cleared() {
