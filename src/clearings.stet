@@ -2,10 +2,11 @@
 //
 //   the cut's number in the plan, the row's id  ->  the id of the row that it referred to
 //
-// So each cut's entries are one range, which the tree can count without reading it.
+// So each cut's entries are one range, which the tree can count without reading it. If a column of
+// the reference is masked, its entries' values are empty, since the id would give it away.
 import io
 import ./cursors { Range }
-import ./plans { Cut }
+import ./plans { Cut, Plan }
 import ./requests { Request }
 import ./rows { Id }
 import ./schemas { Schema }
@@ -62,11 +63,34 @@ pub fn clear(edit row: Row, cuts: [Cut], references: [CutReference]) {
 fn key_of(cut: Int, id: [u8]) -> List<u8> { concat([u64(cut).be_bytes(), id]) }
 
 // Notes that these references were cleared in this row.
-pub fn record(edit tree: Tree, folder: io.Folder, id: Id, references: [CutReference]) {
-  for each in references { tree.insert(folder, key_of(each.cut, id), each.parent) }
+pub fn record(
+  edit tree: Tree,
+  folder: io.Folder,
+  schema: Schema,
+  plan: Plan,
+  id: Id,
+  references: [CutReference],
+) {
+  // It keeps only what was held by references that have no mask.
+  claim before Tree.insert(_, _, _, kept) {
+    kept.is_empty() or any each in references {
+      kept == each.parent
+        and plan.cuts.get(each.cut) is some(cut)
+        and schema.references.get(cut.reference) is some(reference)
+        and every column in reference.index.columns {
+          not plans.has_mask(plan.masks, reference.child, column)
+        }
+    }
+  }
+
+  for each in references {
+    is_masked = plan.is_masked(schema.references[plan.cuts[each.cut].reference])
+    tree.insert(folder, key_of(each.cut, id), if is_masked { [] } else { each.parent })
+  }
 }
 
-// Returns the row that this one referred to, if this cut cleared that reference.
+// Returns the row that this one referred to, if this cut cleared that reference. The id is empty if
+// it wasn't kept.
 pub fn former_parent(edit tree: Tree, cut: Size, id: [u8]) -> Id? { tree.get(key_of(cut, id)) }
 
 // Counts the references that were cleared by the cuts from `first` up to, but not including, `end`.

@@ -75,6 +75,13 @@ pub fn explain<E>(edit store: Store, id: [u8], print: fn(Str) fails E) {
 
   for number, cut in plan.cuts {
     parent = clearings.former_parent(edit store.cleared, number, id) else continue
-    print("{name} referred to {rows.name_of(schema, parent)}, cleared by: {cut.text(schema)}")
+    reference = schema.references[cut.reference]
+    parent_name = if plan.is_masked(reference) {
+      "a row of {schema.tables[reference.parent].name}"
+    } else {
+      rows.name_of(schema, parent)
+    }
+
+    print("{name} referred to {parent_name}, cleared by: {cut.text(schema)}")
   }
 }

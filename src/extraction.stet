@@ -400,7 +400,7 @@ fn Job.clear_rows(edit self, edit target: Store, position: Size, ids: [Id]) {
     }
 
     rows.insert(edit target.rows, target.folder, table, row)
-    clearings.record(edit target.cleared, target.folder, id, cleared)
+    clearings.record(edit target.cleared, target.folder, @schema, @plan, id, cleared)
   }
 }
 

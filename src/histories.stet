@@ -342,7 +342,7 @@ pub spec fn History.was_cleared(self, id: Id, size: Size) -> Bool {
   (any rows.insert(_, _, table, row) returned _ {
     @request.is_table_of(id, table) and @is_copy_of(id, row, size)
   })
-    and any clearings.record(_, _, child, references) returned _ {
+    and any clearings.record(_, _, _, _, child, references) returned _ {
       child == id and @are_cleared(id, references, size)
     }
 }

@@ -1114,7 +1114,10 @@ test "preview, extract and explain print what they would without masks" with sce
     expect output_of(extract_masked) == output_of("extract bare --from shop --plan bare.plan")
     for table in ["customers", "orders"] {
       for id in keys_in("bare", table).words() {
-        expect output_of("explain small {table} {id}") == output_of("explain bare {table} {id}")
+        // All that differs is the one reference that's both cleared and masked.
+        expect output_of("explain small {table} {id}")
+          == output_of("explain bare {table} {id}")
+            .replace("referred to customers (5)", "referred to a row of customers")
       }
     }
   })

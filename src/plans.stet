@@ -52,9 +52,13 @@ pub spec fn Mask.suits(self, schema: Schema) -> Bool {
 
 fn Mask.is_on(self, table: Size, column: Size) -> Bool { @table == table and @column == column }
 
+fn Mask.is_in(self, reference: Reference) -> Bool {
+  @table == reference.child and reference.index.columns.has(@column)
+}
+
 // True if the mask may make this reference lead to another row. A null leads to none.
 pub fn Mask.redirects(self, reference: Reference) -> Bool {
-  @value is not :null and @table == reference.child and reference.index.columns.has(@column)
+  @value is not :null and @is_in(reference)
 }
 
 pub data Plan {
@@ -65,6 +69,14 @@ pub data Plan {
 }
 
 pub fn Plan.is_cut(self, reference: Size) -> Bool { @cuts.any(cut => cut.reference == reference) }
+
+// True if any of the reference's columns has a mask.
+pub fn Plan.is_masked(self, reference: Reference) -> Bool {
+  claim result
+    == any column in reference.index.columns { has_mask(@masks, reference.child, column) }
+
+  @masks.any(mask => mask.is_in(reference))
+}
 
 pub fn Start.text(self, schema: Schema, detail: Detail) -> Text {
   table = schema.tables[@table]
