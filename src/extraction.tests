@@ -259,3 +259,85 @@ test "rows that a start tests count toward a checkpoint, even if none matches" (
   _ = extract(source, plan, "copy", tiny, Pace { batch_size: 2, checkpoint_rows: 4 })
   expect Disk.publish.calls.size - saves_before == 2 + world.tables[2].size / 4
 }
+
+// Where a doc's large text goes: just in its row, in an index too, or in its key.
+table Bulk | lines: Str {
+  in_row   | "key (id)"
+  in_index | "key (id) index (body)"
+  in_key   | "key (body)"
+}
+
+type Third = Int where 0 <= it < 3
+type DocLoads = List<Third> where 1 <= it.size <= 5
+
+// `position` is the table's in the schema. There's a doc for each of `loads`, in that load.
+data Docs { bulk: Bulk, position: Third, loads: DocLoads }
+
+const doc_bytes = 100_000
+const chain_size = 12
+
+// Invoice N refers to order N, which refers to invoice N - 1. The first and the last invoices have
+// a note of this size.
+fn make_chain(docs: Docs, order_load: Third, invoice_load: Third, note_bytes: Size) -> Store {
+  var tables: List<Text> = [
+    `table orders { id: int prev: int? key (id) reference (prev) to invoices }`,
+    `table invoices { id: int o: int note: text key (id) reference (o) to orders }`,
+  ]
+  tables.insert(docs.position, "table docs \{ id: int body: text {docs.bulk.lines} }")
+  stores.create("source", schemas.parse(tables.join("\n")))
+
+  var all = List<(Third, Text, Row)>()
+  for n, load in docs.loads {
+    all.push((load, "docs", [:int(n), :text("{n}".repeat(doc_bytes))]))
+  }
+
+  for n in 0..chain_size {
+    note = "n".repeat(if n == 0 or n == chain_size - 1 { note_bytes } else { 0 })
+    all.push((order_load, "orders", [:int(n), if n == 0 { :null } else { :int(n - 1) }]))
+    all.push((invoice_load, "invoices", [:int(n), :int(n), :text(note)]))
+  }
+
+  for number in 0..3 {
+    var store = stores.open_to_write("source", Tuning { block_bytes: 150 })
+    for (load, table, row) in all {
+      if load == number {
+        rows.insert(edit store.rows, store.folder, store.table(table), row)
+      }
+    }
+
+    store.commit()
+  }
+
+  stores.open_to_read("source")
+}
+
+test "an extraction doesn't go back to large rows in a table that it never reaches" (
+  docs: Docs,
+  order_load: Third,
+  invoice_load: Third,
+  note_size: Third,
+) {
+  set_time_limit(120s)
+  source = make_chain(docs, order_load, invoice_load, note_size * 8000)
+  written = each(
+    "start invoices where id = {chain_size - 1}",
+    List.filled_by(chain_size, n => "start invoices where o = {n}\n").join(""),
+    "start orders where id = 0 children of orders in invoices (o) children of invoices in orders (prev)",
+  )
+  plan = plans.parse(written, source.schema)
+  reads_before = Disk.read_at.calls.size
+  _ = extract(source, plan, "copy", Tuning {}, Pace { batch_size: 5, checkpoint_rows: 1000 })
+
+  // Each block with a doc may be read once, or twice if it has a large note too.
+  times = if note_size == 0 { 1 } else { 2 }
+  bytes_read = Disk.read_at.calls[reads_before..].sum(call => {
+    if call.result is :ok(size) and size >= doc_bytes { size } else { 0 }
+  })
+
+  expect bytes_read <= times * io.list("source").sum(entry => entry.stat.size)
+
+  var expected = contents(source)
+  expect expected[docs.position].take().map(row => row[1].literal().size)
+    == docs.loads.map(_ => doc_bytes + 2)
+  expect contents(stores.open_to_read("copy")) == expected
+}
