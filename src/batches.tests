@@ -13,8 +13,13 @@ fn key_of(numbers: [Int]) -> List<u8> { rows.prefix(pairs, numbers.map(number =>
 
 fn tree_of(keys: [List<u8>]) -> Tree {
   folder = io.Folder.open_to_edit(".")
-  var tree =
-    trees.open(folder, "t", trees.Saved {}, trees.Tuning { buffer_bytes: 900, block_bytes: 60 })
+  var tree = trees.open(
+    folder,
+    "t",
+    trees.Saved {},
+    trees.Tuning { buffer_bytes: 900, block_bytes: 60 },
+    rows.space_bytes,
+  )
   for key in keys { tree.insert(folder, key, values.encode([:int(0)])) }
   tree.flush(folder)
   tree

@@ -23,8 +23,11 @@ pub type Cursor {
   lowest: Size? = none,  // The run that has the current entry.
 }
 
-// It has no entry until its first seek.
-pub fn Cursor.new(runs: [Run]) -> Cursor { Cursor { runs, positions: runs.map(_ => Position()) } }
+// It has no entry until its first seek. After a seek, it sees only the keys whose first
+// `space_bytes` are those of the key that it sought.
+pub fn Cursor.new(runs: [Run], space_bytes: Size = 0) -> Cursor {
+  Cursor { runs, positions: runs.map(_ => Position(space_bytes)) }
+}
 
 pub fn Cursor.has_entry(self) -> Bool { @lowest is not none }
 

@@ -14,7 +14,7 @@ import ./values { Row, Value }
 
 pub type Id = List<u8>
 
-const space_bytes = 4
+pub const space_bytes = 4
 
 // Returns what every key of the index begins with, if its first values are these.
 pub fn prefix(index: Index, leading: [Value]) -> List<u8> {

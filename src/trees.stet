@@ -53,6 +53,7 @@ pub fn remove_unused_runs(folder: io.Folder, tree: Str, saved: Saved) {
 pub type Tree {
   name: Text,
   tuning: Tuning,
+  space_bytes: Size,
   runs: List<Run> = [],         // The oldest and largest is first.
   numbers: List<Size> = [],     // The number of each run's file.
   probes: List<Position> = [],  // Where `get` last looked in each run.
@@ -62,9 +63,17 @@ pub type Tree {
   buffered_bytes: Size = 0,
 }
 
-pub fn open(folder: io.Folder, name: Str, saved: Saved, tuning: Tuning) -> Tree {
+// Keys that differ in their first `space_bytes` are in different spaces. A cursor stops at the end
+// of a space, and so isn't slowed by large entries in the others.
+pub fn open(
+  folder: io.Folder,
+  name: Str,
+  saved: Saved,
+  tuning: Tuning,
+  space_bytes: Size = 0,
+) -> Tree {
   next_number = saved.next_number
-  var tree = Tree { name, tuning, next_number, first_unsaved: next_number }
+  var tree = Tree { name, tuning, space_bytes, next_number, first_unsaved: next_number }
   for run in saved.runs {
     file = folder.open(run_name(name, run.number))
     tree.push_run(run.number, Run { file, layout: run.layout })
@@ -103,19 +112,19 @@ pub fn Tree.insert(edit self, folder: io.Folder, key: [u8], take value: List<u8>
 pub fn Tree.cursor(self) -> Cursor {
   require @buffer.is_empty()
 
-  Cursor(@runs)
+  Cursor(@runs, @space_bytes)
 }
 
 fn Tree.saved_run_count(self) -> Size { @numbers.count(number => number < @first_unsaved) }
 
 // Reads the entries that were there at the last save.
-pub fn Tree.saved_cursor(self) -> Cursor { Cursor(@runs[..@saved_run_count()]) }
+pub fn Tree.saved_cursor(self) -> Cursor { Cursor(@runs[..@saved_run_count()], @space_bytes) }
 
 // Reads the entries that have been inserted since.
 pub fn Tree.unsaved_cursor(self) -> Cursor {
   require @buffer.is_empty()
 
-  Cursor(@runs[@saved_run_count()..])
+  Cursor(@runs[@saved_run_count()..], @space_bytes)
 }
 
 fn Tree.start_run(self, folder: io.Folder) -> runs.Writer {
@@ -179,6 +188,7 @@ pub fn Tree.clear(edit self) {
   self = Tree {
     name: @name,
     tuning: @tuning,
+    space_bytes: @space_bytes,
     next_number: @next_number,
     first_unsaved: @next_number,
   }

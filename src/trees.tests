@@ -64,3 +64,36 @@ test "a repeated key is noticed, however far apart the two are" {
     key: [u8(repeated)],
   }
 }
+
+type Digit = u8 where it < 4
+type Entry = small | large_key | large_value | huge_value
+
+fn Entry.pair(self, space: u8, number: u8) -> (List<u8>, List<u8>) {
+  key: List<u8> = [space, number]
+  match self {
+    :small => (key, [number])
+    :large_key => (key + List.filled(9000, number), [number])
+    :large_value => (key, List.filled(9000, number))
+    :huge_value => (key, List.filled(40_000, number))
+  }
+}
+
+test "a cursor sees the whole of its space, and no more, wherever it has been" (
+  entries: Map<(Digit, Digit), Entry>,
+  targets: List<(Digit, Digit)>,
+) {
+  folder = io.Folder.open_to_edit(".")
+  var tree = open(folder, "t", Saved {}, tiny, space_bytes: 1)
+  pairs = entries.map((place, entry) => entry.pair(place.0, place.1))
+  for (key, value) in pairs { tree.insert(folder, key, value) }
+  tree.flush(folder)
+
+  var cursor = tree.cursor()
+  for (space, number) in targets + entries.keys() {
+    range = Range { low: [space, number], high: [255] }
+    var found = List<(List<u8>, List<u8>)>()
+    cursor.for_each(range, (key, value) => found.push((key, value)))
+    expect found == pairs.filter(((key, _)) => key[0] == space and key >= range.low).sorted()
+    expect cursor.count(Range { ..range, high: [space, 255] }) == found.size
+  }
+}
