@@ -1520,3 +1520,29 @@ test "whatever stops an extraction, the finished copy has no key that's cleared 
     expect traces_in("post", held) == held and traces_in("small", held) == []
   })
 }
+
+const lone_cr = "a CR in a comment needs an LF after it"
+
+test "a comment can't swallow the lines that end in a lone CR" with scenarios {
+  with_bank(() => {
+    write_file("cr.plan", "start orders # all\rmask orders (buyer) with null\r")
+    for command in ["preview older cr.plan", "extract small --from older --plan cr.plan"] {
+      expect run_command(command) == refusal("cr.plan:1:19: {lone_cr}")
+    }
+
+    write_file("cr.schema", output_of("schema commented"))
+    expect run_command("create small cr.schema") == refusal("cr.schema:1:48: {lone_cr}")
+    expect files_in("small") == []
+  })
+}
+
+test "a plan whose lines end in CR LF keeps all its cuts and masks" with scenarios {
+  with_bank(() => {
+    plan = read_file("bank.plan") else panic("the bank has that file")
+    write_file("all.plan", plan.replace("where id < 30", "# every one").replace("\n", "\r\n"))
+    build_bank("bank", 5000, 19)
+    expect output_of("extract small --from bank --plan all.plan")
+      == "copied 5,002 rows\nbatches of keys: 0 by lookups, 2 by scans\ncleared 3 references\n"
+    expect output_of("explain small orders 1") == "{order_explained}\n"
+  })
+}
