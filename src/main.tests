@@ -1546,3 +1546,62 @@ test "a plan whose lines end in CR LF keeps all its cuts and masks" with scenari
     expect output_of("explain small orders 1") == "{order_explained}\n"
   })
 }
+
+table LineEnd | written: Str {
+  lf          | "\n"
+  cr_lf       | "\r\n"
+  cr          | "\r"
+  cr_cr_lf    | "\r\r\n"
+  lf_cr       | "\n\r"
+}
+
+type Remark = Text where not it.has('\n') and not it.has('\r')
+
+data Ending { comment: Remark?, line_end: LineEnd }
+
+// The quoted texts have what would be a comment with a lone CR anywhere else.
+const plan_lines: List<Text> = [
+  "start people where email != 'é # \r'",
+  "start orders where buyer != '''#\r'''",
+  "mask orders (buyer) with null",
+]
+
+const schema_lines: List<Text> = [`table a { id: int key (id) }`, `table b { id: int`, `key (id) }`]
+
+test "however its lines end, all of a file counts, or it's refused at a comment's lone CR" (
+  endings: [Ending; 3],
+) with scenarios {
+  is_plan = each(true, false)
+  lines = if is_plan { plan_lines } else { schema_lines }
+  var text = "", first_lone_cr: Text? = none
+  for at, ending in endings {
+    text.add(lines[at])
+    if ending.comment is some(remark) {
+      text.add("#{remark}")
+      if first_lone_cr is none and ending.line_end is :cr | :cr_cr_lf {
+        so_far = text.split('\n').list()
+        first_lone_cr = "{so_far.size}:{so_far[so_far.size - 1].char_count() + 1}"
+      }
+    }
+
+    text.add(ending.line_end.written)
+  }
+
+  (make, show) = if is_plan {
+    ("extract @ --from older --plan @.txt", "summary")
+  } else {
+    ("create @ @.txt", "check")
+  }
+
+  with_bank(() => {
+    write_file("drawn.txt", text)
+    write_file("plain.txt", lines.join("\n"))
+    outcome = run_command(make.replace("@", "drawn"))
+    if first_lone_cr is some(position) {
+      expect outcome == refusal("drawn.txt:{position}: {lone_cr}")
+    } else {
+      expect outcome == run_command(make.replace("@", "plain"))
+      expect output_of("{show} drawn") == output_of("{show} plain")
+    }
+  })
+}
