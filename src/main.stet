@@ -19,6 +19,7 @@ import ./schemas
 import ./searches
 import ./stores { Store }
 import ./summaries
+import ./syntax
 import ./trees
 
 // A store's name may come to mean another folder while a command runs, so no file is ever changed
@@ -93,8 +94,12 @@ fn mistake(file: cli.File, at: scan.Position, message: Str) -> Refused {
 
 // Reads and parses a file, and says where in it any mistake is.
 fn parse_file<T: Owned>(file: cli.File, parse: fn(Str) -> T fails scan.ParseError) -> T {
-  text = io.read_text(file.path())
-  parse(without_mark(text)) catch e {
+  contents = io.read_text(file.path())
+  text = without_mark(contents)
+  {
+    syntax.check_comments(text)
+    parse(text)
+  } catch e {
     fail mistake(file, scan.Position { line: e.line, column: e.column }, e.message)
   }
 }

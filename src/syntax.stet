@@ -8,6 +8,28 @@ pub data Name { text: Text, at: Size }
 
 pub fn scanner(text: Str) -> Scanner { scan.new(text, scan.Comments { line: "#" }) }
 
+const quote_or_comment = ascii_set("'#")
+const cr_or_lf = ascii_set("\r\n")
+
+// A comment runs to the next LF, so one with a lone CR would hide what look like later lines. This
+// is apart from parsing because an older store's schema may have such a comment.
+pub fn check_comments(text: Str) {
+  var input = scan.new(text)
+  while not input.is_at_end() {
+    _ = input.eat_until_one_of(quote_or_comment)
+    if input.eat("'") {
+      // A doubled quote is passed as the end of one text and the start of another.
+      _ = input.eat_until('\'')
+      _ = input.eat("'")
+    } else {
+      _ = input.eat_until_one_of(cr_or_lf)
+      if input.rest.starts_with("\r") and not input.rest.starts_with("\r\n") {
+        fail input.error("a CR in a comment needs an LF after it")
+      }
+    }
+  }
+}
+
 pub fn has_more(edit input: Scanner) -> Bool { input.skip_to_token() is not none }
 
 pub fn eat_keyword(edit input: Scanner, keyword: Str) -> Bool {
