@@ -37,6 +37,9 @@ claim never uses files except [
   io.File.sync,
 ]
 
+// A print can't fail, so each is made inside a call that does fail if any output was lost.
+claim before Console.print(_) inside io.with_stdout { true }
+
 // Makes a small, consistent copy of a large database.
 type Command =
   | create(store: cli.File, schema: cli.File)  // make an empty store
