@@ -203,7 +203,8 @@ fn explain(take store: Store, table_name: Str, key: [Text]) {
 }
 
 // Returns the exit code.
-fn run(command: Command) -> u8 {
+fn run() -> u8 {
+  command = cli.read<Command>("excerpt", prints_help: false) catch e { return cli.report(e) }
   match command {
     :create(store, schema) => stores.create(store.path(), parse_file(schema, schemas.parse))
     :load(store, files, memory) =>
@@ -221,8 +222,8 @@ fn run(command: Command) -> u8 {
 }
 
 fn main() -> u8 {
-  command = cli.read<Command>("excerpt") catch e { return cli.report(e) }
-  run(command) catch failure {
+  var exit_code: u8 = 0
+  io.with_stdout(_ => exit_code = run()) catch failure {
     message = match failure {
       Refused(refused) => refused.message
       Damaged(damaged) => "the store is damaged: {damaged.what}"
@@ -230,6 +231,8 @@ fn main() -> u8 {
       io.Error(e) => e.unquoted()
     }
 
-    io.report(1, "excerpt: {system.unquoted_line(message)}")
+    return io.report(1, "excerpt: {system.unquoted_line(message)}")
   }
+
+  exit_code
 }
