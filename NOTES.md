@@ -1,17 +1,7 @@
 # Notes
 
 ## Open questions
-The ticket on masks doesn't mention keys or references, and some masks on them would break the rules
-below. Those rules win for now.
-- **Should a key's column be maskable?** It's refused. One value for every row would repeat keys
-  (rule 2) and strand the rows that refer to them (rule 1), and `explain` finds and names rows by
-  their keys (rule 5). So an email address that's a key can't be hidden. That would take a different
-  stand-in for each value.
-- **Should a mask on a reference bring in the row that it names?** It doesn't, since `extract` has
-  to print what it would without masks. If that row isn't copied, the mask is refused (rule 1).
-- **Should `explain` hide what a masked reference referred to?** It doesn't, since it has to print
-  what it would without masks. So whoever has the copy can learn that key, as they can the values in
-  the plan's starts.
+None.
 
 ## Rules that must always hold
 1. Every reference in my copy points to a row in my copy, even when tables refer in circles.
@@ -29,6 +19,12 @@ below. Those rules win for now.
 7. A list gives me the same rows as one start for each of its values would.
 8. An extraction never resumes with a plan that asks for other rows, however long its lists are.
 9. A finished copy keeps nothing that a mask replaced, in its rows or its indexes.
+10. A copy never mixes rows from two versions of its source.
+11. A finished copy keeps no record of what a reference held, if that reference is both cleared and
+    masked.
+12. Large rows in a table that my plan never reaches don't slow my extraction.
+
+README.md gives the limits of rules 6, 10 and 11 for files that an older release wrote.
 
 ## Other rules
 - Every reference that has a value is required, even in a column that may be null.
@@ -37,6 +33,8 @@ below. Those rules win for now.
 - A schema or a plan that begins with a byte-order mark, or several, acts just as it does without.
   That covers positions in messages, what `schema` prints, and resuming. In a quoted text, the mark
   is an ordinary character. A CSV file may begin with one too.
+- A lone CR in a comment is refused even at the very end of a file, and is reported ahead of any
+  other mistake. Only an LF begins a new line in a position.
 - A plan may list a relationship only once. `limit 0` brings in no children.
 - A limit keeps the children with the lowest keys. It's on what that relationship brings in, so a
   parent can end up with more, if other rows require them or the plan chooses them another way.
@@ -65,6 +63,8 @@ below. Those rules win for now.
   the copy. Otherwise the mask is refused with its position. If the reference has one column and the
   source has no such row, `preview` and `extract` say so at once. Any other is found at the end of
   the extraction, and that copy is never finished.
+- A mask hides a cleared reference's whole key, whatever its value, even if it's on a column that
+  the cut doesn't clear. Another reference to the same row, with no mask, still shows that key.
 - With cuts, an extraction goes through its rows once more. Those batches count for `--stop-after`
   and `--checkpoint`, but not in the `batches of keys` line.
 - What `extract`, `explain` and `summary` say of cleared references covers all of an extraction's
@@ -78,6 +78,8 @@ below. Those rules win for now.
   So does adding, dropping or changing a cut or a mask, or changing the order of the cuts or of the
   masks, but not moving one past a line of another kind. Running a finished extraction again prints
   the same lines and changes no rows.
+- A copy that has saved progress from a store which this release built doesn't resume from an older
+  release's build of the same rows.
 - A row may have several reasons to be in a copy. `explain` gives the first that was found, which
   can depend on `--batch`, and `summary` counts the row under that one. A chosen row is never
   explained as a required one.
