@@ -29,6 +29,14 @@ pub fn Saved.matches(self, recorded: Saved) -> Bool {
     self == recorded
   }
 
+  // Even a record that lacks some seals has to agree on every root, and on the seals that it has.
+  claim if result {
+    @runs.size == recorded.runs.size and every at, run in recorded.runs {
+      @runs[at].layout.root == run.layout.root
+        and (run.layout.root_seal is none or @runs[at] == run)
+    }
+  }
+
   if @next_number != recorded.next_number or @runs.size != recorded.runs.size { return false }
   for at, run in @runs {
     if recorded.runs[at] != run and recorded.runs[at] != run.unsealed() { return false }
