@@ -57,12 +57,17 @@ test "of two commands that create one store, only one succeeds" with scenarios {
 }
 
 const tables: List<Text> = ["customers", "orders", "lines", "products"]
-const load_shop = "load shop customers.csv orders.csv lines.csv products.csv"
+
+// Makes a store, and loads the shop's four CSV files into it.
+fn build_shop(store: Str, schema: Str) {
+  expect output_of("create {store} {schema}") == ""
+  expect output_of("load {store} customers.csv orders.csv lines.csv products.csv")
+    == "loaded 24 rows\n"
+}
 
 fn with_shop(scene: fn()) {
   with_example(() => {
-    _ = output_of("create shop shop.schema")
-    expect output_of(load_shop) == "loaded 24 rows\n"
+    build_shop("shop", "shop.schema")
     scene()
   })
 }
@@ -176,8 +181,6 @@ test "preview shows how each start would be found" with scenarios {
   })
 }
 
-const extract_ana = "extract small --from shop --plan ana.plan"
-
 // Returns the first cell of each of a table's rows.
 fn keys_in(store: Str, table: Str) -> Text {
   output_of("dump {store} {table}").lines()[1..].map(line => line.cut(',').0).join(" ")
@@ -185,7 +188,7 @@ fn keys_in(store: Str, table: Str) -> Text {
 
 test "required parents come in, around both circles, without their children" with scenarios {
   with_shop(() => {
-    expect output_of(extract_ana).starts_with("copied 12 rows\n")
+    expect output_of("extract small --from shop --plan ana.plan").starts_with("copied 12 rows\n")
 
     // Ana's third order is over the limit, but she refers to it, so it's here without its line.
     // Cole referred her, so he and his last order are here, but not his other order.
@@ -200,22 +203,22 @@ test "required parents come in, around both circles, without their children" wit
 test "a row that's both required and chosen brings in its children" with scenarios {
   with_shop(() => {
     write_file(
-      "ana.plan",
+      "plan",
       """
         start customers where id = 1
         children of customers in orders (customer)
         children of orders in lines (order_id)
         """,
     )
-    _ = output_of(extract_ana)
+    _ = output_of("extract small --from shop --plan plan")
     expect keys_in("small", "lines") == "10 10 11 12"
   })
 }
 
 test "a plan that matches nothing makes an empty store" with scenarios {
   with_shop(() => {
-    write_file("ana.plan", "start customers where id = 0")
-    expect output_of(extract_ana).starts_with("copied 0 rows\n")
+    write_file("plan", "start customers where id = 0")
+    expect output_of("extract small --from shop --plan plan").starts_with("copied 0 rows\n")
     expect keys_in("small", "customers") == ""
   })
 }
@@ -260,10 +263,11 @@ const small_is_unfinished = "small is an unfinished copy: run its extraction aga
 
 test "a paused copy can't be used, and resumes only from the same source and plan" with scenarios {
   with_shop(() => {
-    expect run_command("{extract_ana} --stop-after 2") == CommandResult {
-      exit_code: 3,
-      stdout: "paused with 3 rows found so far: run it again to resume\n",
-    }
+    expect run_command("extract small --from shop --plan ana.plan --stop-after 2")
+      == CommandResult {
+        exit_code: 3,
+        stdout: "paused with 3 rows found so far: run it again to resume\n",
+      }
 
     unfinished = refusal(small_is_unfinished)
     expect run_command("dump small orders") == unfinished
@@ -276,19 +280,18 @@ test "a paused copy can't be used, and resumes only from the same source and pla
 
     // This store differs from the shop in one letter.
     write_file("products.csv", (read_file("products.csv") else "").replace("Blue", "Glue"))
-    _ = output_of("create twin shop.schema")
-    _ = output_of(load_shop.replace("shop", "twin"))
+    build_shop("twin", "shop.schema")
     changed = refusal("small was begun from another source, or the source has changed")
     expect run_command("extract small --from twin --plan ana.plan") == changed
 
-    summary = output_of(extract_ana)
+    summary = output_of("extract small --from shop --plan ana.plan")
     expect summary == output_of("extract whole --from shop --plan ana.plan")
-    expect output_of(extract_ana) == summary
+    expect output_of("extract small --from shop --plan ana.plan") == summary
     expect dumps_of("small").map(output_of) == dumps_of("whole").map(output_of)
 
     write_products("products.csv", "a")
     _ = output_of("load shop products.csv")
-    expect run_command(extract_ana) == changed
+    expect run_command("extract small --from shop --plan ana.plan") == changed
   })
 }
 
@@ -299,8 +302,7 @@ test "a copy doesn't resume from a source with the same rows and another schema"
       "loose.schema",
       schema.replace("reference (referrer) to customers", "index (referrer)"),
     )
-    _ = output_of("create loose loose.schema")
-    _ = output_of(load_shop.replace("shop", "loose"))
+    build_shop("loose", "loose.schema")
     expect read_file_bytes("loose/rows-0.run") == read_file_bytes("shop/rows-0.run")
 
     (first, second) = each(("loose", "shop"), ("shop", "loose"))
@@ -318,7 +320,7 @@ fn catalog_of(store: Str) -> catalogs.Catalog {
 
 test "a finished copy keeps no queue, and no run that was merged away" with scenarios {
   with_shop(() => {
-    _ = output_of("{extract_ana} --batch 1 --checkpoint 1 --buffer 1")
+    _ = output_of("extract small --from shop --plan ana.plan --batch 1 --checkpoint 1 --buffer 1")
     catalog = catalog_of("small")
     expect files_in("small").size == 1 + catalog.rows.runs.size + catalog.work.reasons.runs.size
   })
@@ -327,7 +329,7 @@ test "a finished copy keeps no queue, and no run that was merged away" with scen
 test "an extraction overwrites nothing" with scenarios {
   with_shop(() => {
     write_file("small/rows-0.run", "This is mine.")
-    expect run_command(extract_ana) == refusal("small isn't empty")
+    expect run_command("extract small --from shop --plan ana.plan") == refusal("small isn't empty")
     expect read_file("small/rows-0.run") == "This is mine."
     expect run_command("extract shop --from shop --plan ana.plan")
       == refusal("shop already holds a store")
@@ -337,11 +339,11 @@ test "an extraction overwrites nothing" with scenarios {
 test "whatever stops an extraction, running it again gives the same rows" with scenarios {
   set_time_limit(120s)
   with_shop(() => {
-    command = "{extract_ana} --batch 3 --checkpoint 6 --buffer 1"
-    summary = output_of(command.replace("small", "whole"))
+    options = "--from shop --plan ana.plan --batch 3 --checkpoint 6 --buffer 1"
+    summary = output_of("extract whole {options}")
     expected = dumps_of("whole").map(output_of)
 
-    first_try = simulate(() => run_command(command))
+    first_try = simulate(() => run_command("extract small {options}"))
     if first_try.exit_code == 0 { power_loss() }
 
     // A run that failed at its last commit leaves a finished copy, which a power cut may turn back
@@ -353,7 +355,7 @@ test "whatever stops an extraction, running it again gives the same rows" with s
         or (first_try.exit_code != 0 and unready.has(outcome))
     }
 
-    expect output_of(command) == summary
+    expect output_of("extract small {options}") == summary
     power_loss()
     expect dumps_of("small").map(output_of) == expected
   })
@@ -394,27 +396,30 @@ test "a killed extraction keeps its work up to its last checkpoint" with scenari
     (ana_and_orders, 1, 2),
   )
   with_shop(() => {
-    write_file("ana.plan", plan)
-    command = "{extract_ana} --batch 1 --checkpoint 3"
-    total = batches_left(command.replace("small", "whole"))
-    kill_after_commits(command, 1 + checkpoints)  // The first commit begins the copy.
-    expect batches_left(command) == total - kept
+    write_file("plan", plan)
+    options = "--from shop --plan plan --batch 1 --checkpoint 3"
+    total = batches_left("extract whole {options}")
+
+    // The first commit begins the copy.
+    kill_after_commits("extract small {options}", 1 + checkpoints)
+    expect batches_left("extract small {options}") == total - kept
     expect dumps_of("small").map(output_of) == dumps_of("whole").map(output_of)
   })
 }
 
 test "an extraction is safe beside another, and beside a load into its source" with scenarios {
-  second = each(extract_ana, "load shop products.csv lines.csv")
+  first = "extract small --from shop --plan ana.plan"
+  second = each(copy first, "load shop products.csv lines.csv")
   with_shop(() => {
     write_products("products.csv", "a")
     write_file("lines.csv", "order_id,line,product\n10,3,a0\n")
-    check_concurrent(extract_ana, second, dumps_of("small"), busy: ["being written"])
+    check_concurrent(first, second, dumps_of("small"), busy: ["being written"])
   })
 }
 
 test "explain leads from a row back to a start" with scenarios {
   with_shop(() => {
-    _ = output_of(extract_ana)
+    _ = output_of("extract small --from shop --plan ana.plan")
     expect output_of("explain small products cup").lines() == [
       "products ('cup') is required by lines (10, 2), which refers to it in (product)",
       "lines (10, 2) is a child of orders (10), by: children of orders in lines (order_id)",
@@ -431,8 +436,8 @@ test "explain leads from a row back to a start" with scenarios {
 
 test "explain names the very start and reference that brought a row in" with scenarios {
   with_shop(() => {
-    write_file("ana.plan", "start products where code = 'jam'\nstart customers where id = 1")
-    _ = output_of(extract_ana)
+    write_file("plan", "start products where code = 'jam'\nstart customers where id = 1")
+    _ = output_of("extract small --from shop --plan plan")
     expect output_of("explain small products jam")
       == "products ('jam') matches: start products where code = 'jam'\n"
     expect output_of("explain small orders 15").lines() == [
@@ -445,7 +450,7 @@ test "explain names the very start and reference that brought a row in" with sce
 
 test "a copy is a store like any other, and keeps its reasons through a load" with scenarios {
   with_shop(() => {
-    _ = output_of(extract_ana)
+    _ = output_of("extract small --from shop --plan ana.plan")
     before = output_of("explain small customers 4")
     write_products("products.csv", "a")
     _ = output_of("load small products.csv")
@@ -460,7 +465,7 @@ test "a copy is a store like any other, and keeps its reasons through a load" wi
 
 test "check notices damage to a copy's reasons" with scenarios {
   with_shop(() => {
-    _ = output_of(extract_ana)
+    _ = output_of("extract small --from shop --plan ana.plan")
     write_file("small/reasons-0.run", "")
     expect run_command("check small") == refusal("the store is damaged: small/reasons-0.run")
   })
@@ -587,14 +592,13 @@ fn add_mark(path: Str) {
 
 test "a schema and a plan may begin with a byte-order mark" with scenarios {
   with_shop(() => {
-    expect run_command("{extract_ana} --stop-after 2").exit_code == 3
+    expect run_command("extract small --from shop --plan ana.plan --stop-after 2").exit_code == 3
     add_mark("shop.schema")
     for _ in 0..each(1, 2) { add_mark("ana.plan") }
-    expect output_of("create marked shop.schema") == ""
+    build_shop("marked", "shop.schema")
     expect output_of("schema marked") == output_of("schema shop")
 
     // The copy was begun with no mark in either.
-    _ = output_of(load_shop.replace("shop", "marked"))
     expect output_of("extract small --from marked --plan ana.plan").starts_with("copied 12 rows\n")
   })
 }
@@ -606,8 +610,8 @@ test "a byte-order mark takes no column, and in quotes it's an ordinary characte
 
     write_file("products.csv", "code,title\n\"{byte_order_mark}tea\",Marked\n")
     _ = output_of("load shop products.csv")
-    write_file("ana.plan", "{byte_order_mark}start products where code = '{byte_order_mark}tea'")
-    _ = output_of(extract_ana)
+    write_file("plan", "{byte_order_mark}start products where code = '{byte_order_mark}tea'")
+    _ = output_of("extract small --from shop --plan plan")
     expect output_of("dump small products") == read_file("products.csv")
   })
 }
@@ -622,9 +626,9 @@ fn outcomes_from_scratch() -> List<CommandResult> {
   commands: List<Text> = [
     "create shop shop.schema",
     "schema shop",
-    load_shop,
+    "load shop customers.csv orders.csv lines.csv products.csv",
     "preview shop ana.plan",
-    extract_ana,
+    "extract small --from shop --plan ana.plan",
     "explain small products cup",
   ]
   (commands + dumps_of("small")).map(command => run_command(command))
@@ -675,26 +679,29 @@ test "a list gives the same rows as a start for each of its values" with scenari
 }
 
 fn write_order_list(ids: [Int]) {
-  write_file("ana.plan", "start orders where id in ({ids.map(id => "{id}").join(", ")})")
+  write_file("list.plan", "start orders where id in ({ids.map(id => "{id}").join(", ")})")
 }
 
 test "a copy resumes with a list in another order, but not with other values" with scenarios {
   with_shop(() => {
     ids = List.filled_by(40, n => 2 * n)
     write_order_list(ids)
-    expect run_command("{extract_ana} --batch 1 --stop-after 2").exit_code == 3
+    expect run_command(
+      "extract small --from shop --plan list.plan --batch 1 --stop-after 2"
+    ).exit_code == 3
 
     for at, id in ids {
       others = ids[..at] + ids[at + 1..]
       for changed in [copy others, others + [id + 1], ids + [id + 1]] {
         write_order_list(changed)
-        expect run_command(extract_ana) == refusal("small was begun with another plan")
+        expect run_command("extract small --from shop --plan list.plan")
+          == refusal("small was begun with another plan")
       }
     }
 
     write_order_list(ids.reversed() + ids[..3])
-    _ = output_of(extract_ana)
-    _ = output_of("extract whole --from shop --plan ana.plan")
+    _ = output_of("extract small --from shop --plan list.plan")
+    _ = output_of("extract whole --from shop --plan list.plan")
     expect dumps_of("small").map(output_of) == dumps_of("whole").map(output_of)
   })
 }
@@ -748,7 +755,7 @@ test "a long list is shown in brief, and still resumes only with all of its valu
 test "summary counts a copy's rows by their first reasons, whatever is loaded later"
     with scenarios {
   with_shop(() => {
-    expect output_of(extract_ana).starts_with("copied 12 rows\n")
+    expect output_of("extract small --from shop --plan ana.plan").starts_with("copied 12 rows\n")
     summary = output_of("summary small")
     expect summary.lines() == [
       "start customers where country = 'PT': 1 row",
@@ -769,7 +776,7 @@ test "summary counts a copy's rows by their first reasons, whatever is loaded la
 test "summary writes each line of the plan as explain does, even with no rows" with scenarios {
   with_shop(() => {
     write_file(
-      "ana.plan",
+      "plan",
       """
         children of products in lines (product) limit 0
         start products where code in ('tea', 'a', 'b', 'c', 'd', 'e', 'jam')
@@ -777,7 +784,7 @@ test "summary writes each line of the plan as explain does, even with no rows" w
         start products where code != 'a\nb'
         """,
     )
-    _ = output_of(extract_ana)
+    _ = output_of("extract small --from shop --plan plan")
     explained = output_of("explain small products cup")
     expect output_of("summary small").lines() == [
       "start products where code in ('a', 'b', 'c', 'd', 'e', ... 7 values): 2 rows",
@@ -792,10 +799,10 @@ test "summary refuses all but a finished, sound copy" with scenarios {
   with_shop(() => {
     expect run_command("summary shop") == refusal("shop isn't a copy")
     expect run_command("summary small") == refusal("small isn't a store")
-    expect run_command("{extract_ana} --stop-after 2").exit_code == 3
+    expect run_command("extract small --from shop --plan ana.plan --stop-after 2").exit_code == 3
     expect run_command("summary small") == refusal(small_is_unfinished)
 
-    _ = output_of(extract_ana.replace("small", "whole"))
+    _ = output_of("extract whole --from shop --plan ana.plan")
     write_file("whole/reasons-0.run", "")
     expect run_command("summary whole") == refusal("the store is damaged: whole/reasons-0.run")
   })
@@ -1401,9 +1408,9 @@ test "the file of rows from another version of a store is damage" with scenarios
 test "a copy of an older store has its rows compared with a rebuilt one's" with scenarios {
   made = each("paused", "finished", "new")
   with_bank(() => {
-    command = "extract {made} --from older --plan bank.plan --batch 20"
+    options = "--plan bank.plan --batch 20"
     if made == "new" {
-      expect run_command("{command} --stop-after 8").exit_code == 3
+      expect run_command("extract {made} --from older {options} --stop-after 8").exit_code == 3
     }
 
     // This balance has the bits of CRC-32C's polynomial, so the older checksums take it for 0.
@@ -1416,8 +1423,9 @@ test "a copy of an older store has its rows compared with a rebuilt one's" with 
     _ = output_of("load older accounts.csv people.csv orders.csv")
     expect catalog_of("older").rows.runs[0].layout.root == older_root
 
-    expect run_command(command) == refusal("{made} {source_changed}")
-    expect output_of(command.replace("older", "other")).starts_with("copied 31 rows\n")
+    expect run_command("extract {made} --from older {options}")
+      == refusal("{made} {source_changed}")
+    expect output_of("extract {made} --from other {options}").starts_with("copied 31 rows\n")
   })
 }
 
@@ -1568,6 +1576,16 @@ const plan_lines: List<Text> = [
 
 const schema_lines: List<Text> = [`table a { id: int key (id) }`, `table b { id: int`, `key (id) }`]
 
+// Makes a copy from this plan, or a store from this schema.
+fn make_from(text: Str, store: Str, is_plan: Bool) -> CommandResult {
+  write_file("{store}.txt", text)
+  if is_plan {
+    return run_command("extract {store} --from older --plan {store}.txt")
+  }
+
+  run_command("create {store} {store}.txt")
+}
+
 test "however its lines end, all of a file counts, or it's refused at a comment's lone CR" (
   endings: [Ending; 3],
 ) with scenarios {
@@ -1587,20 +1605,13 @@ test "however its lines end, all of a file counts, or it's refused at a comment'
     text.add(ending.line_end.written)
   }
 
-  (make, show) = if is_plan {
-    ("extract @ --from older --plan @.txt", "summary")
-  } else {
-    ("create @ @.txt", "check")
-  }
-
   with_bank(() => {
-    write_file("drawn.txt", text)
-    write_file("plain.txt", lines.join("\n"))
-    outcome = run_command(make.replace("@", "drawn"))
+    outcome = make_from(text, "drawn", is_plan)
     if first_lone_cr is some(position) {
       expect outcome == refusal("drawn.txt:{position}: {lone_cr}")
     } else {
-      expect outcome == run_command(make.replace("@", "plain"))
+      expect outcome == make_from(lines.join("\n"), "plain", is_plan)
+      show = if is_plan { "summary" } else { "check" }
       expect output_of("{show} drawn") == output_of("{show} plain")
     }
   })
