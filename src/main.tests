@@ -10,8 +10,12 @@ import ./values { Value }
 
 const example = embed "../example/"
 
-// Runs a scene on a machine that has the files of example/.
-fn with_example(scene: fn()) { scenarios.run(main, autostart: false, files: example, scene) }
+// Runs a scene on a machine that has the program and these files.
+fn with_files(files: [(Str, [u8])], scene: fn()) {
+  scenarios.run(main, autostart: false, files: files, scene)
+}
+
+fn with_example(scene: fn()) { with_files(example, scene) }
 
 // Runs a command that has to succeed, and returns what it prints.
 fn output_of(command: Str) -> Text {
@@ -234,7 +238,7 @@ const trips_schema = """
   """
 
 test "references that share their columns are each checked and followed" with scenarios {
-  with_example(() => {
+  with_files([], () => {
     write_file("schema", trips_schema)
     write_file("routes.csv", "a,b\n1,2\n1,3\n2,1\n3,1\n4,5\n")
     write_file("fares.csv", "a,b\n1,2\n1,3\n2,1\n4,5\n")
@@ -712,11 +716,11 @@ const referrers_csv =
   "id,country,referrer\n1,US,\n2,PT,1\n3,PT,\n4,US,3\n5,SE,\n6,,5\n7,SE,\n8,US,\n9,SE,2\n10,PT,\n"
 
 test "a long list is shown in brief, and still resumes only with all of its values" with scenarios {
-  with_example(() => {
-    write_file("shop.schema", byte_order_mark + referrers_schema)
+  with_files([], () => {
+    write_file("schema", byte_order_mark + referrers_schema)
     write_file("customers.csv", referrers_csv)
-    _ = output_of("create shop shop.schema")
-    expect output_of("load shop customers.csv") == "loaded 10 rows\n"
+    _ = output_of("create referrers schema")
+    expect output_of("load referrers customers.csv") == "loaded 10 rows\n"
 
     write_file(
       "plan",
@@ -725,14 +729,14 @@ test "a long list is shown in brief, and still resumes only with all of its valu
           4, 99, 6, 8) and country in ('SE', 'PT')
         """,
     )
-    command = "extract small --from shop --plan plan"
+    command = "extract small --from referrers --plan plan"
     summary = "copied 4 rows\nbatches of keys: 1 by lookups, 1 by scans\n"
     expect output_of(command) == summary
     expect output_of("dump small customers")
       == "id,country,referrer\n1,US,\n2,PT,1\n7,SE,\n9,SE,2\n"
 
     shown = "start customers where id in (2, 4, 6, 7, 8, ... 7 values) and country in ('PT', 'SE')"
-    expect output_of("preview shop plan") == "{shown}: scan 6 of 10 rows\n"
+    expect output_of("preview referrers plan") == "{shown}: scan 6 of 10 rows\n"
     expect output_of("explain small customers 1").lines() == [
       "customers (1) is required by customers (2), which refers to it in (referrer)",
       "customers (2) matches: {shown}",
@@ -748,7 +752,7 @@ test "a long list is shown in brief, and still resumes only with all of its valu
     expect output_of(command) == summary
 
     write_file("plan", "start customers where id in ()\n")
-    expect run_command("preview shop plan") == refusal("plan:1:30: expected an int")
+    expect run_command("preview referrers plan") == refusal("plan:1:30: expected an int")
   })
 }
 
@@ -835,11 +839,9 @@ const tills_cuts: List<Text> = [
   "cut orders (shop, till) to tills",
 ]
 
-const extract_cut = "extract small --from shop --plan small.plan"
-
 fn with_tills(scene: fn()) {
-  with_example(() => {
-    write_file("shop.schema", tills_schema)
+  with_files([], () => {
+    write_file("schema", tills_schema)
     write_file(
       "customers.csv",
       "id,name,referrer,last_order\n1,Ana,3,12\n2,Bo,4,13\n3,Cole,4,14\n4,Dee,,\n",
@@ -850,9 +852,10 @@ fn with_tills(scene: fn()) {
     )
     write_file("shops.csv", "id,owner\n7,3\n8,4\n9,1\n")
     write_file("tills.csv", "shop,number\n7,1\n8,1\n9,2\n")
-    write_file("small.plan", "{tills_choices}\n{tills_cuts.join("\n")}\n")
-    _ = output_of("create shop shop.schema")
-    expect output_of("load shop customers.csv orders.csv shops.csv tills.csv") == "loaded 15 rows\n"
+    write_file("tills.plan", "{tills_choices}\n{tills_cuts.join("\n")}\n")
+    _ = output_of("create tills schema")
+    expect output_of("load tills customers.csv orders.csv shops.csv tills.csv")
+      == "loaded 15 rows\n"
     scene()
   })
 }
@@ -867,7 +870,7 @@ const cut_orders = "id,customer,shop,till\n10,1,7,\n11,1,9,2\n13,2,,5\n"
 
 test "a cut reference is cleared unless its row is copied for another reason" with scenarios {
   with_tills(() => {
-    expect output_of(extract_cut) == cut_report
+    expect output_of("extract small --from tills --plan tills.plan") == cut_report
     expect output_of("dump small customers") == cut_customers
     expect output_of("dump small orders") == cut_orders
     expect output_of("check small")
@@ -885,10 +888,10 @@ test "a cut reference is cleared unless its row is copied for another reason" wi
 test "preview prints nothing for a cut, but refuses a bad one" with scenarios {
   with_tills(() => {
     write_file("plan", tills_choices)
-    expect output_of("preview shop small.plan") == output_of("preview shop plan")
+    expect output_of("preview tills tills.plan") == output_of("preview tills plan")
 
     write_file("shared.plan", "start orders\ncut orders (shop) to shops\n")
-    expect run_command("preview shop shared.plan") == refusal(
+    expect run_command("preview tills shared.plan") == refusal(
       "shared.plan:2:13: a cut needs a column that may be null and belongs to no other reference"
     )
   })
@@ -897,14 +900,14 @@ test "preview prints nothing for a cut, but refuses a bad one" with scenarios {
 test "starts and children go by the source's values, even in a cut reference" with scenarios {
   with_tills(() => {
     write_file(
-      "small.plan",
+      "plan",
       """
         {tills_cuts.join(" ")}
         start customers where referrer = 4 and last_order = 14
         children of customers in customers (referrer)
         """,
     )
-    _ = output_of(extract_cut)
+    _ = output_of("extract small --from tills --plan plan")
     expect output_of("dump small customers") == "id,name,referrer,last_order\n1,Ana,3,\n3,Cole,,\n"
   })
 }
@@ -912,18 +915,20 @@ test "starts and children go by the source's values, even in a cut reference" wi
 test "a copy resumes with its cuts in another place, but not with other cuts" with scenarios {
   with_tills(() => {
     begun = tills_cuts[..2]
-    write_file("small.plan", "{tills_choices} {begun.join(" ")}")
-    expect run_command("{extract_cut} --stop-after 2").exit_code == 3
+    write_file("plan", "{tills_choices} {begun.join(" ")}")
+    expect run_command("extract small --from tills --plan plan --stop-after 2").exit_code == 3
     for count in [0, 1, 3] {
-      write_file("small.plan", "{tills_choices} {tills_cuts[..count].join(" ")}")
-      expect run_command(extract_cut) == refusal("small was begun with another plan")
+      write_file("plan", "{tills_choices} {tills_cuts[..count].join(" ")}")
+      expect run_command("extract small --from tills --plan plan")
+        == refusal("small was begun with another plan")
     }
 
-    write_file("small.plan", "{tills_choices} {begun.reversed().join(" ")}")
-    expect run_command(extract_cut) == refusal("small was begun with another plan")
+    write_file("plan", "{tills_choices} {begun.reversed().join(" ")}")
+    expect run_command("extract small --from tills --plan plan")
+      == refusal("small was begun with another plan")
 
-    write_file("small.plan", "{begun[0]} {tills_choices} {begun[1]}")
-    _ = output_of(extract_cut)
+    write_file("plan", "{begun[0]} {tills_choices} {begun[1]}")
+    _ = output_of("extract small --from tills --plan plan")
     expect output_of("dump small customers") == cut_customers
   })
 }
@@ -951,15 +956,15 @@ const cut_summary = """
 
 test "a copy says what was cleared, after a load and without its source" with scenarios {
   with_tills(() => {
-    _ = output_of(extract_cut)
+    _ = output_of("extract small --from tills --plan tills.plan")
     if each(false, true) {
       write_file("orders.csv", "id,customer,shop,till\n14,3,,\n")
       _ = output_of("load small orders.csv")
       expect output_of("explain small orders 14") == "orders (14) was loaded after the extraction\n"
     }
 
-    expect output_of(extract_cut) == cut_report
-    main_host().run_function(() => io.remove_tree("shop"))
+    expect output_of("extract small --from tills --plan tills.plan") == cut_report
+    main_host().run_function(() => io.remove_tree("tills"))
     expect output_of("dump small customers") == cut_customers
     expect output_of("explain small customers 3") == "{cole_explained}\n"
     expect output_of("summary small") == "{cut_summary}\n"
@@ -970,19 +975,18 @@ test "a cut is reported even if it clears one reference, or none" with scenarios
   (condition, count, amount) =
     each(("id = 1", 1, "1 reference"), ("id > 0", 0, "0 references"), ("id = 0", 0, "0 references"))
   with_tills(() => {
-    write_file("small.plan", "start customers where {condition} {tills_cuts[1]}")
-    expect output_of(extract_cut).lines()[2..] == ["cleared {amount}"]
+    write_file("plan", "start customers where {condition} {tills_cuts[1]}")
+    expect output_of("extract small --from tills --plan plan").lines()[2..] == ["cleared {amount}"]
     expect output_of("summary small").ends_with("\n{tills_cuts[1]}: {count} cleared\n")
 
     // A copy of the copy has nothing left to clear.
-    expect output_of("extract again --from small --plan small.plan")
-      .ends_with("\ncleared 0 references\n")
+    expect output_of("extract again --from small --plan plan").ends_with("\ncleared 0 references\n")
   })
 }
 
 test "the record of cleared references keeps no run that was merged away" with scenarios {
   with_tills(() => {
-    _ = output_of("{extract_cut} --batch 1 --checkpoint 1")
+    _ = output_of("extract small --from tills --plan tills.plan --batch 1 --checkpoint 1")
     catalog = catalog_of("small")
     expect catalog.cleared.next_number > catalog.cleared.runs.size
     expect files_in("small").size
@@ -992,9 +996,14 @@ test "the record of cleared references keeps no run that was merged away" with s
 
 test "damage to the record of cleared references is reported" with scenarios {
   with_tills(() => {
-    _ = output_of(extract_cut)
+    _ = output_of("extract small --from tills --plan tills.plan")
     write_file("small/cleared-0.run", "")
-    for command in ["check small", "summary small", "explain small customers 3", extract_cut] {
+    for command in [
+      "check small",
+      "summary small",
+      "explain small customers 3",
+      "extract small --from tills --plan tills.plan",
+    ] {
       outcome = run_command(command)
       expect outcome.exit_code == 1
       expect outcome.stderr == "excerpt: the store is damaged: small/cleared-0.run\n"
@@ -1006,15 +1015,15 @@ test "whatever stops an extraction with cuts, each reference is cleared and coun
     with scenarios {
   set_time_limit(120s)
   with_tills(() => {
-    command = "{extract_cut} --batch 3 --checkpoint 3 --buffer 1"
-    report = output_of(command.replace("small ", "whole "))
+    options = "--from tills --plan tills.plan --batch 3 --checkpoint 3 --buffer 1"
+    report = output_of("extract whole {options}")
 
     // This leaves the last batch of stage 3, and the three of stage 4.
-    earlier = batches_left(command.replace("small ", "counted ")) - 4
-    expect run_command("{command} --stop-after {earlier}").exit_code == 3
-    if simulate(() => run_command(command)).exit_code == 0 { power_loss() }
+    earlier = batches_left("extract counted {options}") - 4
+    expect run_command("extract small {options} --stop-after {earlier}").exit_code == 3
+    if simulate(() => run_command("extract small {options}")).exit_code == 0 { power_loss() }
 
-    expect output_of(command) == report
+    expect output_of("extract small {options}") == report
     power_loss()
     expect output_of("dump small customers") == cut_customers
     expect output_of("dump small orders") == cut_orders
@@ -1067,37 +1076,36 @@ const masked_customers = """
   5,A. N. O'Ther,x@test.example,,
   """
 
-const extract_masked = "extract small --from shop --plan masked.plan"
-
 fn with_people(plan: Str, scene: fn()) {
-  with_example(() => {
-    write_file("shop.schema", people_schema)
+  with_files([], () => {
+    write_file("schema", people_schema)
     write_file("customers.csv", people_csv)
     write_file(
       "orders.csv",
       "id,customer,note\n10,1,ring twice\n11,2,leave with Dee\n12,2,gift\n13,4,\n14,6,fragile\n",
     )
-    write_file("masked.plan", plan)
-    _ = output_of("create shop shop.schema")
-    expect output_of("load shop customers.csv orders.csv") == "loaded 11 rows\n"
+    write_file("plan", plan)
+    _ = output_of("create people schema")
+    expect output_of("load people customers.csv orders.csv") == "loaded 11 rows\n"
     scene()
   })
 }
 
 test "a mask replaces all but the nulls, in chosen rows and required ones" with scenarios {
   with_people(masked_plan, () => {
-    expect output_of(extract_masked) == "copied 8 rows\nbatches of keys: 1 by lookups, 4 by scans\n"
+    expect output_of("extract small --from people --plan plan")
+      == "copied 8 rows\nbatches of keys: 1 by lookups, 4 by scans\n"
     expect output_of("dump small customers") == "{masked_customers}\n"
     expect output_of("dump small orders")
       == "id,customer,note\n10,1,ring twice\n11,2,leave with Dee\n12,2,gift\n"
     expect output_of("check small") == "customers: 5 rows\norders: 3 rows\n"
-    expect output_of("dump shop customers") == "{people_csv}\n"
+    expect output_of("dump people customers") == "{people_csv}\n"
   })
 }
 
 test "masks work beside cuts" with scenarios {
   with_people(masked_cut_plan, () => {
-    expect output_of(extract_masked)
+    expect output_of("extract small --from people --plan plan")
       == "copied 4 rows\nbatches of keys: 0 by lookups, 3 by scans\ncleared 1 reference\n"
     expect output_of("dump small customers")
       == "id,name,email,born,referrer\n2,Bo,,2000,4\n4,Dee,\"\",2000,\n"
@@ -1107,9 +1115,10 @@ test "masks work beside cuts" with scenarios {
 
 test "a bad mask is refused with its position, before a copy is begun" with scenarios {
   with_people("start customers\nmask customers (name) with null\n", () => {
-    refused = refusal("masked.plan:2:28: name can't be null")
-    expect run_command("preview shop masked.plan") == refused
-    expect run_command(extract_masked) == refused and files_in("small") == []
+    refused = refusal("plan:2:28: name can't be null")
+    expect run_command("preview people plan") == refused
+    expect run_command("extract small --from people --plan plan") == refused
+      and files_in("small") == []
   })
 }
 
@@ -1117,8 +1126,9 @@ test "preview, extract and explain print what they would without masks" with sce
   plan = each(masked_plan, masked_cut_plan) + "\nmask customers (referrer) with null"
   with_people(plan, () => {
     write_file("bare.plan", plan.lines().filter(line => not line.starts_with("mask")).join("\n"))
-    expect output_of("preview shop masked.plan") == output_of("preview shop bare.plan")
-    expect output_of(extract_masked) == output_of("extract bare --from shop --plan bare.plan")
+    expect output_of("preview people plan") == output_of("preview people bare.plan")
+    expect output_of("extract small --from people --plan plan")
+      == output_of("extract bare --from people --plan bare.plan")
     for table in ["customers", "orders"] {
       for id in keys_in("bare", table).words() {
         // All that differs is the one reference that's both cleared and masked.
@@ -1132,13 +1142,13 @@ test "preview, extract and explain print what they would without masks" with sce
 
 test "rows that are loaded into a copy aren't masked, even in a copy of that" with scenarios {
   with_people(masked_plan, () => {
-    _ = output_of(extract_masked)
+    _ = output_of("extract small --from people --plan plan")
     gus = "7,Gus,gus@mail.example,1960,1"
     write_file("customers.csv", "id,name,email,born,referrer\n{gus}\n")
     _ = output_of("load small customers.csv")
-    _ = output_of(extract_masked)
-    write_file("plan", "start customers")
-    _ = output_of("extract again --from small --plan plan")
+    _ = output_of("extract small --from people --plan plan")
+    write_file("all.plan", "start customers")
+    _ = output_of("extract again --from small --plan all.plan")
     expect output_of("dump small customers") == "{masked_customers}\n{gus}\n"
     expect output_of("dump again customers") == "{masked_customers}\n{gus}\n"
   })
@@ -1146,7 +1156,9 @@ test "rows that are loaded into a copy aren't masked, even in a copy of that" wi
 
 test "a copy resumes with its masks in another place, but not with other masks" with scenarios {
   with_people(masked_plan, () => {
-    expect run_command("{extract_masked} --batch 1 --stop-after 16").exit_code == 3
+    expect run_command(
+      "extract small --from people --plan plan --batch 1 --stop-after 16"
+    ).exit_code == 3
     masks = masked_plan.lines().filter(line => line.starts_with("mask"))
     rest = masked_plan.lines().filter(line => not line.starts_with("mask")).join(" ")
     others: List<Text> = [
@@ -1158,19 +1170,20 @@ test "a copy resumes with its masks in another place, but not with other masks" 
       masked_plan.replace("(born) with null", "(referrer) with null"),
     ]
     for other in others {
-      write_file("masked.plan", other)
-      expect run_command(extract_masked) == refusal("small was begun with another plan")
+      write_file("plan", other)
+      expect run_command("extract small --from people --plan plan")
+        == refusal("small was begun with another plan")
     }
 
-    write_file("masked.plan", "{masks.join(" ")} {rest}")
-    _ = output_of(extract_masked)
+    write_file("plan", "{masks.join(" ")} {rest}")
+    _ = output_of("extract small --from people --plan plan")
     expect output_of("dump small customers") == "{masked_customers}\n"
   })
 }
 
 test "summary ends with the masks, in the plan's order" with scenarios {
   with_people(masked_cut_plan, () => {
-    _ = output_of(extract_masked)
+    _ = output_of("extract small --from people --plan plan")
     expect output_of("summary small").lines() == [
       "start customers where born < 1988: 2 rows",
       "children of customers in orders (customer) limit 1: 2 rows",
@@ -1186,7 +1199,7 @@ test "summary lists a mask even if it changed nothing, and on one line" with sce
   with_people(
     "mask orders(note)with'O''\nNeil' {start} mask customers (referrer) with null",
     () => {
-      _ = output_of(extract_masked)
+      _ = output_of("extract small --from people --plan plan")
       expect output_of("summary small").lines() == [
         "{start}: 1 row",
         printf.replace_control_chars("mask orders (note) with 'O''\nNeil'"),
@@ -1200,7 +1213,7 @@ const dee_and_orders = "start customers where id = 4 children of customers in or
 
 test "a reference may be masked with a row that's copied, even as a required one" with scenarios {
   with_people("{dee_and_orders} mask orders (customer) with 5", () => {
-    _ = output_of(extract_masked)
+    _ = output_of("extract small --from people --plan plan")
     expect output_of("dump small orders") == "id,customer,note\n13,5,\n"
     expect output_of("check small") == "customers: 2 rows\norders: 1 row\n"
   })
@@ -1208,18 +1221,18 @@ test "a reference may be masked with a row that's copied, even as a required one
 
 test "a mask that refers to a row which the source lacks is refused at once" with scenarios {
   with_people("{dee_and_orders}\nmask orders (customer) with 0", () => {
-    refused =
-      refusal("masked.plan:2:29: this mask refers to customers (0), which isn't in the source")
-    expect run_command("preview shop masked.plan") == refused
-    expect run_command(extract_masked) == refused and files_in("small") == []
+    refused = refusal("plan:2:29: this mask refers to customers (0), which isn't in the source")
+    expect run_command("preview people plan") == refused
+    expect run_command("extract small --from people --plan plan") == refused
+      and files_in("small") == []
   })
 }
 
 test "a copy is never finished if a mask refers to a row that it lacks" with scenarios {
   with_people("{dee_and_orders} mask orders (note) with 'x'\nmask orders (customer) with 6", () => {
     for _ in 0..2 {
-      expect run_command("{extract_masked} --checkpoint 1") == refusal(
-        "masked.plan:2:29: with this mask, orders (13) refers to customers (6), which isn't there"
+      expect run_command("extract small --from people --plan plan --checkpoint 1") == refusal(
+        "plan:2:29: with this mask, orders (13) refers to customers (6), which isn't there"
       )
       expect run_command("dump small orders") == refusal(small_is_unfinished)
     }
@@ -1228,7 +1241,7 @@ test "a copy is never finished if a mask refers to a row that it lacks" with sce
 
 test "a reference that's both cut and masked stays null where it's cleared" with scenarios {
   with_people("{masked_cut_plan} mask customers (referrer) with 2", () => {
-    expect output_of(extract_masked).ends_with("\ncleared 1 reference\n")
+    expect output_of("extract small --from people --plan plan").ends_with("\ncleared 1 reference\n")
     expect output_of("dump small customers")
       == "id,name,email,born,referrer\n2,Bo,,2000,2\n4,Dee,\"\",2000,\n"
   })
@@ -1237,19 +1250,18 @@ test "a reference that's both cut and masked stays null where it's cleared" with
 test "a mask on a column that two references share has to suit both" with scenarios {
   with_tills(() => {
     write_file(
-      "small.plan",
+      "plan",
       "start orders where id = 10 start shops start tills\nmask orders (shop) with 8",
     )
-    _ = output_of(extract_cut.replace("small ", "suited "))
+    _ = output_of("extract suited --from tills --plan plan")
     expect output_of("dump suited orders").contains("\n10,1,8,1\n")
 
     write_file(
-      "small.plan",
+      "plan",
       "start orders where id = 10 start shops start tills\nmask orders (shop) with 9",
     )
-    expect run_command(extract_cut) == refusal(
-      "small.plan:2:25: with this mask, orders (10) refers to tills (9, 1), which isn't there"
-    )
+    expect run_command("extract small --from tills --plan plan")
+      == refusal("plan:2:25: with this mask, orders (10) refers to tills (9, 1), which isn't there")
   })
 }
 
@@ -1273,8 +1285,8 @@ test "whatever stops an extraction, no file of the finished copy has what a mask
   ]
   masks = masked_plan.lines().filter(line => line.starts_with("mask")).join(" ")
   with_people("start customers where id <= 5 {masks} {cut}", () => {
-    expect traces_in("shop", real) == real
-    command = "{extract_masked} --batch 2 --checkpoint 4 --buffer 1"
+    expect traces_in("people", real) == real
+    command = "extract small --from people --plan plan --batch 2 --checkpoint 4 --buffer 1"
     if simulate(() => run_command(command)).exit_code == 0 { power_loss() }
 
     _ = output_of(command)
@@ -1287,23 +1299,23 @@ test "a copy's indexes have its masked values, and not the real ones" with scena
   with_people(masked_plan, () => {
     lines = List.filled_by(200, n => "{100 + n},N{n},n{n}@mail.example,{1800 + n},\n")
     write_file("customers.csv", "id,name,email,born,referrer\n{lines.join("")}")
-    _ = output_of("load shop customers.csv")
-    write_file(
-      "masked.plan",
-      "start customers mask customers (email) with 'x' mask customers (born) with 7",
-    )
-    _ = output_of(extract_masked)
-
+    _ = output_of("load people customers.csv")
     write_file(
       "plan",
+      "start customers mask customers (email) with 'x' mask customers (born) with 7",
+    )
+    _ = output_of("extract small --from people --plan plan")
+
+    write_file(
+      "search.plan",
       "start customers where email = 'n5@mail.example' start customers where born = 1805 start customers where born = 7 and name = 'N5'",
     )
-    expect output_of("preview small plan").lines().map(line => line.cut(':').1) == [
+    expect output_of("preview small search.plan").lines().map(line => line.cut(':').1) == [
       " look up 0 of 206 rows by the index on (email)",
       " look up 0 of 206 rows by the index on (born, name)",
       " look up 1 of 206 rows by the index on (born, name)",
     ]
-    _ = output_of("extract again --from small --plan plan")
+    _ = output_of("extract again --from small --plan search.plan")
     expect output_of("dump again customers") == "id,name,email,born,referrer\n105,N5,x,7,\n"
   })
 }
@@ -1313,7 +1325,7 @@ test "a copy's indexes have its masked values, and not the real ones" with scena
 // has its first 20 accounts. `commented` is empty, and a comment in its schema has a lone CR.
 const bank = embed "../test/older/"
 
-fn with_bank(scene: fn()) { scenarios.run(main, autostart: false, files: bank, scene) }
+fn with_bank(scene: fn()) { with_files(bank, scene) }
 
 // Makes this store afresh. Of its accounts, only the one numbered `rich` has any money.
 fn build_bank(store: Str, count: Size, rich: Int) {
@@ -1472,7 +1484,7 @@ type LetterColumn = town | street | door | sender | note
 // Of the many letters, just two have a sender. So the start goes through that index, and a
 // checkpoint between the two has the second's sender in it.
 fn with_letters(plan: Str, scene: fn()) {
-  with_example(() => {
+  with_files([], () => {
     write_file("schema", letters_schema)
     write_file("towns.csv", "name\nBath\n")
     write_file("homes.csv", "town,street,door\nBath,Mill Lane,Rose Cottage\n")
@@ -1489,8 +1501,6 @@ fn with_letters(plan: Str, scene: fn()) {
   })
 }
 
-const extract_letters = "extract small --from post --plan plan --batch 1 --checkpoint 1"
-
 test "a copy keeps what a cleared reference held just if none of its columns is masked" (
   is_null_by_column: Map<LetterColumn, Bool>,
 ) with scenarios {
@@ -1501,7 +1511,8 @@ test "a copy keeps what a cleared reference held just if none of its columns is 
   hides_home = [LetterColumn.town, :street, :door].any(column => is_null_by_column.has(column))
   hides_sender = is_null_by_column.has(:sender)
   with_letters(masks.join("") + letters_plan, () => {
-    expect output_of(extract_letters).ends_with("\ncleared 4 references\n")
+    expect output_of("extract small --from post --plan plan --batch 1 --checkpoint 1")
+      .ends_with("\ncleared 4 references\n")
     expect traces_in("small", [:text("Mill Lane"), :text("Rose Cottage")]).is_empty() == hides_home
     expect traces_in("small", [:text("ana@mail.example")]).is_empty() == hides_sender
 
@@ -1519,9 +1530,8 @@ test "whatever stops an extraction, the finished copy has no key that's cleared 
   set_time_limit(120s)
   masks = "mask letters (door) with 'x' mask letters (sender) with null"
   with_letters("{letters_plan} {masks}", () => {
-    if simulate(() => run_command(extract_letters)).exit_code != 0 {
-      _ = output_of(extract_letters)
-    }
+    command = "extract small --from post --plan plan --batch 1 --checkpoint 1"
+    if simulate(() => run_command(command)).exit_code != 0 { _ = output_of(command) }
 
     power_loss()
     held: List<Value> = [:text("Mill Lane"), :text("Rose Cottage"), :text("ana@mail.example")]
