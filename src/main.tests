@@ -5,27 +5,20 @@ import server/scenarios {
   CommandResult, check_all_or_nothing, check_concurrent, main_host, power_loss, read_file,
   read_file_bytes, run_command, set_disk_fault, start_command, wait_for, write_file,
 }
-import ./catalogs
 import ./values { Value }
-
-const example = embed "../example/"
+import ./commands/fixtures {
+  build_bank, build_shop, cut_customers, dumps_of, letters_plan, masked_customers, masked_cut_plan,
+  masked_plan, order_explained, people_csv, shop_tables, tills_choices, tills_cuts, with_bank,
+  with_example, with_letters, with_people, with_shop, with_tills, write_products,
+}
+import ./commands/helpers {
+  batches_left, catalog_of, disk_changes, files_in, keys_in, output_of, refusal,
+  small_is_unfinished, traces_in,
+}
 
 // Runs a scene on a machine that has the program and these files.
-fn with_files(files: [(Str, [u8])], scene: fn()) {
+pub fn with_files(files: [(Str, [u8])], scene: fn()) {
   scenarios.run(main, autostart: false, files: files, scene)
-}
-
-fn with_example(scene: fn()) { with_files(example, scene) }
-
-// Runs a command that has to succeed, and returns what it prints.
-fn output_of(command: Str) -> Text {
-  outcome = run_command(command)
-  expect (outcome.exit_code, outcome.stderr[..]) == (0, "")
-  outcome.stdout
-}
-
-fn refusal(message: Str) -> CommandResult {
-  CommandResult { exit_code: 1, stderr: "excerpt: {message}\n" }
 }
 
 test "a store keeps its schema" with scenarios {
@@ -60,32 +53,9 @@ test "of two commands that create one store, only one succeeds" with scenarios {
   })
 }
 
-const tables: List<Text> = ["customers", "orders", "lines", "products"]
-
-// Makes a store, and loads the shop's four CSV files into it.
-fn build_shop(store: Str, schema: Str) {
-  expect output_of("create {store} {schema}") == ""
-  expect output_of("load {store} customers.csv orders.csv lines.csv products.csv")
-    == "loaded 24 rows\n"
-}
-
-fn with_shop(scene: fn()) {
-  with_example(() => {
-    build_shop("shop", "shop.schema")
-    scene()
-  })
-}
-
-fn files_in(folder: Str) -> List<Text> {
-  main_host()
-    .edit_disk(disk => disk.files.keys().filter(path => path.contains("{folder}/")).sorted())
-}
-
-fn dumps_of(store: Str) -> List<Text> { tables.map(table => "dump {store} {table}") }
-
 test "what's loaded is dumped as it was" with scenarios {
   with_shop(
-    () => for table in tables {
+    () => for table in shop_tables {
       expect output_of("dump shop {table}") == read_file("{table}.csv")
     }
   )
@@ -125,14 +95,6 @@ test "a bad load says what's wrong, and adds nothing" with scenarios {
     expect run_command("load shop order.csv") == refusal("there's no table named order")
     expect output_of("dump shop orders") == before and files_in("shop") == files_before
   })
-}
-
-// Enough new products that loading them merges the shop's run away.
-fn write_products(path: Str, initial: Str) {
-  write_file(
-    path,
-    "code,title\n" + List.filled_by(9, n => "{initial}{n},{"x".repeat(300)}\n").join(""),
-  )
 }
 
 test "whatever fails, a load happens completely or not at all" with scenarios {
@@ -183,11 +145,6 @@ test "preview shows how each start would be found" with scenarios {
       "start customers where country = 'NO': look up 0 of 5 rows by the index on (country)",
     ]
   })
-}
-
-// Returns the first cell of each of a table's rows.
-fn keys_in(store: Str, table: Str) -> Text {
-  output_of("dump {store} {table}").lines()[1..].map(line => line.cut(',').0).join(" ")
 }
 
 test "required parents come in, around both circles, without their children" with scenarios {
@@ -263,8 +220,6 @@ test "references that share their columns are each checked and followed" with sc
   })
 }
 
-const small_is_unfinished = "small is an unfinished copy: run its extraction again to resume it"
-
 test "a paused copy can't be used, and resumes only from the same source and plan" with scenarios {
   with_shop(() => {
     expect run_command("extract small --from shop --plan ana.plan --stop-after 2")
@@ -315,11 +270,6 @@ test "a copy doesn't resume from a source with the same rows and another schema"
       == refusal("small was begun from another source, or the source has changed")
     expect run_command("extract small --from {first} --plan ana.plan").exit_code == 0
   })
-}
-
-fn catalog_of(store: Str) -> catalogs.Catalog {
-  saved = read_file_bytes("{store}/catalog") else panic("the store has a catalog")
-  catalogs.decode(saved) else panic("its catalog is sound")
 }
 
 test "a finished copy keeps no queue, and no run that was merged away" with scenarios {
@@ -377,14 +327,6 @@ fn kill_after_commits(command: Str, count: Int) {
   process.signal(:kill)
   expect process.wait_for_exit(1m) != 0
   set_disk_fault(:ok)
-}
-
-// Finishes an extraction a batch at a time, and returns how many that took.
-fn batches_left(command: Str) -> Int {
-  var count = 1
-  while run_command("{command} --stop-after 1").exit_code == 3 { count += 1 }
-  expect output_of("{command} --stop-after 1").starts_with("copied")
-  count
 }
 
 const ana_and_orders = "start customers where id = 1 children of customers in orders (customer)"
@@ -569,13 +511,6 @@ test "a command keeps to one store, whenever another is moved into its place" wi
 
     expect operation > 1
   })
-}
-
-// Returns how many writes, syncs and other changes a command makes to the disk.
-fn disk_changes(command: Str) -> Int {
-  before = main_host().edit_disk(disk => disk.changes_tried)
-  _ = output_of(command)
-  main_host().edit_disk(disk => disk.changes_tried) - before
 }
 
 test "a plan with a start for each id writes no more often than one with a range" with scenarios {
@@ -812,60 +747,10 @@ test "summary refuses all but a finished, sound copy" with scenarios {
   })
 }
 
-// An order's `shop` belongs to two references.
-const tills_schema = """
-  table customers \{
-    id: int  name: text  referrer: int?  last_order: int?  key (id)
-    reference (referrer) to customers  reference (last_order) to orders
-  }
-  table orders \{
-    id: int  customer: int  shop: int?  till: int?  key (id)
-    reference (customer) to customers  reference (shop) to shops  reference (shop, till) to tills
-  }
-  table shops \{ id: int  owner: int  key (id)  reference (owner) to customers }
-  table tills \{ shop: int  number: int  key (shop, number) }
-  """
-
-const tills_choices = """
-  start customers where id in (1, 2)
-  start tills where number = 2
-  start customers where id = 99
-  children of customers in orders (customer) limit 2
-  """
-
-const tills_cuts: List<Text> = [
-  "cut customers (last_order) to orders",
-  "cut customers (referrer) to customers",
-  "cut orders (shop, till) to tills",
-]
-
-fn with_tills(scene: fn()) {
-  with_files([], () => {
-    write_file("schema", tills_schema)
-    write_file(
-      "customers.csv",
-      "id,name,referrer,last_order\n1,Ana,3,12\n2,Bo,4,13\n3,Cole,4,14\n4,Dee,,\n",
-    )
-    write_file(
-      "orders.csv",
-      "id,customer,shop,till\n10,1,7,1\n11,1,9,2\n12,1,8,1\n13,2,,5\n14,3,8,1\n",
-    )
-    write_file("shops.csv", "id,owner\n7,3\n8,4\n9,1\n")
-    write_file("tills.csv", "shop,number\n7,1\n8,1\n9,2\n")
-    write_file("tills.plan", "{tills_choices}\n{tills_cuts.join("\n")}\n")
-    _ = output_of("create tills schema")
-    expect output_of("load tills customers.csv orders.csv shops.csv tills.csv")
-      == "loaded 15 rows\n"
-    scene()
-  })
-}
-
 const cut_report =
   "copied 9 rows\nbatches of keys: 2 by lookups, 4 by scans\ncleared 5 references\n"
 
-// Cole comes in last, as the owner of a shop, and Ana's reference to him is kept. Order 13 has a
-// till and no shop, so it refers to no till.
-const cut_customers = "id,name,referrer,last_order\n1,Ana,3,\n2,Bo,,13\n3,Cole,,\n"
+// Order 13 has a till and no shop, so it refers to no till.
 const cut_orders = "id,customer,shop,till\n10,1,7,\n11,1,9,2\n13,2,,5\n"
 
 test "a cut reference is cleared unless its row is copied for another reason" with scenarios {
@@ -1029,65 +914,6 @@ test "whatever stops an extraction with cuts, each reference is cleared and coun
     expect output_of("dump small orders") == cut_orders
     expect output_of("explain small customers 3") == "{cole_explained}\n"
     expect output_of("summary small") == "{cut_summary}\n"
-  })
-}
-
-const people_schema = """
-  table customers \{
-    id: int  name: text  email: text?  born: int?  referrer: int?
-    key (id)  index (email)  index (born, name)  reference (referrer) to customers
-  }
-  table orders \{ id: int  customer: int  note: text?  key (id)  reference (customer) to customers }
-  """
-
-const people_csv = """
-  id,name,email,born,referrer
-  1,Ana,ana@mail.example,1990,3
-  2,Bo,,1985,4
-  3,Cole,cole@mail.example,,
-  4,Dee,"",1970,5
-  5,Eli,eli@mail.example,2001,
-  6,Fay,fay@mail.example,1999,1
-  """
-
-const masked_plan = """
-  mask customers (name) with 'A. N. O''Ther'
-  start customers where email = 'ana@mail.example'
-  start customers where id = 2
-  mask customers (email) with 'x@test.example'
-  children of customers in orders (customer)
-  mask customers (born) with null
-  """
-
-const masked_cut_plan = """
-  start customers where born < 1988
-  mask orders (note) with ''
-  children of customers in orders (customer) limit 1
-  mask customers (born) with 2000
-  cut customers (referrer) to customers
-  """
-
-const masked_customers = """
-  id,name,email,born,referrer
-  1,A. N. O'Ther,x@test.example,,3
-  2,A. N. O'Ther,,,4
-  3,A. N. O'Ther,x@test.example,,
-  4,A. N. O'Ther,x@test.example,,5
-  5,A. N. O'Ther,x@test.example,,
-  """
-
-fn with_people(plan: Str, scene: fn()) {
-  with_files([], () => {
-    write_file("schema", people_schema)
-    write_file("customers.csv", people_csv)
-    write_file(
-      "orders.csv",
-      "id,customer,note\n10,1,ring twice\n11,2,leave with Dee\n12,2,gift\n13,4,\n14,6,fragile\n",
-    )
-    write_file("plan", plan)
-    _ = output_of("create people schema")
-    expect output_of("load people customers.csv orders.csv") == "loaded 11 rows\n"
-    scene()
   })
 }
 
@@ -1265,12 +1091,6 @@ test "a mask on a column that two references share has to suit both" with scenar
   })
 }
 
-// Returns those of these values that any file in the folder has, as a row or an index would.
-fn traces_in(folder: Str, wanted: [Value]) -> List<Value> {
-  contents = files_in(folder).map(path => main_host().edit_disk(disk => copy disk.files[path]))
-  wanted.filter(value => contents.any(bytes => bytes.contains(values.encode([copy value]))))
-}
-
 test "whatever stops an extraction, no file of the finished copy has what a mask replaced"
     with scenarios {
   set_time_limit(120s)
@@ -1318,22 +1138,6 @@ test "a copy's indexes have its masked values, and not the real ones" with scena
     _ = output_of("extract again --from small --plan search.plan")
     expect output_of("dump again customers") == "id,name,email,born,referrer\n105,N5,x,7,\n"
   })
-}
-
-// A bank's files, and four stores that commit c6c3e85 made. `older` is `build_bank("older", 200,
-// 19)`, and `finished` and `paused` are copies of it by bank.plan, in batches of 20. The paused one
-// has its first 20 accounts. `commented` is empty, and a comment in its schema has a lone CR.
-const bank = embed "../test/older/"
-
-fn with_bank(scene: fn()) { with_files(bank, scene) }
-
-// Makes this store afresh. Of its accounts, only the one numbered `rich` has any money.
-fn build_bank(store: Str, count: Size, rich: Int) {
-  main_host().run_function(() => io.remove_tree("./{store}"))
-  lines = List.filled_by(count, at => "{at + 1},{if at + 1 == rich { 500 } else { 0 }}\n")
-  write_file("accounts.csv", "id,balance\n{lines.join("")}")
-  _ = output_of("create {store} bank.schema")
-  _ = output_of("load {store} accounts.csv people.csv orders.csv")
 }
 
 fn bank_contents(store: Str) -> List<Text> {
@@ -1441,12 +1245,6 @@ test "a copy of an older store has its rows compared with a rebuilt one's" with 
   })
 }
 
-const order_explained = """
-  orders (1) matches: start orders
-  orders (1) referred to a row of people, cleared by: cut orders (buyer) to people
-  orders (1) referred to people ('shop@mail.example'), cleared by: cut orders (seller) to people
-  """
-
 test "a copy doesn't keep an address that's both cleared and masked" with scenarios {
   with_bank(() => {
     expect output_of("extract small --from older --plan bank.plan")
@@ -1460,46 +1258,7 @@ test "a copy doesn't keep an address that's both cleared and masked" with scenar
   })
 }
 
-// A letter's `town` belongs to two references, so the cut of its address clears only the others.
-const letters_schema = """
-  table towns \{ name: text  key (name) }
-  table homes \{ town: text  street: text  door: text  key (town, street, door) }
-  table people \{ email: text  key (email) }
-  table letters \{
-    id: int  town: text?  street: text?  door: text?  sender: text?  note: text?  key (id)
-    reference (town) to towns  reference (town, street, door) to homes  reference (sender) to people
-  }
-  """
-
-const letters_plan = """
-  start letters where sender > 'a'
-  cut letters (town, street, door) to homes
-  cut letters (sender) to people
-  """
-
 type LetterColumn = town | street | door | sender | note
-
-// 'Bath' suits a mask on any column.
-//
-// Of the many letters, just two have a sender. So the start goes through that index, and a
-// checkpoint between the two has the second's sender in it.
-fn with_letters(plan: Str, scene: fn()) {
-  with_files([], () => {
-    write_file("schema", letters_schema)
-    write_file("towns.csv", "name\nBath\n")
-    write_file("homes.csv", "town,street,door\nBath,Mill Lane,Rose Cottage\n")
-    write_file("people.csv", "email\nana@mail.example\nBath\n")
-    lines = List.filled_by(30, id => {
-      if id < 2 { "{id},Bath,Mill Lane,Rose Cottage,ana@mail.example,Hi\n" } else { "{id},,,,,\n" }
-    })
-
-    write_file("letters.csv", "id,town,street,door,sender,note\n{lines.join("")}")
-    write_file("plan", plan)
-    _ = output_of("create post schema")
-    _ = output_of("load post towns.csv homes.csv people.csv letters.csv")
-    scene()
-  })
-}
 
 test "a copy keeps what a cleared reference held just if none of its columns is masked" (
   is_null_by_column: Map<LetterColumn, Bool>,
