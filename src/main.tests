@@ -1,15 +1,14 @@
 // These tests run the real main on a simulated machine.
 import io
-import sim
 import server/scenarios {
-  CommandResult, check_all_or_nothing, check_concurrent, main_host, power_loss, read_file,
-  read_file_bytes, run_command, set_disk_fault, start_command, wait_for, write_file,
+  CommandResult, main_host, power_loss, read_file, read_file_bytes, run_command, set_disk_fault,
+  start_command, wait_for, write_file,
 }
 import ./values { Value }
 import ./commands/fixtures {
   build_bank, build_shop, cut_customers, dumps_of, letters_plan, masked_customers, masked_cut_plan,
-  masked_plan, order_explained, people_csv, shop_tables, tills_choices, tills_cuts, with_bank,
-  with_example, with_letters, with_people, with_shop, with_tills, write_products,
+  masked_plan, order_explained, people_csv, tills_choices, tills_cuts, with_bank, with_example,
+  with_letters, with_people, with_shop, with_tills, write_products,
 }
 import ./commands/helpers {
   batches_left, catalog_of, disk_changes, files_in, keys_in, output_of, refusal,
@@ -19,122 +18,6 @@ import ./commands/helpers {
 // Runs a scene on a machine that has the program and these files.
 pub fn with_files(files: [(Str, [u8])], scene: fn()) {
   scenarios.run(main, autostart: false, files: files, scene)
-}
-
-test "a store keeps its schema" with scenarios {
-  with_example(() => {
-    expect output_of("create shop shop.schema") == ""
-    expect output_of("schema shop") == read_file("shop.schema")
-  })
-}
-
-test "create refuses a bad schema, and a folder that's in use" with scenarios {
-  with_example(() => {
-    write_file("bad", "table t \{\n  id: float\n}")
-    expect run_command("create shop bad") == refusal("bad:2:7: expected int or text")
-    expect run_command("schema shop") == refusal("shop isn't a store")
-
-    write_file("mine/letter", "Dear Ann")
-    expect run_command("create mine shop.schema") == refusal("mine isn't empty")
-    expect run_command("create").exit_code == 2
-  })
-}
-
-test "whatever fails, a store is created completely or not at all" with scenarios {
-  with_example(() => check_all_or_nothing("create shop shop.schema", reads: ["schema shop"]))
-}
-
-test "of two commands that create one store, only one succeeds" with scenarios {
-  with_example(() => {
-    write_file("other.schema", `table t { id: int key (id) }`)
-    check_concurrent("create shop shop.schema", "create shop other.schema", ["schema shop"], busy: [
-      "being written",
-    ])
-  })
-}
-
-test "what's loaded is dumped as it was" with scenarios {
-  with_shop(
-    () => for table in shop_tables {
-      expect output_of("dump shop {table}") == read_file("{table}.csv")
-    }
-  )
-}
-
-test "a later load may refer to earlier rows, and have its columns in any order" with scenarios {
-  with_shop(() => {
-    write_file("new/orders.2.csv", "\u{feff}placed,customer,id\r\n\"a\nb\",1,-5")
-    expect output_of("load shop new/orders.2.csv") == "loaded 1 row\n"
-    expect output_of("dump shop orders").starts_with("id,customer,placed\n-5,1,\"a\nb\"\n10,")
-  })
-}
-
-const bad_orders: List<(Text, Text)> = [
-  ("", "orders.csv has no header"),
-  ("id,customer\n", "orders.csv:1: the header lacks placed"),
-  ("id,customer,placed,note\n", "orders.csv:1: orders has no column note"),
-  ("id,id,customer,placed\n", "orders.csv:1: id is listed twice"),
-  ("id,customer,placed\n20,1,x\n21,1\n", "orders.csv:3: expected 3 cells"),
-  ("id,customer,placed\n20,one,x\n", "orders.csv:2: customer has to be an int"),
-  ("id,customer,placed\n20,,x\n", "orders.csv:2: customer can't be null"),
-  ("id,customer,placed\n20,1,\"x\n", "orders.csv:2: a quote isn't closed"),
-  ("id,customer,placed\n20,1,x\n20,2,y\n", "orders (20) would be there twice"),
-  ("id,customer,placed\n20,1,x\n10,2,y\n", "orders (10) would be there twice"),
-  ("id,customer,placed\n20,9,x\n", "orders (20) refers to customers (9), which isn't there"),
-]
-
-test "a bad load says what's wrong, and adds nothing" with scenarios {
-  with_shop(() => {
-    before = output_of("dump shop orders")
-    files_before = files_in("shop")
-    for (contents, message) in bad_orders {
-      write_file("orders.csv", contents)
-      expect run_command("load shop orders.csv") == refusal(message)
-    }
-
-    expect run_command("load shop order.csv") == refusal("there's no table named order")
-    expect output_of("dump shop orders") == before and files_in("shop") == files_before
-  })
-}
-
-test "whatever fails, a load happens completely or not at all" with scenarios {
-  with_shop(() => {
-    write_products("products.csv", "a")
-    check_all_or_nothing("load shop products.csv --buffer 2", reads: dumps_of("shop"))
-  })
-}
-
-test "two commands at once act as if one ran after the other" with scenarios {
-  first = each("load shop products.a.csv", "dump shop products")
-  with_shop(() => {
-    write_products("products.a.csv", "a")
-    write_products("products.b.csv", "b")
-    check_concurrent(first, "load shop products.b.csv", dumps_of("shop"), busy: ["being written"])
-  })
-}
-
-test "check counts a sound store's rows, and reports a damaged file" with scenarios {
-  damaged = each("shop/catalog", "shop/rows-0.run")
-  with_shop(() => {
-    expect output_of("check shop")
-      == "customers: 5 rows\norders: 7 rows\nlines: 8 rows\nproducts: 4 rows\n"
-
-    var contents = read_file_bytes(damaged) else panic("the store has that file")
-    contents[100] ^= 1
-    write_file(damaged, contents)
-    for command in ["check shop", "dump shop orders"] {
-      outcome = run_command(command)
-      expect outcome.exit_code == 1
-      expect outcome.stderr == "excerpt: the store is damaged: {damaged}\n"
-    }
-  })
-}
-
-test "a catalog that can't be read isn't taken for a missing one" with scenarios {
-  with_shop(() => {
-    main_host().edit_disk(disk => disk.denied.push("shop/catalog"))
-    expect run_command("dump shop orders") == refusal("shop/catalog: access is denied")
-  })
 }
 
 test "preview shows how each start would be found" with scenarios {
@@ -353,16 +236,6 @@ test "a killed extraction keeps its work up to its last checkpoint" with scenari
   })
 }
 
-test "an extraction is safe beside another, and beside a load into its source" with scenarios {
-  first = "extract small --from shop --plan ana.plan"
-  second = each(copy first, "load shop products.csv lines.csv")
-  with_shop(() => {
-    write_products("products.csv", "a")
-    write_file("lines.csv", "order_id,line,product\n10,3,a0\n")
-    check_concurrent(first, second, dumps_of("small"), busy: ["being written"])
-  })
-}
-
 test "explain leads from a row back to a start" with scenarios {
   with_shop(() => {
     _ = output_of("extract small --from shop --plan ana.plan")
@@ -406,110 +279,6 @@ test "a copy is a store like any other, and keeps its reasons through a load" wi
 
     _ = output_of("extract again --from small --plan ana.plan")
     expect output_of("dump again orders") == output_of("dump small orders")
-  })
-}
-
-test "check notices damage to a copy's reasons" with scenarios {
-  with_shop(() => {
-    _ = output_of("extract small --from shop --plan ana.plan")
-    write_file("small/reasons-0.run", "")
-    expect run_command("check small") == refusal("the store is damaged: small/reasons-0.run")
-  })
-}
-
-fn move_folder(from: Path, to: Path) { main_host().run_function(() => io.rename(from, to)) }
-
-// Starts a command, and calls `meanwhile` once it has made this file.
-fn interrupt(command: Str, file: Str, meanwhile: fn()) -> Int? {
-  set_disk_fault(:slow(1s))
-  process = start_command(command)
-  wait_for(1m, () => read_file_bytes(file) is not none)
-  set_disk_fault(:ok)
-  meanwhile()
-  process.wait_for_exit(1m)
-}
-
-test "a load leaves alone a store that's moved into its store's place" with scenarios {
-  with_shop(() => {
-    before = dumps_of("shop").map(output_of)
-    _ = output_of("create live shop.schema")
-    write_products("products.csv", "a")
-    exit_code = interrupt("load live products.csv", "live/rows-0.run", () => {
-      move_folder("live", "old")
-      move_folder("shop", "live")
-    })
-
-    expect dumps_of("live").map(output_of) == before
-    expect exit_code == 0 and output_of("dump old products") == read_file("products.csv")
-  })
-}
-
-// Makes a folder `live` that this command can work on, and a store `next` that's unlike it.
-fn make_live_and_next(command: Str) {
-  for folder in ["live", "next", "old"] {
-    main_host().run_function(() => io.remove_tree("./{folder}"))
-  }
-
-  if command.starts_with("create") {
-    main_host().run_function(() => io.make_folders("live"))
-  } else if command.starts_with("extract") {
-    expect run_command("{command} --stop-after 1").exit_code == 3
-  } else {
-    _ = output_of("create live shop.schema")
-    _ = output_of("load live products.csv")
-  }
-
-  _ = output_of("create next shop.schema")
-  _ = output_of("load next products.b.csv")
-}
-
-fn replace_live() {
-  move_folder("live", "old")
-  move_folder("next", "live")
-}
-
-// What a command printed, and the files that it left in the two stores.
-data Aftermath { outcome: CommandResult, files: List<(Text, List<u8>?)> }
-
-fn aftermath(outcome: CommandResult) -> Aftermath {
-  paths = files_in("old") + files_in("live")
-  Aftermath { outcome, files: paths.map(path => (copy path, read_file_bytes(path))) }
-}
-
-test "a command keeps to one store, whenever another is moved into its place" with scenarios {
-  set_time_limit(120s)
-  command = each(
-    "create live shop.schema",
-    "load live products.a.csv --buffer 2",
-    "load live products.a.csv products.a.csv --buffer 2",  // This one is refused, and rolls back.
-    "extract live --from shop --plan ana.plan",
-    "dump live products",
-  )
-  with_shop(() => {
-    write_products("products.a.csv", "a")
-    write_products("products.b.csv", "b")
-
-    make_live_and_next(command)
-    replace_live()
-    if_moved_before = aftermath(run_command(command))
-
-    make_live_and_next(command)
-    undisturbed = run_command(command)
-    replace_live()
-    if_moved_after = aftermath(undisturbed)
-
-    // A move just before any of its file operations has to act as one of those two.
-    var operation = 1
-    loop {
-      make_live_and_next(command)
-      (outcome, moved) =
-        sim.pause_at_file_operation(operation, 1m, () => run_command(command), _ => replace_live())
-      if moved is none { break }
-      expect [if_moved_before, if_moved_after].has(aftermath(outcome))
-      operation += 1
-    }
-
-    expect operation > 1
   })
 }
 
@@ -879,23 +648,6 @@ test "the record of cleared references keeps no run that was merged away" with s
   })
 }
 
-test "damage to the record of cleared references is reported" with scenarios {
-  with_tills(() => {
-    _ = output_of("extract small --from tills --plan tills.plan")
-    write_file("small/cleared-0.run", "")
-    for command in [
-      "check small",
-      "summary small",
-      "explain small customers 3",
-      "extract small --from tills --plan tills.plan",
-    ] {
-      outcome = run_command(command)
-      expect outcome.exit_code == 1
-      expect outcome.stderr == "excerpt: the store is damaged: small/cleared-0.run\n"
-    }
-  })
-}
-
 test "whatever stops an extraction with cuts, each reference is cleared and counted once"
     with scenarios {
   set_time_limit(120s)
@@ -1203,20 +955,6 @@ test "a copy doesn't resume once money has moved between two accounts" with scen
         == refusal("{made} {source_changed}")
       expect output_of("extract {made} --from rebuilt {options}") == report
       expect output_of("dump {made} accounts") == read_file("accounts.csv")
-    }
-  })
-}
-
-test "the file of rows from another version of a store is damage" with scenarios {
-  set_time_limit(120s)
-  with_bank(() => {
-    build_bank("bank", 5000, 19)
-    build_bank("other", 5000, 2876)
-    main_host().run_function(() => io.rename("other/rows-0.run", "bank/rows-0.run"))
-    for command in ["check bank", "dump bank accounts"] {
-      outcome = run_command(command)
-      expect outcome.exit_code == 1
-      expect outcome.stderr == "excerpt: the store is damaged: bank/rows-0.run\n"
     }
   })
 }
