@@ -11,96 +11,13 @@ import ./commands/fixtures {
   with_letters, with_people, with_shop, with_tills, write_products,
 }
 import ./commands/helpers {
-  batches_left, catalog_of, disk_changes, files_in, keys_in, output_of, refusal,
+  batches_left, byte_order_mark, catalog_of, disk_changes, files_in, keys_in, output_of, refusal,
   small_is_unfinished, traces_in,
 }
 
 // Runs a scene on a machine that has the program and these files.
 pub fn with_files(files: [(Str, [u8])], scene: fn()) {
   scenarios.run(main, autostart: false, files: files, scene)
-}
-
-test "preview shows how each start would be found" with scenarios {
-  with_shop(() => {
-    write_file("plan", "start orders where id > 14\nstart customers where country = 'NO'")
-    expect output_of("preview shop plan").lines() == [
-      "start orders where id > 14: scan 2 of 7 rows",
-      "start customers where country = 'NO': look up 0 of 5 rows by the index on (country)",
-    ]
-  })
-}
-
-test "required parents come in, around both circles, without their children" with scenarios {
-  with_shop(() => {
-    expect output_of("extract small --from shop --plan ana.plan").starts_with("copied 12 rows\n")
-
-    // Ana's third order is over the limit, but she refers to it, so it's here without its line.
-    // Cole referred her, so he and his last order are here, but not his other order.
-    expect keys_in("small", "customers") == "1 3 4"
-    expect keys_in("small", "orders") == "10 11 12 15"
-    expect keys_in("small", "lines") == "10 10 11"
-    expect keys_in("small", "products") == "cup tea"
-    expect output_of("check small").starts_with("customers: 3 rows\n")
-  })
-}
-
-test "a row that's both required and chosen brings in its children" with scenarios {
-  with_shop(() => {
-    write_file(
-      "plan",
-      """
-        start customers where id = 1
-        children of customers in orders (customer)
-        children of orders in lines (order_id)
-        """,
-    )
-    _ = output_of("extract small --from shop --plan plan")
-    expect keys_in("small", "lines") == "10 10 11 12"
-  })
-}
-
-test "a plan that matches nothing makes an empty store" with scenarios {
-  with_shop(() => {
-    write_file("plan", "start customers where id = 0")
-    expect output_of("extract small --from shop --plan plan").starts_with("copied 0 rows\n")
-    expect keys_in("small", "customers") == ""
-  })
-}
-
-// A trip refers to a route and to a fare in the same columns, and to a route again the other way.
-const trips_schema = """
-  table routes \{ a: int  b: int  key (a, b) }
-  table fares \{ a: int  b: int  key (a, b) }
-  table trips \{
-    id: int  a: int  b: int  key (id)
-    reference (a, b) to routes  reference (a, b) to fares  reference (b, a) to routes
-  }
-  """
-
-test "references that share their columns are each checked and followed" with scenarios {
-  with_files([], () => {
-    write_file("schema", trips_schema)
-    write_file("routes.csv", "a,b\n1,2\n1,3\n2,1\n3,1\n4,5\n")
-    write_file("fares.csv", "a,b\n1,2\n1,3\n2,1\n4,5\n")
-    write_file("trips.csv", "id,a,b\n7,1,2\n8,1,3\n9,2,1\n")
-    _ = output_of("create all schema")
-    _ = output_of("load all routes.csv fares.csv trips.csv")
-    for (row, parent) in [("3,1", "fares (3, 1)"), ("4,5", "routes (5, 4)")] {
-      write_file("trips.csv", "id,a,b\n6,{row}\n")
-      expect run_command("load all trips.csv")
-        == refusal("trips (6) refers to {parent}, which isn't there")
-    }
-
-    (plan, trips, fares) = each(
-      ("start fares where b = 2 children of fares in trips (a, b)", "7", "1,2"),
-      ("start routes where b = 2 children of routes in trips (b, a)", "9", "2,1"),
-    )
-    write_file("plan", plan)
-    _ = output_of("extract small --from all --plan plan")
-    expect keys_in("small", "trips") == trips
-    expect output_of("dump small fares") == "a,b\n{fares}\n"
-    expect output_of("dump small routes") == "a,b\n1,2\n2,1\n"
-  })
 }
 
 test "a paused copy can't be used, and resumes only from the same source and plan" with scenarios {
@@ -152,24 +69,6 @@ test "a copy doesn't resume from a source with the same rows and another schema"
     expect run_command("extract small --from {second} --plan ana.plan")
       == refusal("small was begun from another source, or the source has changed")
     expect run_command("extract small --from {first} --plan ana.plan").exit_code == 0
-  })
-}
-
-test "a finished copy keeps no queue, and no run that was merged away" with scenarios {
-  with_shop(() => {
-    _ = output_of("extract small --from shop --plan ana.plan --batch 1 --checkpoint 1 --buffer 1")
-    catalog = catalog_of("small")
-    expect files_in("small").size == 1 + catalog.rows.runs.size + catalog.work.reasons.runs.size
-  })
-}
-
-test "an extraction overwrites nothing" with scenarios {
-  with_shop(() => {
-    write_file("small/rows-0.run", "This is mine.")
-    expect run_command("extract small --from shop --plan ana.plan") == refusal("small isn't empty")
-    expect read_file("small/rows-0.run") == "This is mine."
-    expect run_command("extract shop --from shop --plan ana.plan")
-      == refusal("shop already holds a store")
   })
 }
 
@@ -236,52 +135,6 @@ test "a killed extraction keeps its work up to its last checkpoint" with scenari
   })
 }
 
-test "explain leads from a row back to a start" with scenarios {
-  with_shop(() => {
-    _ = output_of("extract small --from shop --plan ana.plan")
-    expect output_of("explain small products cup").lines() == [
-      "products ('cup') is required by lines (10, 2), which refers to it in (product)",
-      "lines (10, 2) is a child of orders (10), by: children of orders in lines (order_id)",
-      "orders (10) is a child of customers (1), by: children of customers in orders (customer) limit 2",
-      "customers (1) matches: start customers where country = 'PT'",
-    ]
-    expect run_command("explain small lines 12 1") == refusal("lines (12, 1) isn't in small")
-    expect run_command("explain small orders -1") == refusal("orders (-1) isn't in small")
-    expect run_command("explain small lines 10") == refusal("the key of lines is (order_id, line)")
-    expect run_command("explain small orders ten") == refusal("id has to be an int")
-    expect run_command("explain shop orders 10") == refusal("shop isn't a copy")
-  })
-}
-
-test "explain names the very start and reference that brought a row in" with scenarios {
-  with_shop(() => {
-    write_file("plan", "start products where code = 'jam'\nstart customers where id = 1")
-    _ = output_of("extract small --from shop --plan plan")
-    expect output_of("explain small products jam")
-      == "products ('jam') matches: start products where code = 'jam'\n"
-    expect output_of("explain small orders 15").lines() == [
-      "orders (15) is required by customers (3), which refers to it in (last_order)",
-      "customers (3) is required by customers (1), which refers to it in (referrer)",
-      "customers (1) matches: start customers where id = 1",
-    ]
-  })
-}
-
-test "a copy is a store like any other, and keeps its reasons through a load" with scenarios {
-  with_shop(() => {
-    _ = output_of("extract small --from shop --plan ana.plan")
-    before = output_of("explain small customers 4")
-    write_products("products.csv", "a")
-    _ = output_of("load small products.csv")
-    expect output_of("explain small customers 4") == before
-    expect output_of("explain small products a0")
-      == "products ('a0') was loaded after the extraction\n"
-
-    _ = output_of("extract again --from small --plan ana.plan")
-    expect output_of("dump again orders") == output_of("dump small orders")
-  })
-}
-
 test "a plan with a start for each id writes no more often than one with a range" with scenarios {
   with_shop(() => {
     write_file("range.plan", "start orders where id < 100")
@@ -291,8 +144,6 @@ test "a plan with a start for each id writes no more often than one with a range
     expect dumps_of("listed").map(output_of) == dumps_of("ranged").map(output_of)
   })
 }
-
-const byte_order_mark = "\u{feff}"
 
 fn add_mark(path: Str) {
   write_file(path, byte_order_mark + (read_file(path) else panic("that file is there")))
@@ -367,25 +218,6 @@ test "any file, sound or not, acts the same with a byte-order mark" (choice: u8,
   })
 }
 
-test "a list gives the same rows as a start for each of its values" with scenarios {
-  (column, listed) = each(
-    ("id", "5, 1, 99, 1"),
-    ("country", "'US', 'PT'"),
-    ("referrer", "3, 1, 4"),
-    ("name", "'Ana', 'Nobody'"),
-  )
-  with_shop(() => {
-    rule = "children of customers in orders (customer) limit 1"
-    starts = listed.split(',').map(value => "start customers where {column} = {value}\n")
-    write_file("each.plan", starts.join("") + rule)
-    write_file("list.plan", "start customers where {column} in ({listed}) {rule}")
-    _ = output_of("extract each --from shop --plan each.plan")
-    _ = output_of("extract listed --from shop --plan list.plan")
-    expect keys_in("listed", "customers") != ""
-    expect dumps_of("listed").map(output_of) == dumps_of("each").map(output_of)
-  })
-}
-
 fn write_order_list(ids: [Int]) {
   write_file("list.plan", "start orders where id in ({ids.map(id => "{id}").join(", ")})")
 }
@@ -411,108 +243,6 @@ test "a copy resumes with a list in another order, but not with other values" wi
     _ = output_of("extract small --from shop --plan list.plan")
     _ = output_of("extract whole --from shop --plan list.plan")
     expect dumps_of("small").map(output_of) == dumps_of("whole").map(output_of)
-  })
-}
-
-const referrers_schema = `table customers { id: int country: text? referrer: int? key (id) reference (referrer) to customers }`
-
-const referrers_csv =
-  "id,country,referrer\n1,US,\n2,PT,1\n3,PT,\n4,US,3\n5,SE,\n6,,5\n7,SE,\n8,US,\n9,SE,2\n10,PT,\n"
-
-test "a long list is shown in brief, and still resumes only with all of its values" with scenarios {
-  with_files([], () => {
-    write_file("schema", byte_order_mark + referrers_schema)
-    write_file("customers.csv", referrers_csv)
-    _ = output_of("create referrers schema")
-    expect output_of("load referrers customers.csv") == "loaded 10 rows\n"
-
-    write_file(
-      "plan",
-      """
-        {byte_order_mark}start customers where id in (9, 2, 7, 2, # two is here twice
-          4, 99, 6, 8) and country in ('SE', 'PT')
-        """,
-    )
-    command = "extract small --from referrers --plan plan"
-    summary = "copied 4 rows\nbatches of keys: 1 by lookups, 1 by scans\n"
-    expect output_of(command) == summary
-    expect output_of("dump small customers")
-      == "id,country,referrer\n1,US,\n2,PT,1\n7,SE,\n9,SE,2\n"
-
-    shown = "start customers where id in (2, 4, 6, 7, 8, ... 7 values) and country in ('PT', 'SE')"
-    expect output_of("preview referrers plan") == "{shown}: scan 6 of 10 rows\n"
-    expect output_of("explain small customers 1").lines() == [
-      "customers (1) is required by customers (2), which refers to it in (referrer)",
-      "customers (2) matches: {shown}",
-    ]
-
-    write_file("plan", "start customers where id in (2,4,6,7,8,10,99) and country in ('PT', 'SE')")
-    expect run_command(command) == refusal("small was begun with another plan")
-
-    write_file(
-      "plan",
-      "start customers where id in (2,4,6,7,8,9,99) and country in ('PT','SE','PT')",
-    )
-    expect output_of(command) == summary
-
-    write_file("plan", "start customers where id in ()\n")
-    expect run_command("preview referrers plan") == refusal("plan:1:30: expected an int")
-  })
-}
-
-test "summary counts a copy's rows by their first reasons, whatever is loaded later"
-    with scenarios {
-  with_shop(() => {
-    expect output_of("extract small --from shop --plan ana.plan").starts_with("copied 12 rows\n")
-    summary = output_of("summary small")
-    expect summary.lines() == [
-      "start customers where country = 'PT': 1 row",
-      "children of customers in orders (customer) limit 2: 2 rows",
-      "children of orders in lines (order_id): 3 rows",
-      "required by customers (referrer) to customers: 2 rows",
-      "required by customers (last_order) to orders: 2 rows",
-      "required by lines (product) to products: 2 rows",
-    ]
-    expect disk_changes("summary small") == 0
-
-    write_products("products.csv", "a")
-    _ = output_of("load small products.csv")
-    expect output_of("summary small") == summary
-  })
-}
-
-test "summary writes each line of the plan as explain does, even with no rows" with scenarios {
-  with_shop(() => {
-    write_file(
-      "plan",
-      """
-        children of products in lines (product) limit 0
-        start products where code in ('tea', 'a', 'b', 'c', 'd', 'e', 'jam')
-        start products where code = 'tea'
-        start products where code != 'a\nb'
-        """,
-    )
-    _ = output_of("extract small --from shop --plan plan")
-    explained = output_of("explain small products cup")
-    expect output_of("summary small").lines() == [
-      "start products where code in ('a', 'b', 'c', 'd', 'e', ... 7 values): 2 rows",
-      "start products where code = 'tea': 0 rows",
-      "{explained.trim().trim_prefix("products ('cup') matches: ")}: 2 rows",
-      "children of products in lines (product) limit 0: 0 rows",
-    ]
-  })
-}
-
-test "summary refuses all but a finished, sound copy" with scenarios {
-  with_shop(() => {
-    expect run_command("summary shop") == refusal("shop isn't a copy")
-    expect run_command("summary small") == refusal("small isn't a store")
-    expect run_command("extract small --from shop --plan ana.plan --stop-after 2").exit_code == 3
-    expect run_command("summary small") == refusal(small_is_unfinished)
-
-    _ = output_of("extract whole --from shop --plan ana.plan")
-    write_file("whole/reasons-0.run", "")
-    expect run_command("summary whole") == refusal("the store is damaged: whole/reasons-0.run")
   })
 }
 

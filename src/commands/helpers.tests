@@ -16,6 +16,8 @@ pub fn refusal(message: Str) -> CommandResult {
 
 pub const small_is_unfinished = "small is an unfinished copy: run its extraction again to resume it"
 
+pub const byte_order_mark = "\u{feff}"
+
 // Returns the first cell of each of a table's rows.
 pub fn keys_in(store: Str, table: Str) -> Text {
   output_of("dump {store} {table}").lines()[1..].map(line => line.cut(',').0).join(" ")
