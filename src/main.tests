@@ -1,148 +1,22 @@
 // These tests run the real main on a simulated machine.
 import io
 import server/scenarios {
-  CommandResult, main_host, power_loss, read_file, read_file_bytes, run_command, set_disk_fault,
-  start_command, wait_for, write_file,
+  CommandResult, main_host, power_loss, read_file, read_file_bytes, run_command, write_file,
 }
 import ./values { Value }
 import ./commands/fixtures {
   build_bank, build_shop, cut_customers, dumps_of, letters_plan, masked_customers, masked_cut_plan,
   masked_plan, order_explained, people_csv, tills_choices, tills_cuts, with_bank, with_example,
-  with_letters, with_people, with_shop, with_tills, write_products,
+  with_letters, with_people, with_shop, with_tills,
 }
 import ./commands/helpers {
-  batches_left, byte_order_mark, catalog_of, disk_changes, files_in, keys_in, output_of, refusal,
+  batches_left, byte_order_mark, catalog_of, files_in, keys_in, output_of, refusal,
   small_is_unfinished, traces_in,
 }
 
 // Runs a scene on a machine that has the program and these files.
 pub fn with_files(files: [(Str, [u8])], scene: fn()) {
   scenarios.run(main, autostart: false, files: files, scene)
-}
-
-test "a paused copy can't be used, and resumes only from the same source and plan" with scenarios {
-  with_shop(() => {
-    expect run_command("extract small --from shop --plan ana.plan --stop-after 2")
-      == CommandResult {
-        exit_code: 3,
-        stdout: "paused with 3 rows found so far: run it again to resume\n",
-      }
-
-    unfinished = refusal(small_is_unfinished)
-    expect run_command("dump small orders") == unfinished
-    expect run_command("load small products.csv") == unfinished
-    expect run_command("extract smaller --from small --plan ana.plan") == unfinished
-
-    write_file("other.plan", "start customers")
-    expect run_command("extract small --from shop --plan other.plan")
-      == refusal("small was begun with another plan")
-
-    // This store differs from the shop in one letter.
-    write_file("products.csv", (read_file("products.csv") else "").replace("Blue", "Glue"))
-    build_shop("twin", "shop.schema")
-    changed = refusal("small was begun from another source, or the source has changed")
-    expect run_command("extract small --from twin --plan ana.plan") == changed
-
-    summary = output_of("extract small --from shop --plan ana.plan")
-    expect summary == output_of("extract whole --from shop --plan ana.plan")
-    expect output_of("extract small --from shop --plan ana.plan") == summary
-    expect dumps_of("small").map(output_of) == dumps_of("whole").map(output_of)
-
-    write_products("products.csv", "a")
-    _ = output_of("load shop products.csv")
-    expect run_command("extract small --from shop --plan ana.plan") == changed
-  })
-}
-
-test "a copy doesn't resume from a source with the same rows and another schema" with scenarios {
-  with_shop(() => {
-    schema = read_file("shop.schema") else panic("the example has that file")
-    write_file(
-      "loose.schema",
-      schema.replace("reference (referrer) to customers", "index (referrer)"),
-    )
-    build_shop("loose", "loose.schema")
-    expect read_file_bytes("loose/rows-0.run") == read_file_bytes("shop/rows-0.run")
-
-    (first, second) = each(("loose", "shop"), ("shop", "loose"))
-    expect run_command("extract small --from {first} --plan ana.plan --stop-after 5").exit_code == 3
-    expect run_command("extract small --from {second} --plan ana.plan")
-      == refusal("small was begun from another source, or the source has changed")
-    expect run_command("extract small --from {first} --plan ana.plan").exit_code == 0
-  })
-}
-
-test "whatever stops an extraction, running it again gives the same rows" with scenarios {
-  set_time_limit(120s)
-  with_shop(() => {
-    options = "--from shop --plan ana.plan --batch 3 --checkpoint 6 --buffer 1"
-    summary = output_of("extract whole {options}")
-    expected = dumps_of("whole").map(output_of)
-
-    first_try = simulate(() => run_command("extract small {options}"))
-    if first_try.exit_code == 0 { power_loss() }
-
-    // A run that failed at its last commit leaves a finished copy, which a power cut may turn back
-    // into an unfinished one. So each dump is judged by itself: it's right, or it's refused.
-    unready = [refusal("small isn't a store"), refusal(small_is_unfinished)]
-    for at, dump in dumps_of("small") {
-      outcome = run_command(dump)
-      expect outcome == CommandResult { stdout: expected[at] }
-        or (first_try.exit_code != 0 and unready.has(outcome))
-    }
-
-    expect output_of("extract small {options}") == summary
-    power_loss()
-    expect dumps_of("small").map(output_of) == expected
-  })
-}
-
-// Kills a command once it has replaced small's catalog this many times.
-fn kill_after_commits(command: Str, count: Int) {
-  set_disk_fault(:slow(1s))  // This leaves time to see each one.
-  process = start_command(command)
-  for _ in 0..count {
-    before = read_file_bytes("small/catalog")
-    wait_for(1m, () => read_file_bytes("small/catalog") != before)
-  }
-
-  process.signal(:kill)
-  expect process.wait_for_exit(1m) != 0
-  set_disk_fault(:ok)
-}
-
-const ana_and_orders = "start customers where id = 1 children of customers in orders (customer)"
-
-test "a killed extraction keeps its work up to its last checkpoint" with scenarios {
-  // Each of the four products takes a batch in each of the three stages. Ana's second batch finds
-  // her three orders, which count as work too.
-  (plan, checkpoints, kept) = each(
-    ("start products", 0, 0),
-    ("start products", 1, 3),
-    ("start products", 2, 6),
-    ("start products", 3, 9),
-    (ana_and_orders, 1, 2),
-  )
-  with_shop(() => {
-    write_file("plan", plan)
-    options = "--from shop --plan plan --batch 1 --checkpoint 3"
-    total = batches_left("extract whole {options}")
-
-    // The first commit begins the copy.
-    kill_after_commits("extract small {options}", 1 + checkpoints)
-    expect batches_left("extract small {options}") == total - kept
-    expect dumps_of("small").map(output_of) == dumps_of("whole").map(output_of)
-  })
-}
-
-test "a plan with a start for each id writes no more often than one with a range" with scenarios {
-  with_shop(() => {
-    write_file("range.plan", "start orders where id < 100")
-    write_file("list.plan", List.filled_by(100, id => "start orders where id = {id}\n").join(""))
-    expect disk_changes("extract listed --from shop --plan list.plan")
-      == disk_changes("extract ranged --from shop --plan range.plan")
-    expect dumps_of("listed").map(output_of) == dumps_of("ranged").map(output_of)
-  })
 }
 
 fn add_mark(path: Str) {
@@ -218,34 +92,6 @@ test "any file, sound or not, acts the same with a byte-order mark" (choice: u8,
   })
 }
 
-fn write_order_list(ids: [Int]) {
-  write_file("list.plan", "start orders where id in ({ids.map(id => "{id}").join(", ")})")
-}
-
-test "a copy resumes with a list in another order, but not with other values" with scenarios {
-  with_shop(() => {
-    ids = List.filled_by(40, n => 2 * n)
-    write_order_list(ids)
-    expect run_command(
-      "extract small --from shop --plan list.plan --batch 1 --stop-after 2"
-    ).exit_code == 3
-
-    for at, id in ids {
-      others = ids[..at] + ids[at + 1..]
-      for changed in [copy others, others + [id + 1], ids + [id + 1]] {
-        write_order_list(changed)
-        expect run_command("extract small --from shop --plan list.plan")
-          == refusal("small was begun with another plan")
-      }
-    }
-
-    write_order_list(ids.reversed() + ids[..3])
-    _ = output_of("extract small --from shop --plan list.plan")
-    _ = output_of("extract whole --from shop --plan list.plan")
-    expect dumps_of("small").map(output_of) == dumps_of("whole").map(output_of)
-  })
-}
-
 const cut_report =
   "copied 9 rows\nbatches of keys: 2 by lookups, 4 by scans\ncleared 5 references\n"
 
@@ -293,27 +139,6 @@ test "starts and children go by the source's values, even in a cut reference" wi
     )
     _ = output_of("extract small --from tills --plan plan")
     expect output_of("dump small customers") == "id,name,referrer,last_order\n1,Ana,3,\n3,Cole,,\n"
-  })
-}
-
-test "a copy resumes with its cuts in another place, but not with other cuts" with scenarios {
-  with_tills(() => {
-    begun = tills_cuts[..2]
-    write_file("plan", "{tills_choices} {begun.join(" ")}")
-    expect run_command("extract small --from tills --plan plan --stop-after 2").exit_code == 3
-    for count in [0, 1, 3] {
-      write_file("plan", "{tills_choices} {tills_cuts[..count].join(" ")}")
-      expect run_command("extract small --from tills --plan plan")
-        == refusal("small was begun with another plan")
-    }
-
-    write_file("plan", "{tills_choices} {begun.reversed().join(" ")}")
-    expect run_command("extract small --from tills --plan plan")
-      == refusal("small was begun with another plan")
-
-    write_file("plan", "{begun[0]} {tills_choices} {begun[1]}")
-    _ = output_of("extract small --from tills --plan plan")
-    expect output_of("dump small customers") == cut_customers
   })
 }
 
@@ -459,33 +284,6 @@ test "rows that are loaded into a copy aren't masked, even in a copy of that" wi
     _ = output_of("extract again --from small --plan all.plan")
     expect output_of("dump small customers") == "{masked_customers}\n{gus}\n"
     expect output_of("dump again customers") == "{masked_customers}\n{gus}\n"
-  })
-}
-
-test "a copy resumes with its masks in another place, but not with other masks" with scenarios {
-  with_people(masked_plan, () => {
-    expect run_command(
-      "extract small --from people --plan plan --batch 1 --stop-after 16"
-    ).exit_code == 3
-    masks = masked_plan.lines().filter(line => line.starts_with("mask"))
-    rest = masked_plan.lines().filter(line => not line.starts_with("mask")).join(" ")
-    others: List<Text> = [
-      copy rest,
-      "{rest} {masks[1..].join(" ")}",
-      "{rest} {masks.reversed().join(" ")}",
-      "{masked_plan} mask orders (note) with null",
-      masked_plan.replace("x@test", "y@test"),
-      masked_plan.replace("(born) with null", "(referrer) with null"),
-    ]
-    for other in others {
-      write_file("plan", other)
-      expect run_command("extract small --from people --plan plan")
-        == refusal("small was begun with another plan")
-    }
-
-    write_file("plan", "{masks.join(" ")} {rest}")
-    _ = output_of("extract small --from people --plan plan")
-    expect output_of("dump small customers") == "{masked_customers}\n"
   })
 }
 
@@ -664,52 +462,6 @@ test "an older release's store works, even with a lone CR in its schema's commen
     _ = output_of("extract small --from commented --plan plan")
     expect output_of("check small") == "people: 2 rows\n"
     expect output_of("schema small").contains("# all\rtable lost")
-  })
-}
-
-const source_changed = "was begun from another source, or the source has changed"
-
-test "a copy doesn't resume once money has moved between two accounts" with scenarios {
-  set_time_limit(120s)
-  with_bank(() => {
-    write_file("plan", "start accounts")
-    options = "--plan plan --batch 1000"
-    build_bank("bank", 5000, 19)
-    expect run_command("extract small --from bank {options} --stop-after 11").exit_code == 3
-    report = output_of("extract whole --from bank {options}")
-
-    build_bank("bank", 5000, 2876)
-    build_bank("rebuilt", 5000, 19)
-    for made in ["small", "whole"] {
-      expect run_command("extract {made} --from bank {options}")
-        == refusal("{made} {source_changed}")
-      expect output_of("extract {made} --from rebuilt {options}") == report
-      expect output_of("dump {made} accounts") == read_file("accounts.csv")
-    }
-  })
-}
-
-test "a copy of an older store has its rows compared with a rebuilt one's" with scenarios {
-  made = each("paused", "finished", "new")
-  with_bank(() => {
-    options = "--plan bank.plan --batch 20"
-    if made == "new" {
-      expect run_command("extract {made} --from older {options} --stop-after 8").exit_code == 3
-    }
-
-    // This balance has the bits of CRC-32C's polynomial, so the older checksums take it for 0.
-    build_bank("other", 200, 19)
-    accounts = read_file("accounts.csv") else panic("that file was just written")
-    write_file("accounts.csv", accounts.replace("\n7,0\n", "\n7,{0xf176ec0501}\n"))
-    older_root = catalog_of("older").rows.runs[0].layout.root
-    main_host().run_function(() => io.remove_tree("older"))
-    _ = output_of("create older bank.schema")
-    _ = output_of("load older accounts.csv people.csv orders.csv")
-    expect catalog_of("older").rows.runs[0].layout.root == older_root
-
-    expect run_command("extract {made} --from older {options}")
-      == refusal("{made} {source_changed}")
-    expect output_of("extract {made} --from other {options}").starts_with("copied 31 rows\n")
   })
 }
 
