@@ -102,6 +102,5 @@ pub fn count(tree: Tree, first: Size, end: Size) -> Int {
 // Reads the whole record, to find any damaged block.
 pub fn check(tree: Tree) {
   var cursor = tree.cursor()
-  cursor.seek([])
-  while cursor.has_entry() { cursor.next() }
+  cursor.for_each_entry((_, _) => {})
 }

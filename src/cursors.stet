@@ -87,9 +87,19 @@ pub fn Cursor.count(edit self, range: Range) -> Int {
   below_high - @count_below(range.low)
 }
 
+// Visits the entries in a range.
 pub fn Cursor.for_each<E>(edit self, range: Range, visit: fn([u8], [u8]) fails E) {
   @seek(range.low)
   while @is_below(range.high) {
+    visit(@key(), @value())
+    @next()
+  }
+}
+
+// Visits all of the entries. It begins at the empty key, so it sees every space.
+pub fn Cursor.for_each_entry<E>(edit self, visit: fn([u8], [u8]) fails E) {
+  @seek([])
+  while @has_entry() {
     visit(@key(), @value())
     @next()
   }

@@ -179,21 +179,21 @@ fn changed_source(folder: io.Folder) -> Refused {
   Refused { message: "{folder.name} was begun from another source, or the source has changed" }
 }
 
+type Disagreement {}
+
 // True if the source has each row that this copy has listed, with the values that it has copied.
 pub fn Store.agrees_with(self, source: Store) -> Bool {
   plan = @plan()
   var listed = @work.cursor(), copied = @rows.cursor(), original = source.rows.cursor()
-  listed.seek([])
-  while listed.has_entry() {
-    if not original.find(listed.key()) { return false }
-    if copied.find(listed.key()) {
-      position = rows.table_of_id(@schema, listed.key())
-      row = rows.decode(@schema.tables[position], copied.value())
-      real = rows.decode(@schema.tables[position], original.value())
-      if not could_become(@schema, plan, position, real, row) { return false }
-    }
-
-    listed.next()
+  listed.for_each_entry((id, _) => {
+    if not original.find(id) { fail Disagreement {} }
+    if not copied.find(id) { return }
+    position = rows.table_of_id(@schema, id)
+    row = rows.decode(@schema.tables[position], copied.value())
+    real = rows.decode(@schema.tables[position], original.value())
+    if not could_become(@schema, plan, position, real, row) { fail Disagreement {} }
+  }) catch Disagreement(_) {
+    return false
   }
 
   true

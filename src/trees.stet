@@ -176,11 +176,7 @@ fn first_to_merge(sizes: [Size]) -> Size? {
 fn Tree.merge_small_runs(edit self, folder: io.Folder, kept: Size) {
   first = kept + (first_to_merge(@runs[kept..].map(run => run.layout.size_of_blocks())) else return)
   var writer = @start_run(folder), merged = Cursor(@runs[first..])
-  merged.seek([])
-  while merged.has_entry() {
-    writer.add(merged.key(), merged.value())
-    merged.next()
-  }
+  merged.for_each_entry((key, value) => writer.add(key, value))
 
   @runs.truncate(first)
   @probes.truncate(first)

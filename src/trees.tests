@@ -96,4 +96,8 @@ test "a cursor sees the whole of its space, and no more, wherever it has been" (
     expect found == pairs.filter(((key, _)) => key[0] == space and key >= range.low).sorted()
     expect cursor.count(Range { ..range, high: [space, 255] }) == found.size
   }
+
+  var all = List<(List<u8>, List<u8>)>()
+  cursor.for_each_entry((key, value) => all.push((key, value)))
+  expect all == pairs.sorted()
 }

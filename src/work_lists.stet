@@ -150,12 +150,10 @@ pub fn WorkList.reason(edit self, id: [u8]) -> Reason? {
 // Visits the reason of each listed row, and fails unless there's just one for each.
 pub fn WorkList.for_each_reason<E>(self, visit: fn(Reason) fails E) {
   var cursor = @reasons.cursor(), count = 0
-  cursor.seek([])
-  while cursor.has_entry() {
-    visit(bytes.try_decode<Reason>(cursor.value()) else fail unreadable())
+  cursor.for_each_entry((_, stored) => {
+    visit(bytes.try_decode<Reason>(stored) else fail unreadable())
     count += 1
-    cursor.next()
-  }
+  })
 
   if count != @size { fail unreadable() }
 }
