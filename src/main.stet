@@ -47,7 +47,8 @@ type Command =
   | dump(store: cli.File, table: Text)  // print a table as CSV
   | check(store: cli.File)  // verify a store, and count its rows
   | preview(store: cli.File, plan: cli.File)  // show how a plan's starting rows would be found
-  | extract(target: cli.File, Extract)  // copy a plan's rows to a new store, or resume doing so
+  // copy a plan's rows to a new store, or resume doing so
+  | extract(target: cli.File, Extract, Memory)
   | explain(store: cli.File, table: Text, key: KeyValues)  // say why a row is in a copy
   | summary(store: cli.File)  // count a copy's rows by why they're there
   | schema(store: cli.File)  // print a store's schema
@@ -57,7 +58,8 @@ type KeyValues = List<Text> where it.size > 0
 type Kibibytes = Int where 1 <= it <= 1 << 40
 
 data Memory {
-  buffer: Kibibytes = 32768,  // how many KiB of new entries to hold before they go to disk
+  // how many KiB of new entries to hold before they go to disk
+  buffer: Kibibytes = trees.default_buffer_kib,
 }
 
 data Extract {
@@ -66,7 +68,6 @@ data Extract {
   batch: Count = 10_000,        // how many keys to handle at a time
   checkpoint: Count = 250_000,  // save the progress after about this many rows
   stop_after: Count?,           // pause after this many batches
-  buffer: Kibibytes = 32768,    // how many KiB of new entries to hold before they go to disk
 }
 
 Command is cli.Cli
@@ -77,12 +78,11 @@ Extract is cli.Cli {
   batch as "--batch KEYS"
   checkpoint as "--checkpoint ROWS"
   stop_after as "--stop-after BATCHES"
-  buffer as "--buffer KIB"
 }
 
 Memory is cli.Cli { buffer as "--buffer KIB" }
 
-fn tuning(buffer: Kibibytes) -> trees.Tuning { trees.Tuning { buffer_bytes: buffer * 1024 } }
+fn Memory.tuning(self) -> trees.Tuning { trees.Tuning { buffer_bytes: @buffer * 1024 } }
 
 // Some editors save a byte-order mark at the front of a file. It's no part of what's written there.
 fn without_mark(contents: Str) -> Str {
@@ -159,7 +159,7 @@ fn preview(store: Store, plan_file: cli.File) {
 
 const paused_code: u8 = 3
 
-fn extract(folder: Path, options: Extract) -> u8 {
+fn extract(folder: Path, options: Extract, memory: Memory) -> u8 {
   source = stores.open_to_read(options.from.path())
   plan = read_plan(options.plan, source)
   pace = extraction.Pace {
@@ -168,13 +168,7 @@ fn extract(folder: Path, options: Extract) -> u8 {
     stop_after: options.stop_after,
   }
 
-  outcome = extraction.extract(
-    source,
-    plan,
-    folder,
-    tuning(options.buffer),
-    pace,
-  ) catch Dangling(e) {
+  outcome = extraction.extract(source, plan, folder, memory.tuning(), pace) catch Dangling(e) {
     fail mistake(options.plan, e.at, e.message)
   }
 
@@ -207,12 +201,11 @@ fn run() -> u8 {
   command = cli.read<Command>("excerpt", prints_help: false) catch e { return cli.report(e) }
   match command {
     :create(store, schema) => stores.create(store.path(), parse_file(schema, schemas.parse))
-    :load(store, files, memory) =>
-      load(stores.open_to_write(store.path(), tuning(memory.buffer)), files)
+    :load(store, files, memory) => load(stores.open_to_write(store.path(), memory.tuning()), files)
     :dump(store, table) => dump(stores.open_to_read(store.path()), table)
     :check(store) => check(stores.open_to_read(store.path()))
     :preview(store, plan) => preview(stores.open_to_read(store.path()), plan)
-    :extract(target, options) => return extract(target.path(), options)
+    :extract(target, options, memory) => return extract(target.path(), options, memory)
     :explain(store, table, key) => explain(stores.open_to_read(store.path()), table, key)
     :summary(store) => summaries.summarize(stores.open_to_read(store.path()), print_safely)
     :schema(store) => io.write_stdout(stores.open_to_read(store.path()).schema.source)

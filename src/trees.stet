@@ -10,7 +10,9 @@ import io
 import ./cursors { Cursor, DuplicateKey }
 import ./runs { Position, Run }
 
-pub data Tuning { buffer_bytes: Size = 32 << 20, block_bytes: Size = 4096 }
+pub const default_buffer_kib = 32_768
+
+pub data Tuning { buffer_bytes: Size = default_buffer_kib * 1024, block_bytes: Size = 4096 }
 
 // Roughly what the buffer spends on an entry, apart from its bytes.
 const entry_overhead_bytes = 112
