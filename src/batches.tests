@@ -18,7 +18,7 @@ fn tree_of(keys: [List<u8>]) -> Tree {
     "t",
     trees.Saved {},
     trees.Tuning { buffer_bytes: 900, block_bytes: 60 },
-    rows.space_bytes,
+    :by_number,
   )
   for key in keys { tree.insert(folder, key, values.encode([:int(0)])) }
   tree.flush(folder)

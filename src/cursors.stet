@@ -1,5 +1,6 @@
 // Reads several runs as if they were one.
 import ./runs { Position, Run }
+import ./spaces { Division }
 
 // Two entries of a tree have this key.
 pub data DuplicateKey { key: List<u8> }
@@ -23,10 +24,9 @@ pub type Cursor {
   lowest: Size? = none,  // The run that has the current entry.
 }
 
-// It has no entry until its first seek. After a seek, it sees only the keys whose first
-// `space_bytes` are those of the key that it sought.
-pub fn Cursor.new(runs: [Run], space_bytes: Size = 0) -> Cursor {
-  Cursor { runs, positions: runs.map(_ => Position(space_bytes)) }
+// It has no entry until its first seek, and after each seek it keeps to that key's space.
+pub fn Cursor.new(runs: [Run], division: Division) -> Cursor {
+  Cursor { runs, positions: runs.map(_ => Position(division)) }
 }
 
 pub fn Cursor.has_entry(self) -> Bool { @lowest is not none }
@@ -87,7 +87,7 @@ pub fn Cursor.count(edit self, range: Range) -> Int {
   below_high - @count_below(range.low)
 }
 
-// Visits the entries in a range.
+// Visits the entries in a range, as far as the end of the space where it begins.
 pub fn Cursor.for_each<E>(edit self, range: Range, visit: fn([u8], [u8]) fails E) {
   @seek(range.low)
   while @is_below(range.high) {

@@ -14,7 +14,7 @@ fn verdict(fault: Fault) -> Text {
   table = schema.tables[0]
   index = table.indexes[0]
   folder = io.Folder.open_to_edit(".")
-  var tree = trees.open(folder, fault.name, trees.Saved {}, trees.Tuning {}, rows.space_bytes)
+  var tree = trees.open(folder, fault.name, trees.Saved {}, trees.Tuning {}, :by_number)
   rows.insert(edit tree, folder, table, [:int(1), :null])
 
   row: Row = [:int(2), :int(if fault is :dangling { 7 } else { 1 })]
@@ -55,13 +55,8 @@ test "each kind of fault is found" {
 // Writes the rows with all their index entries, except the one whose number is `skipped`.
 fn tree_of(schema: Schema, tables: [List<Row>], skipped: Int? = none) -> Tree {
   folder = io.Folder.open_to_edit(".")
-  var tree = trees.open(
-    folder,
-    "rows",
-    trees.Saved {},
-    trees.Tuning { buffer_bytes: 4000 },
-    rows.space_bytes,
-  )
+  var tree =
+    trees.open(folder, "rows", trees.Saved {}, trees.Tuning { buffer_bytes: 4000 }, :by_number)
   var number = 0
   for at, table in schema.tables {
     for row in tables[at] {

@@ -1,4 +1,4 @@
-// How rows are laid out in a store's tree.
+// How rows are laid out in a store's tree, which is divided into spaces (spaces.stet).
 //
 //   a row:           the table's space, the row's key                      -> the whole row
 //   an index entry:  the index's space, the indexed values, the row's key  -> nothing
@@ -9,12 +9,11 @@ import io
 import ./cursors { Range }
 import ./problems { Damaged }
 import ./schemas { Index, Reference, Schema, Table }
+import ./spaces
 import ./trees { Tree }
 import ./values { Row, Value }
 
 pub type Id = List<u8>
-
-pub const space_bytes = 4
 
 // Returns what every key of the index begins with, if its first values are these.
 pub fn prefix(index: Index, leading: [Value]) -> List<u8> {
@@ -34,7 +33,7 @@ pub fn whole(index: Index) -> Range { starting_with(prefix(index, [])) }
 // The key that has these columns of the row, in this space.
 pub spec fn laid_out(space: u32, row: [Value], columns: [Size]) -> [u8] {
   opaque
-  big_endian_bytes(space, space_bytes)
+  big_endian_bytes(space, spaces.number_bytes)
     + columns.flat_map(at => values.encoded(row.get(at) else :null))
 }
 
@@ -89,7 +88,7 @@ pub fn decode(table: Table, stored: [u8]) -> Row {
 fn unreadable_key() -> Damaged { Damaged { what: "a key can't be read" } }
 
 fn values_in(key: [u8]) -> Row {
-  values.decode(key.slice(space_bytes, key.size) else fail unreadable_key())
+  values.decode(key.slice(spaces.number_bytes, key.size) else fail unreadable_key())
     else fail unreadable_key()
 }
 
@@ -145,5 +144,5 @@ pub fn parent_of(schema: Schema, reference: Reference, row: [Value]) -> Id? {
 
 // Returns what the entries of a row's children begin with, in the reference's index.
 pub fn children_prefix(reference: Reference, parent: [u8]) -> List<u8> {
-  prefix(reference.index, []) + parent[space_bytes..]
+  prefix(reference.index, []) + parent[spaces.number_bytes..]
 }

@@ -12,6 +12,7 @@ import leb128
 import xxh
 import ./blocks { Block }
 import ./problems { Damaged }
+import ./spaces { Division }
 
 // `entries_before` counts the run's entries that come before the block's, which lets the planner
 // count a range without reading it. `offset` leaves out the seals, so it and `checksum` serve to
@@ -194,12 +195,11 @@ fn Frame.key(self) -> [u8] { @node.block.key(@at) }
 // A position in a run, which has to be given the same run at every call. It keeps the blocks from
 // the root down to that position, so seeking to a nearby key reads nothing.
 //
-// The first `space_bytes` of a key are its space, and a position sees only the entries in the space
-// of the key that it last sought. So if a block consists mostly of other spaces' large entries, it
-// can keep the rest, and needn't read that block each time it comes back. Such blocks lie at the
-// ends of spaces, so there are few of them, however many large entries there are.
+// It keeps to the space of the key that it last sought. So if a block consists mostly of other
+// spaces' large entries, it can keep the rest, and needn't read that block each time it comes back.
+// Such blocks lie at the ends of spaces, so there are few of them.
 pub type Position {
-  space_bytes: Size,
+  division: Division,
   space: List<u8> = [],
   path: List<Frame> = [],
   abridged: Map<Size, Node> = Map(),     // Those blocks, by their offsets.
@@ -207,7 +207,7 @@ pub type Position {
   pub readonly has_entry: Bool = false,  // It's in the run, and not past the end of its space.
 }
 
-pub fn Position.new(space_bytes: Size = 0) -> Position { Position { space_bytes } }
+pub fn Position.new(division: Division) -> Position { Position { division } }
 
 // Smaller entries cost too little to be worth leaving out.
 const large_entry_bytes = 4096
@@ -222,7 +222,7 @@ fn Position.abridge(self, node: Node, size: Size, is_leaf: Bool) -> Node? {
   for at in 0..node.block.count() {
     var key = node.block.key(at), value = node.block.value(at)
     if key.size + value.size >= large_entry_bytes and not key.starts_with(@space) {
-      key = key.first_items(@space_bytes)
+      key = @division.space_of(key)
       if is_leaf { value = [] }
       omitted.push(key)
     }
@@ -282,7 +282,7 @@ fn Position.arrive(edit self) {
 // Moves to the first entry whose key isn't below this one.
 pub fn Position.seek(edit self, run: Run, key: [u8]) {
   @leave_entry()
-  @enter(key.first_items(@space_bytes))
+  @enter(@division.space_of(key))
   for depth in 0..=Int(run.layout.height) {
     if depth == @path.size { @descend(run) }
     at = @path[depth].node.block.count_below(key, guess: @path[depth].at)

@@ -10,7 +10,7 @@ fn write_run(keys: [List<u8>], block_bytes: Size) -> Run {
 }
 
 fn keys_from(run: Run, first: [u8]) -> List<List<u8>> {
-  var keys = List<List<u8>>(), position = Position()
+  var keys = List<List<u8>>(), position = Position(:undivided)
   position.seek(run, first)
   while position.has_entry {
     expect position.value() == position.key().reversed()
@@ -33,7 +33,7 @@ test "a run agrees with a sorted list" (
 ) {
   keys = others.union(Set.of([first])).keys().sorted()
   run = write_run(keys, block_bytes)
-  var position = Position()
+  var position = Position(:undivided)
   for target in targets + keys {
     position.seek(run, target)
     expect position.rank(run) == keys.count(key => key < target)
@@ -44,7 +44,7 @@ test "a run agrees with a sorted list" (
 test "every key of a tall run is found, and so is every gap" {
   keys = numbered_keys(300)
   run = write_run(keys, each(0, 40))
-  var position = Position()
+  var position = Position(:undivided)
   expect run.layout.height >= 2
   for number in reverse 0..600 {
     position.seek(run, u16(number).be_bytes())
@@ -79,7 +79,7 @@ fn write_version(mark: [u8], marked: Size, block_bytes: Size) -> Version {
 fn values_of(layout: Layout, file: [u8]) -> List<List<u8>> {
   Fs.files["run"] = file
   run = Run { file: io.open("run"), layout }
-  var values = List<List<u8>>(), position = Position()
+  var values = List<List<u8>>(), position = Position(:undivided)
   position.seek(run, [])
   while position.has_entry {
     values.push(position.value())

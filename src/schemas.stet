@@ -1,16 +1,14 @@
 // A schema lists tables, with their keys, their indexes and the references between them.
 import scan { Scanner }
+import ./spaces
 import ./syntax { Name }
 import ./values { Kind }
 
 pub data Column { name: Text, kind: Kind, is_optional: Bool }
 
-// A store is one tree, in which each table and each index has its own `space` of keys. `columns`
-// are positions in the table.
+// `space` is the number that its keys begin with (spaces.stet), and `columns` are positions in the
+// table.
 pub data Index { space: u32, columns: List<Size> }
-
-// A table's space is its position in the schema, and the indexes' spaces start here.
-pub const first_index_space: u32 = 1 << 31
 
 // `indexes` includes one for each of the table's references.
 pub data Table { name: Text, columns: List<Column>, key: Index, indexes: List<Index> }
@@ -168,7 +166,8 @@ fn Schema.index_on(edit self, input: Scanner, table: Size, names: [Name]) -> Ind
     return index
   }
 
-  index = Index { space: first_index_space + u32(@tables.sum(each => each.indexes.size)), columns }
+  space = spaces.first_index_number + u32(@tables.sum(each => each.indexes.size))
+  index = Index { space, columns }
   @tables[table].indexes.push(index)
   index
 }

@@ -24,8 +24,7 @@ fn sample_rows() -> List<Row> {
 
 fn tree_of(table: Table) -> Tree {
   folder = io.Folder.open_to_edit(".")
-  var tree =
-    trees.open(folder, "t", trees.Saved {}, trees.Tuning { block_bytes: 100 }, rows.space_bytes)
+  var tree = trees.open(folder, "t", trees.Saved {}, trees.Tuning { block_bytes: 100 }, :by_number)
   for row in sample_rows() { rows.insert(edit tree, folder, table, row) }
   tree.flush(folder)
   tree
@@ -146,8 +145,7 @@ test "a search that an earlier release saved, with only its own range left, goes
 test "a short list reads only a few of a large table's blocks, however far apart its rows are" {
   schema = schemas.parse(schema_source)
   folder = io.Folder.open_to_edit(".")
-  var tree =
-    trees.open(folder, "t", trees.Saved {}, trees.Tuning { block_bytes: 500 }, rows.space_bytes)
+  var tree = trees.open(folder, "t", trees.Saved {}, trees.Tuning { block_bytes: 500 }, :by_number)
   for n in 0..10_000 {
     rows.insert(edit tree, folder, schema.tables[0], [:int(n), :text(""), :int(-n), :null])
   }

@@ -60,9 +60,9 @@ data Trees { rows: Tree, work: WorkList, cleared: Tree }
 
 fn open_trees(folder: io.Folder, catalog: Catalog, tuning: Tuning) -> Trees {
   Trees {
-    rows: trees.open(folder, "rows", catalog.rows, tuning, rows.space_bytes),
+    rows: trees.open(folder, "rows", catalog.rows, tuning, :by_number),
     work: work_lists.open(folder, catalog.work, tuning),
-    cleared: trees.open(folder, "cleared", catalog.cleared, tuning),
+    cleared: trees.open(folder, "cleared", catalog.cleared, tuning, :undivided),
   }
 }
 

@@ -9,6 +9,7 @@
 import io
 import ./cursors { Cursor, DuplicateKey }
 import ./runs { Position, Run }
+import ./spaces { Division }
 
 pub const default_buffer_kib = 32_768
 
@@ -63,7 +64,7 @@ pub fn remove_unused_runs(folder: io.Folder, tree: Str, saved: Saved) {
 pub type Tree {
   name: Text,
   tuning: Tuning,
-  space_bytes: Size,
+  division: Division,
   runs: List<Run> = [],         // The oldest and largest is first.
   numbers: List<Size> = [],     // The number of each run's file.
   probes: List<Position> = [],  // Where `get` last looked in each run.
@@ -73,17 +74,15 @@ pub type Tree {
   buffered_bytes: Size = 0,
 }
 
-// Keys that differ in their first `space_bytes` are in different spaces. A cursor stops at the end
-// of a space, and so isn't slowed by large entries in the others.
 pub fn open(
   folder: io.Folder,
   name: Str,
   saved: Saved,
   tuning: Tuning,
-  space_bytes: Size = 0,
+  division: Division,
 ) -> Tree {
   next_number = saved.next_number
-  var tree = Tree { name, tuning, space_bytes, next_number, first_unsaved: next_number }
+  var tree = Tree { name, tuning, division, next_number, first_unsaved: next_number }
   for run in saved.runs {
     file = folder.open(run_name(name, run.number))
     tree.push_run(run.number, Run { file, layout: run.layout })
@@ -95,9 +94,11 @@ pub fn open(
 fn Tree.push_run(edit self, number: Size, take run: Run) {
   @runs.push(run)
   @numbers.push(number)
-  @probes.push(Position())
+  @probes.push(Position(:undivided))
 }
 
+// This ignores spaces, since they only help a reader that keeps coming back to the same blocks.
+// The tree of rows is the only one that has them, and all its repeated reading is done by cursors.
 pub fn Tree.get(edit self, key: [u8]) -> List<u8>? {
   if @buffer.get(key) is some(value) { return value }
   for at, run in @runs {
@@ -122,19 +123,19 @@ pub fn Tree.insert(edit self, folder: io.Folder, key: [u8], take value: List<u8>
 pub fn Tree.cursor(self) -> Cursor {
   require @buffer.is_empty()
 
-  Cursor(@runs, @space_bytes)
+  Cursor(@runs, @division)
 }
 
 fn Tree.saved_run_count(self) -> Size { @numbers.count(number => number < @first_unsaved) }
 
 // Reads the entries that were there at the last save.
-pub fn Tree.saved_cursor(self) -> Cursor { Cursor(@runs[..@saved_run_count()], @space_bytes) }
+pub fn Tree.saved_cursor(self) -> Cursor { Cursor(@runs[..@saved_run_count()], @division) }
 
 // Reads the entries that have been inserted since.
 pub fn Tree.unsaved_cursor(self) -> Cursor {
   require @buffer.is_empty()
 
-  Cursor(@runs[@saved_run_count()..], @space_bytes)
+  Cursor(@runs[@saved_run_count()..], @division)
 }
 
 fn Tree.start_run(self, folder: io.Folder) -> runs.Writer {
@@ -177,7 +178,7 @@ fn first_to_merge(sizes: [Size]) -> Size? {
 // Leaves the first `kept` runs as they are.
 fn Tree.merge_small_runs(edit self, folder: io.Folder, kept: Size) {
   first = kept + (first_to_merge(@runs[kept..].map(run => run.layout.size_of_blocks())) else return)
-  var writer = @start_run(folder), merged = Cursor(@runs[first..])
+  var writer = @start_run(folder), merged = Cursor(@runs[first..], @division)
   merged.for_each_entry((key, value) => writer.add(key, value))
 
   @runs.truncate(first)
@@ -194,7 +195,7 @@ pub fn Tree.clear(edit self) {
   self = Tree {
     name: @name,
     tuning: @tuning,
-    space_bytes: @space_bytes,
+    division: @division,
     next_number: @next_number,
     first_unsaved: @next_number,
   }

@@ -10,7 +10,7 @@ type Step = insert(u8, u8) | get(u8) | read_range(u8, u8) | save | reopen
 
 test "a tree agrees with a map" (steps: List<Step>) {
   folder = io.Folder.open_to_edit(".")
-  var tree = open(folder, "t", Saved {}, tiny), model = Map<u8, u8>()
+  var tree = open(folder, "t", Saved {}, tiny, :undivided), model = Map<u8, u8>()
   for step in steps {
     match step {
       :insert(key, value) => if not model.has(key) {
@@ -28,7 +28,7 @@ test "a tree agrees with a map" (steps: List<Step>) {
         expect cursor.count(range) == found.size
       }
       :save => _ = tree.save(folder)
-      :reopen => tree = open(folder, "t", tree.save(folder), tiny)
+      :reopen => tree = open(folder, "t", tree.save(folder), tiny, :undivided)
     }
   }
 
@@ -37,20 +37,20 @@ test "a tree agrees with a map" (steps: List<Step>) {
 
 test "many flushes leave few files, and a saved tree is still there after later merges" {
   folder = io.Folder.open_to_edit(".")
-  var tree = open(folder, "t", Saved {}, tiny)
+  var tree = open(folder, "t", Saved {}, tiny, :undivided)
   for key in 0..10 { tree.insert(folder, [u8(key)], []) }
   saved = tree.save(folder)
   for key in 10..250 { tree.insert(folder, [u8(key)], []) }
   expect Fs.files.size <= saved.runs.size + 7
 
-  earlier = open(folder, "t", saved, tiny)
+  earlier = open(folder, "t", saved, tiny, :undivided)
   var cursor = earlier.cursor()
   expect cursor.count(Range { low: [], high: [255] }) == 10
 }
 
 fn insert_and_read(keys: [Int]) {
   folder = io.Folder.open_to_edit(".")
-  var tree = open(folder, "t", Saved {}, tiny)
+  var tree = open(folder, "t", Saved {}, tiny, :undivided)
   for key in keys { tree.insert(folder, [u8(key)], []) }
   tree.flush(folder)
   var cursor = tree.cursor()
@@ -68,8 +68,10 @@ test "a repeated key is noticed, however far apart the two are" {
 type Digit = u8 where it < 4
 type Entry = small | large_key | large_value | huge_value
 
+fn key_of(space: u8, number: u8) -> List<u8> { u32(space).be_bytes()[..] + [number] }
+
 fn Entry.pair(self, space: u8, number: u8) -> (List<u8>, List<u8>) {
-  key: List<u8> = [space, number]
+  key = key_of(space, number)
   match self {
     :small => (key, [number])
     :large_key => (key + List.filled(9000, number), [number])
@@ -83,18 +85,19 @@ test "a cursor sees the whole of its space, and no more, wherever it has been" (
   targets: List<(Digit, Digit)>,
 ) {
   folder = io.Folder.open_to_edit(".")
-  var tree = open(folder, "t", Saved {}, tiny, space_bytes: 1)
+  var tree = open(folder, "t", Saved {}, tiny, :by_number)
   pairs = entries.map((place, entry) => entry.pair(place.0, place.1))
   for (key, value) in pairs { tree.insert(folder, key, value) }
   tree.flush(folder)
 
   var cursor = tree.cursor()
   for (space, number) in targets + entries.keys() {
-    range = Range { low: [space, number], high: [255] }
+    range = Range { low: key_of(space, number), high: [255] }
     var found = List<(List<u8>, List<u8>)>()
     cursor.for_each(range, (key, value) => found.push((key, value)))
-    expect found == pairs.filter(((key, _)) => key[0] == space and key >= range.low).sorted()
-    expect cursor.count(Range { ..range, high: [space, 255] }) == found.size
+    expect found
+      == pairs.filter(((key, _)) => key.be32(0) == u32(space) and key >= range.low).sorted()
+    expect cursor.count(Range { ..range, high: key_of(space, 255) }) == found.size
   }
 
   var all = List<(List<u8>, List<u8>)>()

@@ -26,8 +26,8 @@ pub type WorkList { pub readonly size: Size, reasons: Tree, queue: Tree }
 pub fn open(folder: io.Folder, saved: Saved, tuning: Tuning) -> WorkList {
   WorkList {
     size: saved.size,
-    reasons: trees.open(folder, "reasons", saved.reasons, tuning),
-    queue: trees.open(folder, "queue", saved.queue, tuning),
+    reasons: trees.open(folder, "reasons", saved.reasons, tuning, :undivided),
+    queue: trees.open(folder, "queue", saved.queue, tuning, :undivided),
   }
 }
 
