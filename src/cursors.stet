@@ -1,5 +1,6 @@
 // Reads several runs as if they were one.
-import ./runs { Position, Run }
+import ./positions { Position }
+import ./runs { Run }
 import ./spaces { Division }
 
 // Two entries of a tree have this key.

@@ -1,4 +1,7 @@
+// These tests write runs and read them back, so they cover the writer and positions too.
 import system { FakeDisk }
+import ./positions { Position }
+import ./run_writers { Writer }
 
 with Fs, Disk, FileInfo, FileControl = FakeDisk.new()
 

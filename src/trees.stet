@@ -8,7 +8,9 @@
 // one.
 import io
 import ./cursors { Cursor, DuplicateKey }
-import ./runs { Position, Run }
+import ./positions { Position }
+import ./run_writers { Writer }
+import ./runs { Run }
 import ./spaces { Division }
 
 pub const default_buffer_kib = 32_768
@@ -138,12 +140,12 @@ pub fn Tree.unsaved_cursor(self) -> Cursor {
   Cursor(@runs[@saved_run_count()..], @division)
 }
 
-fn Tree.start_run(self, folder: io.Folder) -> runs.Writer {
+fn Tree.start_run(self, folder: io.Folder) -> Writer {
   file = folder.create_new(run_name(@name, @next_number), replacing: none)
-  runs.Writer(file, @tuning.block_bytes)
+  Writer(file, @tuning.block_bytes)
 }
 
-fn Tree.finish_run(edit self, take writer: runs.Writer) {
+fn Tree.finish_run(edit self, take writer: Writer) {
   @push_run(@next_number, writer.finish())
   @next_number += 1
 }
