@@ -47,7 +47,7 @@ pub fn Cursor.is_at_prefix(self, prefix: [u8]) -> Bool {
 fn Cursor.find_lowest(edit self) {
   @lowest = none
   for at, position in @positions {
-    if not position.has_entry { continue }
+    if not position.has_entry() { continue }
     if @lowest is none or position.key() < @key() {
       @lowest = at
     } else if position.key() == @key() {

@@ -61,12 +61,8 @@ pub data Run { file: io.File, layout: Layout }
 
 fn Run.damage(self) -> Damaged { Damaged { what: @file.name } }
 
-// A block and the seals that follow it. It lacks the large entries of the `omitted` spaces.
-pub data Node { block: Block, seals: List<u8>, omitted: List<List<u8>> = [] }
-
-pub fn Node.has_all_of(self, space: [u8]) -> Bool {
-  not @omitted.any(other => other.starts_with(space))
-}
+// A block and the seals that follow it.
+pub data Node { block: Block, seals: List<u8> }
 
 fn Run.read_checked(self, pointer: Pointer, seal: Seal?) -> List<u8> {
   if seal is some(sealed) {

@@ -15,7 +15,7 @@ fn write_run(keys: [List<u8>], block_bytes: Size) -> Run {
 fn keys_from(run: Run, first: [u8]) -> List<List<u8>> {
   var keys = List<List<u8>>(), position = Position(:undivided)
   position.seek(run, first)
-  while position.has_entry {
+  while position.has_entry() {
     expect position.value() == position.key().reversed()
     keys.push(position.key())
     position.next(run)
@@ -84,7 +84,7 @@ fn values_of(layout: Layout, file: [u8]) -> List<List<u8>> {
   run = Run { file: io.open("run"), layout }
   var values = List<List<u8>>(), position = Position(:undivided)
   position.seek(run, [])
-  while position.has_entry {
+  while position.has_entry() {
     values.push(position.value())
     position.next(run)
   }

@@ -106,7 +106,7 @@ pub fn Tree.get(edit self, key: [u8]) -> List<u8>? {
   for at, run in @runs {
     edit probe = @probes[at]
     probe.seek(run, key)
-    if probe.has_entry and probe.key() == key { return probe.value() }
+    if probe.has_entry() and probe.key() == key { return probe.value() }
   }
 
   none
