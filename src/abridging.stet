@@ -59,10 +59,11 @@ pub fn Cache.fetch(
   is_leaf: Bool,
   space: [u8],
 ) -> View {
-  if @by_offset.get(pointer.offset) is some(kept) and kept.has_all_of(space) { return kept }
+  offset = pointer.offset_without_seals
+  if @by_offset.get(offset) is some(kept) and kept.has_all_of(space) { return kept }
 
   node = run.read_node(pointer, seal)
   abridged = abridge(node, pointer.size, is_leaf, @division, space) else return View { node }
-  @by_offset[pointer.offset] = abridged
+  @by_offset[offset] = abridged
   abridged
 }

@@ -59,7 +59,7 @@ fn Writer.close_block(edit self, depth: Size) {
 fn Writer.write_block(edit self, depth: Size) -> (Pointer, Seal) {
   edit level = @levels[depth]
   pointer = Pointer {
-    offset: @size_of_blocks,
+    offset_without_seals: @size_of_blocks,
     size: level.block.bytes.size,
     checksum: crc.crc32c(0, level.block.bytes),
     entries_before: level.entries_before,

@@ -6,6 +6,7 @@
 // In the file, a branch is followed by a seal for each of those blocks. Older releases wrote just
 // the same blocks, with no seals. Their copies know a source only by its roots' pointers, so the
 // blocks have to stay as they are, or a source that's rebuilt would seem to have changed.
+import bytes { Bytes }
 import crc
 import cursor
 import io
@@ -14,24 +15,36 @@ import xxh
 import ./blocks { Block }
 import ./problems { Damaged }
 
-// `entries_before` counts the run's entries that come before the block's, which lets the planner
-// count a range without reading it. `offset` leaves out the seals, so it and `checksum` serve to
-// read the block only in a run that has none.
-pub data Pointer { offset: Size, size: Size, checksum: u32, entries_before: Size }
+// What a branch holds of a block below it. Its seal says where that block lies in the file.
+pub data Pointer {
+  // Where the block would lie if the file had no seals. No two of a run's blocks have the same.
+  offset_without_seals: Size,
+  size: Size,
+  // This is checked only in a run that has no seals.
+  checksum: u32,
+  // How many of the run's entries come before the block's. With this, the planner can count a range
+  // without reading it.
+  entries_before: Size,
+}
+
+pub Pointer is Bytes { offset_without_seals as "offset" }
 
 pub fn Pointer.encode(self) -> List<u8> {
   var out = List<u8>()
-  for number in [@offset, @size, @entries_before] { leb128.put(edit out, u64(number)) }
+  for number in [@offset_without_seals, @size, @entries_before] {
+    leb128.put(edit out, u64(number))
+  }
+
   out.put_le32(@checksum)
   out
 }
 
-fn decode_pointer(bytes: [u8]) -> Pointer {
-  var input = cursor.new(bytes)
-  offset = input.varint_size()
+fn decode_pointer(encoded: [u8]) -> Pointer {
+  var input = cursor.new(encoded)
+  offset_without_seals = input.varint_size()
   size = input.varint_size()
   entries_before = input.varint_size()
-  Pointer { offset, size, checksum: input.le32(), entries_before }
+  Pointer { offset_without_seals, size, checksum: input.le32(), entries_before }
 }
 
 // The part of the file that holds a block and any seals after it. The hash is here and not in the
@@ -52,10 +65,11 @@ fn decode_seal(seals: [u8], at: Size) -> Seal? {
   Seal { offset, size, hash: try seals.le64(start + 16) }
 }
 
-// What's needed to read a run. `height` is the number of levels of branches.
+// What's needed to read a run. `height` is the number of levels of branches. `root_seal` is none
+// only if an older release wrote the run, and then none of its blocks has a seal.
 pub data Layout { root: Pointer, height: u8, entries: Size, root_seal: Seal? = none }
 
-pub fn Layout.size_of_blocks(self) -> Int { @root.offset + @root.size }
+pub fn Layout.size_of_blocks(self) -> Int { @root.offset_without_seals + @root.size }
 
 pub data Run { file: io.File, layout: Layout }
 
@@ -64,22 +78,27 @@ fn Run.damage(self) -> Damaged { Damaged { what: @file.name } }
 // A block and the seals that follow it.
 pub data Node { block: Block, seals: List<u8> }
 
-fn Run.read_checked(self, pointer: Pointer, seal: Seal?) -> List<u8> {
-  if seal is some(sealed) {
-    bytes = @file.read_exact(sealed.offset, sealed.size) else fail @damage()
-    if xxh.xxh64(bytes) != sealed.hash or sealed.size < pointer.size { fail @damage() }
-    return bytes
-  }
+fn Run.read_sealed(self, pointer: Pointer, seal: Seal) -> List<u8> {
+  contents = @file.read_exact(seal.offset, seal.size) else fail @damage()
+  if xxh.xxh64(contents) != seal.hash or seal.size < pointer.size { fail @damage() }
+  contents
+}
 
-  bytes = @file.read_exact(pointer.offset, pointer.size) else fail @damage()
-  if crc.crc32c(0, bytes) != pointer.checksum { fail @damage() }
-  bytes
+// This is only for a run that an older release wrote.
+fn Run.read_unsealed(self, pointer: Pointer) -> List<u8> {
+  contents = @file.read_exact(pointer.offset_without_seals, pointer.size) else fail @damage()
+  if crc.crc32c(0, contents) != pointer.checksum { fail @damage() }
+  contents
 }
 
 pub fn Run.read_node(self, pointer: Pointer, seal: Seal?) -> Node {
-  var bytes = @read_checked(pointer, seal)
-  seals = bytes.split_off(pointer.size)
-  Node { block: blocks.parse(bytes) else fail @damage(), seals }
+  var contents = match seal {
+    some(known) => @read_sealed(pointer, known)
+    none => @read_unsealed(pointer)
+  }
+
+  seals = contents.split_off(pointer.size)
+  Node { block: blocks.parse(contents) else fail @damage(), seals }
 }
 
 // Returns what's needed to read the block that one of a branch's entries points to.
