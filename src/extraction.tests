@@ -1,6 +1,7 @@
 import random
 import system { FakeDisk }
 import ./model { Link, Place, World }
+import ./older_releases
 import ./problems { Damaged, Refused }
 import ./values { Row }
 
@@ -120,10 +121,12 @@ test "a copy agrees with its source wherever it's paused, and not with one that 
   pace = Pace { batch_size: 4, checkpoint_rows: 50, stop_after: 1 + Int(batches) % 30 }
   outcome = extract(source, plan, "copy", tiny, pace)
   made = stores.open_copy("copy", source, plan.text(source.schema), tiny)
-  expect made.agrees_with(source)
+  expect older_releases.rows_agree(made.schema, plan, made.work, made.rows, source.rows)
 
   stores.create("empty", source.schema)
-  expect made.agrees_with(stores.open_to_read("empty")) == (outcome.rows == 0)
+  empty = stores.open_to_read("empty")
+  expect older_releases.rows_agree(made.schema, plan, made.work, made.rows, empty.rows)
+    == (outcome.rows == 0)
 }
 
 test "a mask on a reference is refused just when it would leave one dangling" (

@@ -5,14 +5,11 @@
 import file_trees
 import io
 import ./catalogs { Catalog, Extraction, Origin }
-import ./clearings
-import ./masking
+import ./older_releases
 import ./plans { Plan }
 import ./problems { Damaged, Refused }
-import ./rows
 import ./schemas { Schema, Table }
 import ./trees { Tree, Tuning }
-import ./values { Row }
 import ./work_lists { WorkList }
 import ./progress { Progress }
 
@@ -171,7 +168,8 @@ spec fn Store.carries_on_from(self, found: Catalog?) -> Bool {
       and (@extraction, catalog.extraction) is (some(resumed), some(earlier))
       and resumed.progress == earlier.progress
       and resumed.origin.plan == earlier.origin.plan
-      and resumed.origin.source.matches(earlier.origin.source)
+      and (resumed.origin.source == earlier.origin.source
+        or older_releases.lacks_only_seals(earlier.origin.source, resumed.origin.source))
   }
 }
 
@@ -179,33 +177,21 @@ fn changed_source(folder: io.Folder) -> Refused {
   Refused { message: "{folder.name} was begun from another source, or the source has changed" }
 }
 
-type Disagreement {}
+// Refuses a catalog unless it's that of a copy from just this source and plan.
+fn check_origin(folder: io.Folder, catalog: Catalog, source: Store, plan: Str) {
+  claim succeeds
+    == (catalog.schema == source.schema.source
+      and catalog.extraction is some(begun)
+      and begun.origin == Origin { source: source.committed_rows, plan })
 
-// True if the source has each row that this copy has listed, with the values that it has copied.
-pub fn Store.agrees_with(self, source: Store) -> Bool {
-  plan = @plan()
-  var listed = @work.cursor(), copied = @rows.cursor(), original = source.rows.cursor()
-  listed.for_each_entry((id, _) => {
-    if not original.find(id) { fail Disagreement {} }
-    if not copied.find(id) { return }
-    position = rows.table_of_id(@schema, id)
-    row = rows.decode(@schema.tables[position], copied.value())
-    real = rows.decode(@schema.tables[position], original.value())
-    if not could_become(@schema, plan, position, real, row) { fail Disagreement {} }
-  }) catch Disagreement(_) {
-    return false
+  earlier = catalog.extraction else fail Refused { message: "{folder.name} already holds a store" }
+  if earlier.origin.source != source.committed_rows or catalog.schema != source.schema.source {
+    fail changed_source(folder)
   }
 
-  true
-}
-
-// True if the plan's masks and cuts account for all that differs. `position` is the rows' table's.
-fn could_become(schema: Schema, plan: Plan, position: Size, take real: Row, copied: Row) -> Bool {
-  cleared = clearings.references_of(schema, plan.cuts, position, real)
-    .filter(each => plan.cuts[each.cut].columns.all(at => copied[at] is :null))
-  clearings.clear(edit real, plan.cuts, cleared)
-  masking.apply(edit real, plan.masks, position)
-  real == copied
+  if earlier.origin.plan != plan {
+    fail Refused { message: "{folder.name} was begun with another plan" }
+  }
 }
 
 // Begins a copy in a folder that's missing or empty, or opens the one that was begun there from the
@@ -227,30 +213,36 @@ pub fn open_copy(path: Path, source: Store, plan: Str, tuning: Tuning) -> Store 
 
   folder = io.Folder.open_or_create(path)
   lock = take_lock(folder)
-  origin = Origin { source: source.committed_rows, plan }
   catalog = find_catalog(folder) else {
+    origin = Origin { source: source.committed_rows, plan }
     first = Catalog { schema: source.schema.source, extraction: Extraction { origin } }
     save_first_catalog(folder, first)
     return open_locked(folder, first, tuning, lock)
   }
 
-  earlier = catalog.extraction else fail Refused { message: "{folder.name} already holds a store" }
-  if not origin.source.matches(earlier.origin.source) or catalog.schema != source.schema.source {
-    fail changed_source(folder)
+  if older_releases.with_seals(catalog, source.committed_rows) is some(sealed) {
+    return resume_from_rebuilt_source(folder, sealed, source, plan, tuning, lock)
   }
 
-  if earlier.origin.plan != plan {
-    fail Refused { message: "{folder.name} was begun with another plan" }
-  }
+  check_origin(folder, catalog, source, plan)
+  open_locked(folder, catalog, tuning, lock)
+}
 
-  // If an older release built the source and this one has rebuilt it, the copy takes up its seals.
-  // All that has been compared then is their CRCs, which can miss a change.
-  resumed = Catalog { ..catalog, extraction: Extraction { ..earlier, origin } }
-  store = open_locked(folder, resumed, tuning, lock)
-  if earlier.origin != origin and not store.agrees_with(source) {
-    fail changed_source(store.folder)
-  }
-
+// This is only for a copy whose source an older release built, and this one has rebuilt. Its
+// catalog has only now been given the seals, so they prove nothing, and its rows are compared too.
+fn resume_from_rebuilt_source(
+  take folder: io.Folder,
+  sealed: Catalog,
+  source: Store,
+  plan: Str,
+  tuning: Tuning,
+  take lock: io.Lock,
+) -> Store {
+  check_origin(folder, sealed, source, plan)
+  store = open_locked(folder, sealed, tuning, lock)
+  is_unchanged =
+    older_releases.rows_agree(store.schema, store.plan(), store.work, store.rows, source.rows)
+  if not is_unchanged { fail changed_source(store.folder) }
   store
 }
 

@@ -23,33 +23,6 @@ const entry_overhead_bytes = 112
 pub data SavedRun { number: Size, layout: runs.Layout }
 pub data Saved { runs: List<SavedRun> = [], next_number: Size = 0 }
 
-fn SavedRun.unsealed(self) -> SavedRun {
-  SavedRun { ..self, layout: runs.Layout { ..@layout, root_seal: none } }
-}
-
-// True if these are the runs that were recorded, or would be but for seals that the record lacks.
-pub fn Saved.matches(self, recorded: Saved) -> Bool {
-  claim if self == recorded { result }
-  claim if result and recorded.runs.all(run => run.layout.root_seal is not none) {
-    self == recorded
-  }
-
-  // Even a record that lacks some seals has to agree on every root, and on the seals that it has.
-  claim if result {
-    @runs.size == recorded.runs.size and every at, run in recorded.runs {
-      @runs[at].layout.root == run.layout.root
-        and (run.layout.root_seal is none or @runs[at] == run)
-    }
-  }
-
-  if @next_number != recorded.next_number or @runs.size != recorded.runs.size { return false }
-  for at, run in @runs {
-    if recorded.runs[at] != run and recorded.runs[at] != run.unsealed() { return false }
-  }
-
-  true
-}
-
 fn run_name(tree: Str, number: Int) -> Text { "{tree}-{number}.run" }
 
 // Removes the tree's runs that were merged away before this save, or written after it.
