@@ -89,9 +89,14 @@ pub fn record(
   }
 }
 
-// Returns the row that this one referred to, if this cut cleared that reference. The id is empty if
-// it wasn't kept.
-pub fn former_parent(edit tree: Tree, cut: Size, id: [u8]) -> Id? { tree.get(key_of(cut, id)) }
+// The row that a cleared reference referred to. Its key is withheld if the reference has a mask.
+pub type FormerParent = known(Id) | withheld
+
+// Returns what the record says that this row referred to, if this cut cleared that reference.
+pub fn former_parent(edit tree: Tree, cut: Size, id: [u8]) -> FormerParent? {
+  kept = try tree.get(key_of(cut, id))
+  if kept.is_empty() { :withheld } else { :known(kept) }
+}
 
 // Counts the references that were cleared by the cuts from `first` up to, but not including, `end`.
 pub fn count(tree: Tree, first: Size, end: Size) -> Int {

@@ -1,5 +1,6 @@
 // Says why a row is in a copy, by following its reasons back to a starting condition.
 import ./clearings
+import ./older_releases
 import ./plans { Plan }
 import ./problems { Damaged, Refused }
 import ./rows { Id }
@@ -74,12 +75,11 @@ pub fn explain<E>(edit store: Store, id: [u8], print: fn(Str) fails E) {
   })
 
   for number, cut in plan.cuts {
-    parent = clearings.former_parent(edit store.cleared, number, id) else continue
+    recorded = clearings.former_parent(edit store.cleared, number, id) else continue
     reference = schema.references[cut.reference]
-    parent_name = if plan.is_masked(reference) {
-      "a row of {schema.tables[reference.parent].name}"
-    } else {
-      rows.name_of(schema, parent)
+    parent_name = match older_releases.withhold_masked_key(recorded, plan, reference) {
+      :known(parent) => rows.name_of(schema, parent)
+      :withheld => "a row of {schema.tables[reference.parent].name}"
     }
 
     print("{name} referred to {parent_name}, cleared by: {cut.text(schema)}")

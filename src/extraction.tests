@@ -77,10 +77,11 @@ fn expect_right_record(world: World, edit made: Store) {
       for at, row in world.tables[position] {
         parent = clearings.former_parent(edit made.cleared, number, rows.id_of(table, row))
         former = expected.get((link, (position, at)))
-        if world.is_masked(link) {
-          expect parent == former.map(_ => Id())
-        } else {
-          expect parent.map(id => place_of(world, made.schema, id)) == former
+        match parent {
+          none => expect former is none
+          some(:withheld) => expect former is not none and world.is_masked(link)
+          some(:known(id)) =>
+            expect former == place_of(world, made.schema, id) and not world.is_masked(link)
         }
       }
     }

@@ -1,15 +1,16 @@
 // What's done only for files that an older release wrote. To follow how today's files work, skip
 // this module, the calls of it, and `Run.read_unsealed`.
 //
-// An older release's runs had no seals, so a copy's record of such a source has only the pointers
-// to their roots.
+// Older releases differed in two ways that matter here:
+// - Their runs had no seals, so a copy's record of such a source has only its roots' pointers.
+// - Their copies kept the key that a cleared reference held, even if that reference had a mask.
 import ./catalogs { Catalog, Extraction, Origin }
-import ./clearings
+import ./clearings { FormerParent }
 import ./masking
 import ./plans { Plan }
 import ./rows
 import ./runs { Layout }
-import ./schemas { Schema }
+import ./schemas { Reference, Schema }
 import ./trees { Saved, SavedRun, Tree }
 import ./values { Row }
 import ./work_lists { WorkList }
@@ -95,4 +96,13 @@ fn could_become(schema: Schema, plan: Plan, position: Size, take real: Row, copi
   clearings.clear(edit real, plan.cuts, cleared)
   masking.apply(edit real, plan.masks, position)
   real == copied
+}
+
+// Withholds a key that an older copy recorded, and that today's copy wouldn't have.
+pub fn withhold_masked_key(
+  take recorded: FormerParent,
+  plan: Plan,
+  reference: Reference,
+) -> FormerParent {
+  if plan.is_masked(reference) { :withheld } else { recorded }
 }
