@@ -84,8 +84,8 @@ pub fn record(
   }
 
   for each in references {
-    is_masked = plan.is_masked(schema.references[plan.cuts[each.cut].reference])
-    tree.insert(folder, key_of(each.cut, id), if is_masked { [] } else { each.parent })
+    has_mask = plan.has_mask_on(schema.references[plan.cuts[each.cut].reference])
+    tree.insert(folder, key_of(each.cut, id), if has_mask { [] } else { each.parent })
   }
 }
 

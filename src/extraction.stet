@@ -1,17 +1,19 @@
 // Copies a plan's rows, and all that they require, from one store to another.
 //
-// It goes in three stages, each of which adds to the same work list:
-// 1. Find the starting rows.
-// 2. Go down the list, and add the children that the plan asks for. They join the end of the list,
-//    so they get their turn. When this catches up, the list has all the chosen rows.
-// 3. Go down the list again, copy each row, and add the parents that it refers to.
+// It goes in up to four stages, which share one work list:
+// 1. Starting: list the starting rows.
+// 2. Adding children: go down the list, and add the children that the plan asks for. They join the
+//    end of the list, so they get their turn. When this catches up, it has all the chosen rows.
+// 3. Adding parents: go down the list again, and add the parents that each row requires. If the
+//    plan has no cuts, copy each row too, and that's the end.
+// 4. Clearing, only if the plan has cuts: go down the list once more, clear the cut references that
+//    lead out of it, and copy each row.
 //
 // No required parent is listed until stage 2 is over, so none can bring in children. No row is
 // listed twice, so each stage ends, even if the references go in circles.
 //
 // A cut reference adds no parent, and whether it keeps its value isn't known until the list is
-// complete. A row can't change once it's written. So if the plan has cuts, stage 3 writes nothing:
-// 4. Go down the list once more, clear the cut references that lead out of it, and copy each row.
+// complete. A row can't change once it's written, which is why cuts put off the copying.
 //
 // Masks come last, as a row is copied, so they change nothing that's listed or cleared.
 //
@@ -179,6 +181,7 @@ fn Job.apply_rule(
   method
 }
 
+// Does a batch of stage 2.
 fn Job.add_children(
   edit self,
   edit work: WorkList,
@@ -227,8 +230,9 @@ fn parents_of(schema: Schema, plan: Plan, position: Size, id: Id, row: Row) -> L
   found
 }
 
-// Copies these rows of one table, unless that's left to stage 4, and returns what they require.
-fn Job.copy_rows(
+// Returns the parents that these rows of one table require. If the plan has no cuts, it copies the
+// rows too, which saves reading them again.
+fn Job.find_parents_and_maybe_copy(
   edit self,
   edit tree: Tree,
   folder: io.Folder,
@@ -272,7 +276,8 @@ fn Job.copy_rows(
   found
 }
 
-fn Job.copy_and_add_parents(edit self, edit target: Store, edit done: Progress, batch: [Id]) {
+// Does a batch of stage 3.
+fn Job.add_parents_and_maybe_copy(edit self, edit target: Store, edit done: Progress, batch: [Id]) {
   spec size = old target.work.size
   claim if succeeds {
     rows.insert.calls.size == if @has_cuts() { 0 } else { batch.size }
@@ -290,9 +295,9 @@ fn Job.copy_and_add_parents(edit self, edit target: Store, edit done: Progress, 
 
   var found = List<Found>()
   groups = by_table(@schema, batch)
-  spec var copied = List<Id>()
+  spec var handled = List<Id>()
   for position, ids in groups {
-    invariant every id in copied { batch.has(id) }
+    invariant every id in handled { batch.has(id) }
     invariant if @has_cuts() {
       rows.insert.calls.size == 0
     } else {
@@ -300,29 +305,31 @@ fn Job.copy_and_add_parents(edit self, edit target: Store, edit done: Progress, 
     }
 
     invariant every each, group in groups {
-      _rest.has(each) or every id in group { copied.has(id) }
+      _rest.has(each) or every id in group { handled.has(id) }
     }
 
     invariant every history: History {
       if @fits(history) {
-        history.request.are_required_by(copied, @schema.references.size, found)
-          and (@has_cuts() or history.request.were_written(copied))
+        history.request.are_required_by(handled, @schema.references.size, found)
+          and (@has_cuts() or history.request.were_written(handled))
       }
     }
 
-    found.append(@copy_rows(edit target.rows, target.folder, edit done, position, ids))
-    spec copied += ids
+    found.append(
+      @find_parents_and_maybe_copy(edit target.rows, target.folder, edit done, position, ids)
+    )
+    spec handled += ids
   }
 
   spec parents = found
   target.work.add(target.folder, found)
-  prove every id in batch { copied.has(id) }
+  prove every id in batch { handled.has(id) }
   prove every history: History {
     if @fits(history) and history.are_listed(batch, size) {
       history.grew(size, target.work.size, true) and history.lists_parents(batch, target.work.size)
     }
   } by {
-    histories.parents_are_listed(history, batch, copied, parents, size, target.work.size)
+    histories.parents_are_listed(history, batch, handled, parents, size, target.work.size)
   }
 }
 
@@ -360,7 +367,7 @@ fn Job.missing_parents(edit self, edit work: WorkList, position: Size, ids: [Id]
 
 // Copies these rows of one table, without their references to missing rows. It reads them twice,
 // since a batch of wide rows may not fit in memory.
-fn Job.clear_rows(edit self, edit target: Store, position: Size, ids: [Id]) {
+fn Job.clear_and_copy_rows(edit self, edit target: Store, position: Size, ids: [Id]) {
   proved require ids.is_sorted(), every id in ids { rows.is_in(id, position) }
 
   spec size = old target.work.size
@@ -404,6 +411,7 @@ fn Job.clear_rows(edit self, edit target: Store, position: Size, ids: [Id]) {
   }
 }
 
+// Does a batch of stage 4.
 fn Job.clear_and_copy(edit self, edit target: Store, batch: [Id]) {
   spec size = old target.work.size
   claim target.work.size == size
@@ -426,7 +434,7 @@ fn Job.clear_and_copy(edit self, edit target: Store, batch: [Id]) {
       }
     }
 
-    @clear_rows(edit target, position, ids)
+    @clear_and_copy_rows(edit target, position, ids)
   }
 }
 
@@ -465,10 +473,10 @@ fn Job.step(edit self, edit target: Store, edit done: Progress) -> Int {
 
   // Required parents aren't listed before stage 3. From then on it adds no children, and never goes
   // back to doing so.
-  claim if old done.stage is :copying(_) | :clearing(_) | :finished {
-    Job.add_children never called and done.stage is :copying(_) | :clearing(_) | :finished
+  claim if old done.stage is :adding_parents(_) | :clearing(_) | :finished {
+    Job.add_children never called and done.stage is :adding_parents(_) | :clearing(_) | :finished
   } else {
-    Job.copy_and_add_parents never called
+    Job.add_parents_and_maybe_copy never called
   }
 
   // No row is listed once clearing has begun, so none can arrive after a reference to it is
@@ -493,7 +501,12 @@ fn Job.step(edit self, edit target: Store, edit done: Progress) -> Int {
       size_before = target.work.size
       @add_children(edit target.work, target.folder, edit done, batch)
       reached = next + batch.size
-      done.stage = if reached < target.work.size { :adding_children(reached) } else { :copying(0) }
+      done.stage = if reached < target.work.size {
+        :adding_children(reached)
+      } else {
+        :adding_parents(0)
+      }
+
       prove every history: History {
         if @fits(history) and history.is_right_at(:adding_children(next), size_before) {
           history.is_right_at(done.stage, target.work.size)
@@ -504,11 +517,11 @@ fn Job.step(edit self, edit target: Store, edit done: Progress) -> Int {
 
       batch.size + target.work.size - size_before
     }
-    :copying(next) => {
+    :adding_parents(next) => {
       batch = target.work.batch(next, @batch_size)
-      @copy_and_add_parents(edit target, edit done, batch)
+      @add_parents_and_maybe_copy(edit target, edit done, batch)
       reached = next + batch.size
-      done.stage = :copying(reached)
+      done.stage = :adding_parents(reached)
       if reached == target.work.size {
         if @has_cuts() {
           done.stage = :clearing(0)
@@ -518,7 +531,7 @@ fn Job.step(edit self, edit target: Store, edit done: Progress) -> Int {
       }
 
       prove every history: History {
-        if @fits(history) and history.is_right_at(:copying(next), old target.work.size) {
+        if @fits(history) and history.is_right_at(:adding_parents(next), old target.work.size) {
           history.is_right_at(done.stage, target.work.size)
         }
       } by {

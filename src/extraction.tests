@@ -79,9 +79,9 @@ fn expect_right_record(world: World, edit made: Store) {
         former = expected.get((link, (position, at)))
         match parent {
           none => expect former is none
-          some(:withheld) => expect former is not none and world.is_masked(link)
+          some(:withheld) => expect former is not none and world.has_mask_on(link)
           some(:known(id)) =>
-            expect former == place_of(world, made.schema, id) and not world.is_masked(link)
+            expect former == place_of(world, made.schema, id) and not world.has_mask_on(link)
         }
       }
     }

@@ -101,7 +101,7 @@ pub spec fn History.is_right_at(self, stage: Stage, size: Size) -> Bool {
       and @are_required(0, size, false)
       and @has_starts(start_count, size)
       and @has_children(next, size)
-    :copying(next) => next <= size
+    :adding_parents(next) => next <= size
       and @has_starts(start_count, size)
       and @has_children(size, size)
       and @has_parents(next, size)
@@ -163,7 +163,7 @@ pub proof fn finished_lists_agree(
 pub spec fn copied_count(plan: Plan, stage: Stage, size: Size) -> Size {
   match stage {
     :starting(_, _) | :adding_children(_) => 0
-    :copying(next) => if plan.cuts.is_empty() { next } else { 0 }
+    :adding_parents(next) => if plan.cuts.is_empty() { next } else { 0 }
     :clearing(next) => next
     :finished => size
   }
@@ -197,7 +197,7 @@ pub spec fn History.is_copy_of(self, id: Id, row: [Value], size: Size) -> Bool {
 
 // So what follows holds of the rows that are written without cuts, too.
 pub proof fn masked_row_is_a_copy(history: History, size: Size, id: Id, row: Row) {
-  require history.request.plan.cuts.is_empty(), history.request.is_masked(id, row)
+  require history.request.plan.cuts.is_empty(), history.request.is_masked_form(id, row)
   claim history.is_copy_of(id, row, size)
 }
 

@@ -17,13 +17,14 @@ pub spec fn shows(masks: [Mask], table: Int, column: Int, real: Value, shown: Va
   }
 }
 
-pub spec fn is_masked(row: [Value], real: [Value], masks: [Mask], table: Int) -> Bool {
+// `row` is what the masks make of `real`.
+pub spec fn is_masked_form(row: [Value], real: [Value], masks: [Mask], table: Int) -> Bool {
   row.size == real.size and every at in 0..row.size { shows(masks, table, at, real[at], row[at]) }
 }
 
 // `position` is that of the row's table.
 pub fn apply(edit row: Row, masks: [Mask], position: Size) {
-  claim is_masked(row, old row, masks, position)
+  claim is_masked_form(row, old row, masks, position)
 
   for mask in masks {
     if mask.table == position and row[mask.column] is not :null { row[mask.column] = mask.value }

@@ -247,7 +247,7 @@ pub fn World.cleared(self) -> Map<(Link, Place), Place> {
 }
 
 // A copy mustn't say what such a reference held before it was cleared.
-pub fn World.is_masked(self, link: Link) -> Bool {
+pub fn World.has_mask_on(self, link: Link) -> Bool {
   @masks.any(
     mask => mask.table == link.child and link.first <= mask.column < link.first + link.width
   )

@@ -104,5 +104,5 @@ pub fn withhold_masked_key(
   plan: Plan,
   reference: Reference,
 ) -> FormerParent {
-  if plan.is_masked(reference) { :withheld } else { recorded }
+  if plan.has_mask_on(reference) { :withheld } else { recorded }
 }

@@ -71,7 +71,7 @@ pub data Plan {
 pub fn Plan.is_cut(self, reference: Size) -> Bool { @cuts.any(cut => cut.reference == reference) }
 
 // True if any of the reference's columns has a mask.
-pub fn Plan.is_masked(self, reference: Reference) -> Bool {
+pub fn Plan.has_mask_on(self, reference: Reference) -> Bool {
   claim result
     == any column in reference.index.columns { has_mask(@masks, reference.child, column) }
 

@@ -152,12 +152,12 @@ pub spec fn Request.is_table_of(self, id: Id, table: Table) -> Bool {
 }
 
 spec fn Request.is_row(self, id: Id, table: Table, row: [Value]) -> Bool {
-  @is_table_of(id, table) and @is_masked(id, row)
+  @is_table_of(id, table) and @is_masked_form(id, row)
 }
 
 // This is the source's row that has this id, with the plan's masks applied.
-pub spec fn Request.is_masked(self, id: Id, row: [Value]) -> Bool {
+pub spec fn Request.is_masked_form(self, id: Id, row: [Value]) -> Bool {
   opaque
   stored = @source.get(id) else return false
-  id.be32(0) is some(space) and masking.is_masked(row, stored, @plan.masks, space)
+  id.be32(0) is some(space) and masking.is_masked_form(row, stored, @plan.masks, space)
 }

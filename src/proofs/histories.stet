@@ -163,21 +163,21 @@ pub proof fn children_were_added(
   claim if history.grew(before, after, false)
       and history.lists_children(history.request.plan.children.size, batch, after) {
     history.is_right_at(:adding_children(next + batch.size), after)
-      and (next + batch.size < after or history.is_right_at(:copying(0), after))
+      and (next + batch.size < after or history.is_right_at(:adding_parents(0), after))
   }
 }
 
 pub proof fn parents_are_listed(
   history: History,
   batch: [Id],
-  copied: [Id],
+  handled: [Id],
   found: [Found],
   before: Size,
   after: Size,
 ) {
   require history.are_listed(batch, before), work_lists.adds(history.list, before, after, found)
-  require (every id in copied { batch.has(id) }), every id in batch { copied.has(id) }
-  require history.request.are_required_by(copied, history.request.schema.references.size, found)
+  require (every id in handled { batch.has(id) }), every id in batch { handled.has(id) }
+  require history.request.are_required_by(handled, history.request.schema.references.size, found)
   claim history.grew(before, after, true) and history.lists_parents(batch, after)
 }
 
@@ -188,10 +188,10 @@ pub proof fn parents_were_added(
   before: Size,
   after: Size,
 ) {
-  require history.is_right_at(:copying(next), before), history.has_batch(next, batch, before)
+  require history.is_right_at(:adding_parents(next), before), history.has_batch(next, batch, before)
   claim history.are_listed(batch, before)
   claim if history.grew(before, after, true) and history.lists_parents(batch, after) {
-    history.is_right_at(:copying(next + batch.size), after)
+    history.is_right_at(:adding_parents(next + batch.size), after)
       and (next + batch.size < after or history.is_right_at(:finished, after))
   }
 }
@@ -242,7 +242,7 @@ pub proof fn row_was_cleared(
   }
 
   require rows.is_in(id, position),
-    masking.is_masked(masked, row, history.request.plan.masks, position)
+    masking.is_masked_form(masked, row, history.request.plan.masks, position)
 
   claim history.is_copy_of(id, masked, size)
 }
