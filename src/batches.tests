@@ -1,7 +1,6 @@
-import io
 import system { FakeDisk }
 import ./schemas { Index }
-import ./trees { Tree }
+import ./trees { Tree, Tuning }
 
 with Fs, Disk, FileInfo, FileControl = FakeDisk.new()
 
@@ -12,17 +11,9 @@ const pairs = Index { space: 0, columns: [0, 1] }
 fn key_of(numbers: [Int]) -> List<u8> { rows.prefix(pairs, numbers.map(number => :int(number))) }
 
 fn tree_of(keys: [List<u8>]) -> Tree {
-  folder = io.Folder.open_to_edit(".")
-  var tree = trees.open(
-    folder,
-    "t",
-    trees.Saved {},
-    trees.Tuning { buffer_bytes: 900, block_bytes: 60 },
-    :by_number,
-  )
-  for key in keys { tree.insert(folder, key, values.encode([:int(0)])) }
-  tree.flush(folder)
-  tree
+  rows.filled_tree("t", Tuning { buffer_bytes: 900, block_bytes: 60 }, (edit tree, folder) => {
+    for key in keys { tree.insert(folder, key, values.encode([:int(0)])) }
+  })
 }
 
 const family =

@@ -1,8 +1,8 @@
 // No command can make these faults, so the tests write them straight into a tree.
-import io
 import random
 import system { FakeDisk }
 import ./model
+import ./trees { Tuning }
 import ./values { Row }
 
 with Fs, Disk, FileInfo, FileControl = FakeDisk.new()
@@ -13,28 +13,22 @@ fn verdict(fault: Fault) -> Text {
   schema = schemas.parse(`table t { id: int  up: int?  key (id)  reference (up) to t }`)
   table = schema.tables[0]
   index = table.indexes[0]
-  folder = io.Folder.open_to_edit(".")
-  var tree = trees.open(folder, fault.name, trees.Saved {}, trees.Tuning {}, :by_number)
-  rows.insert(edit tree, folder, table, [:int(1), :null])
-
   row: Row = [:int(2), :int(if fault is :dangling { 7 } else { 1 })]
   other: Row = [:int(3), :int(1)]
-  tree.insert(
-    folder,
-    rows.id_of(table, if fault is :wrong_key { other } else { row }),
-    values.encode(row),
-  )
-  if fault is not (:unindexed | :misindexed) {
-    tree.insert(folder, rows.entry_of(table, index, row), [])
-  }
+  faulty = rows.filled_tree(fault.name, Tuning {}, (edit tree, folder) => {
+    rows.insert(edit tree, folder, table, [:int(1), :null])
+    id = rows.id_of(table, if fault is :wrong_key { other } else { row })
+    tree.insert(folder, id, values.encode(row))
+    if fault is not (:unindexed | :misindexed) {
+      tree.insert(folder, rows.entry_of(table, index, row), [])
+    }
 
-  if fault is :misindexed | :extra_entry {
-    tree.insert(folder, rows.entry_of(table, index, other), [])
-  }
+    if fault is :misindexed | :extra_entry {
+      tree.insert(folder, rows.entry_of(table, index, other), [])
+    }
+  })
 
-  tree.flush(folder)
-
-  counts = check_all(schema, tree) catch failure {
+  counts = check_all(schema, faulty) catch failure {
     return match failure {
       Damaged(damaged) => damaged.what
       Refused(refused) => refused.message
@@ -54,22 +48,18 @@ test "each kind of fault is found" {
 
 // Writes the rows with all their index entries, except the one whose number is `skipped`.
 fn tree_of(schema: Schema, tables: [List<Row>], skipped: Int? = none) -> Tree {
-  folder = io.Folder.open_to_edit(".")
-  var tree =
-    trees.open(folder, "rows", trees.Saved {}, trees.Tuning { buffer_bytes: 4000 }, :by_number)
-  var number = 0
-  for at, table in schema.tables {
-    for row in tables[at] {
-      tree.insert(folder, rows.id_of(table, row), values.encode(row))
-      for index in table.indexes {
-        if number != skipped { tree.insert(folder, rows.entry_of(table, index, row), []) }
-        number += 1
+  rows.filled_tree("rows", Tuning { buffer_bytes: 4000 }, (edit tree, folder) => {
+    var number = 0
+    for at, table in schema.tables {
+      for row in tables[at] {
+        tree.insert(folder, rows.id_of(table, row), values.encode(row))
+        for index in table.indexes {
+          if number != skipped { tree.insert(folder, rows.entry_of(table, index, row), []) }
+          number += 1
+        }
       }
     }
-  }
-
-  tree.flush(folder)
-  tree
+  })
 }
 
 test "a missing row is noticed just when another refers to it" (seed: u64) {

@@ -1,4 +1,14 @@
 import ./schemas
+import ./trees { Tuning }
+
+// Makes a tree of rows in the working folder, which has what `fill` inserts and is ready to read.
+pub fn filled_tree<E>(name: Str, tuning: Tuning, fill: fn(edit Tree, io.Folder) fails E) -> Tree {
+  folder = io.Folder.open_to_edit(".")
+  var tree = trees.open(folder, name, trees.Saved {}, tuning, :by_number)
+  fill(edit tree, folder)
+  tree.flush(folder)
+  tree
+}
 
 const schema_source = """
   table p \{ name: text  n: int  key (n, name) }

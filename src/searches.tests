@@ -1,8 +1,7 @@
-import io
 import system { FakeDisk }
 import ./conditions { Comparison }
 import ./plans
-import ./trees { Tree }
+import ./trees { Tree, Tuning }
 import ./value_lists { ValueList }
 
 with Fs, Disk, FileInfo, FileControl = FakeDisk.new()
@@ -23,11 +22,9 @@ fn sample_rows() -> List<Row> {
 }
 
 fn tree_of(table: Table) -> Tree {
-  folder = io.Folder.open_to_edit(".")
-  var tree = trees.open(folder, "t", trees.Saved {}, trees.Tuning { block_bytes: 100 }, :by_number)
-  for row in sample_rows() { rows.insert(edit tree, folder, table, row) }
-  tree.flush(folder)
-  tree
+  rows.filled_tree("t", Tuning { block_bytes: 100 }, (edit tree, folder) => {
+    for row in sample_rows() { rows.insert(edit tree, folder, table, row) }
+  })
 }
 
 type Small = Int where 0 <= it < 4
@@ -144,13 +141,12 @@ test "a search that an earlier release saved, with only its own range left, goes
 
 test "a short list reads only a few of a large table's blocks, however far apart its rows are" {
   schema = schemas.parse(schema_source)
-  folder = io.Folder.open_to_edit(".")
-  var tree = trees.open(folder, "t", trees.Saved {}, trees.Tuning { block_bytes: 500 }, :by_number)
-  for n in 0..10_000 {
-    rows.insert(edit tree, folder, schema.tables[0], [:int(n), :text(""), :int(-n), :null])
-  }
+  tree = rows.filled_tree("t", Tuning { block_bytes: 500 }, (edit filling, folder) => {
+    for n in 0..10_000 {
+      rows.insert(edit filling, folder, schema.tables[0], [:int(n), :text(""), :int(-n), :null])
+    }
+  })
 
-  tree.flush(folder)
   written = each("a in (0, 5000, 9999)", "c in (0, -5000, -9999)")
   start = plans.parse("start t where {written}", schema).starts[0]
   var cursor = tree.cursor()

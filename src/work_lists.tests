@@ -5,25 +5,43 @@ with Fs, Disk, FileInfo, FileControl = FakeDisk.new()
 type Small = u8 where it < 12
 type Step = add(List<Small>) | reopen
 
-test "each row is listed once, with its first reason, and stays in its place" (steps: List<Step>) {
-  tuning = Tuning { buffer_bytes: 400, block_bytes: 30 }
-  folder = io.Folder.open_to_edit(".")
-  var work = open(folder, Saved {}, tuning), model = Map<Id, Reason>()
+const tiny = Tuning { buffer_bytes: 400, block_bytes: 30 }
+
+// Takes the steps on a new work list. After each, `look` gets the list, and the rows that the step
+// offered it, in order of id.
+fn take_steps<E>(
+  folder: io.Folder,
+  steps: [Step],
+  look: fn(edit WorkList, [Found]) fails E,
+) -> WorkList {
+  var work = open(folder, Saved {}, tiny)
   for number, step in steps {
+    var offered = List<Found>()
     match step {
       :add(keys) => {
-        work.add(folder, keys.map(key => Found { id: [key], reason: :start(number) }))
-        for key in keys.sorted() { _ = model.get_or_insert([key], :start(number)) }
+        offered = keys.map(key => Found { id: [key], reason: :start(number) })
+        work.add(folder, offered)
       }
-      :reopen => work = open(folder, work.save(folder), tuning)
+      :reopen => work = open(folder, work.save(folder), tiny)
     }
 
-    expect work.batch(0, 100) == model.keys()
+    look(edit work, offered.sorted_by(each => each.id[..]))
   }
+
+  work
+}
+
+test "each row is listed once, with its first reason, and stays in its place" (steps: List<Step>) {
+  folder = io.Folder.open_to_edit(".")
+  var model = Map<Id, Reason>()
+  var work = take_steps(folder, steps, (edit so_far, offered) => {
+    for each in offered { _ = model.get_or_insert(each.id, each.reason) }
+    expect so_far.batch(0, 100) == model.keys()
+  })
 
   expect work.batch(work.size / 2, 2) == model.keys()[work.size / 2..].first_items(2)
   work.drop_queue()
-  work = open(folder, work.save(folder), tuning)
+  work = open(folder, work.save(folder), tiny)
   for key in 0..12 { expect work.reason([u8(key)]) == model.get([u8(key)]) }
 }
 
@@ -62,23 +80,14 @@ test "a reason that can't be read is damage" {
 fn list_after(steps: [Step]) -> List<Found> {
   tested claim if succeeds { holds(result) }
 
-  tuning = Tuning { buffer_bytes: 400, block_bytes: 30 }
-  folder = io.Folder.open_to_edit(".")
-  var work = open(folder, Saved {}, tuning), list = List<Found>()
-  for number, step in steps {
-    match step {
-      :add(keys) => {
-        found = keys.sorted().map(key => Found { id: [key], reason: :start(number) })
-        work.add(folder, found)
-        for each in found {
-          if list.all(listed => listed.id != each.id) { list.push(each) }
-        }
-      }
-      :reopen => work = open(folder, work.save(folder), tuning)
+  var list = List<Found>()
+  _ = take_steps(io.Folder.open_to_edit("."), steps, (edit work, offered) => {
+    for each in offered {
+      if list.all(listed => listed.id != each.id) { list.push(each) }
     }
 
     _ = work.batch(0, work.size)
-  }
+  })
 
   list
 }
