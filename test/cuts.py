@@ -2,25 +2,15 @@
 """Runs the built program, $PROGRAM, with cuts that clear over 2 million references, and kills it as
 it clears them. For more, pass the number of rows.
 """
-import glob
-import os
-import subprocess
 import sys
-import time
 
-PROGRAM = os.environ["PROGRAM"]
+from program import kill_as_it_writes, run
+
 ROWS = int(sys.argv[1]) if len(sys.argv) > 1 else 800_000
 CHOSEN = 3 * ROWS // 4
 COLUMNS = ["next", "scattered", "a", "b", "c", "d"]
 CUTS = [f"cut t ({column}) to t" for column in COLUMNS]
 EXTRACT = ["extract", "copy", "--from", "all", "--plan", "plan"]
-
-
-def run(*arguments):
-    began = time.monotonic()
-    output = subprocess.run([PROGRAM, *arguments], check=True, stdout=subprocess.PIPE, text=True)
-    print(f"{time.monotonic() - began:6.2f} s  {' '.join(arguments)}", flush=True)
-    return output.stdout.splitlines()
 
 
 def parents_of(key):
@@ -35,17 +25,6 @@ def csv_lines(count):
         yield ",".join(str(each) if each < count else "" for each in [key, *parents_of(key)])
 
 
-def kill_as_it_clears():
-    before = set(glob.glob("copy/cleared-*"))
-    process = subprocess.Popen([PROGRAM, *EXTRACT, "--checkpoint", "20000"])
-    written = set()
-    while process.poll() is None and len(written) < 3:
-        written |= set(glob.glob("copy/cleared-*")) - before
-        time.sleep(0.001)
-    process.kill()
-    assert process.wait() == -9
-
-
 with open("schema", "w") as file:
     members = " ".join(f"{column}: int? reference ({column}) to t" for column in COLUMNS)
     file.write(f"table t {{ id: int key (id) {members} }}")
@@ -57,27 +36,27 @@ with open("plan", "w") as file:
 run("create", "all", "schema")
 run("load", "all", "t.csv")
 for _ in range(4):
-    kill_as_it_clears()
+    kill_as_it_writes("copy/cleared-*", EXTRACT)
 
 counts = [0] * len(COLUMNS)
 for key in range(CHOSEN):
     for at, parent in enumerate(parents_of(key)):
         counts[at] += parent >= CHOSEN
 
-assert run(*EXTRACT) == [
+assert run(*EXTRACT).splitlines() == [
     f"copied {CHOSEN:,} rows",
     f"batches of keys: 0 by lookups, {-(-CHOSEN // 10_000)} by scans",
     f"cleared {sum(counts):,} references",
 ]
-assert run("check", "copy") == [f"t: {CHOSEN:,} rows"]
-assert run("dump", "copy", "t") == list(csv_lines(CHOSEN)), "the copy is wrong"
-assert run("summary", "copy") == [
+assert run("check", "copy").splitlines() == [f"t: {CHOSEN:,} rows"]
+assert run("dump", "copy", "t").splitlines() == list(csv_lines(CHOSEN)), "the copy is wrong"
+assert run("summary", "copy").splitlines() == [
     f"start t where id < {CHOSEN}: {CHOSEN:,} rows",
     *(f"{cut}: {count:,} cleared" for cut, count in zip(CUTS, counts)),
 ]
 
 last = CHOSEN - 1
-assert run("explain", "copy", "t", str(last))[1:] == [
+assert run("explain", "copy", "t", str(last)).splitlines()[1:] == [
     f"t ({last}) referred to t ({parent}), cleared by: {cut}"
     for cut, parent in zip(CUTS, parents_of(last))
     if parent >= CHOSEN

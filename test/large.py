@@ -11,7 +11,8 @@ import subprocess
 import sys
 import time
 
-PROGRAM = os.environ["PROGRAM"]
+from program import PROGRAM, run
+
 SCHEMA = os.path.join(os.path.dirname(os.path.abspath(__file__)), "..", "example", "shop.schema")
 CUSTOMERS = int(sys.argv[1]) if len(sys.argv) > 1 else 50_000
 ORDERS = 5 * CUSTOMERS
@@ -62,13 +63,6 @@ def expected_keys(starts, limit):
                 pending.append(referrer_of[customer])
     products = {product_of(*line) for line in lines}
     return {"customers": customers, "orders": orders, "lines": lines, "products": products}
-
-
-def run(*arguments):
-    began = time.monotonic()
-    output = subprocess.run([PROGRAM, *arguments], check=True, stdout=subprocess.PIPE, text=True)
-    print(f"{time.monotonic() - began:6.2f} s  {' '.join(arguments)}", flush=True)
-    return output.stdout
 
 
 def write_plan(store, start, limit):

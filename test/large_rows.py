@@ -1,18 +1,10 @@
 #!/usr/bin/env python3
 """Times the built program, $PROGRAM, beside rows of 10 MB in a table that its plan doesn't reach."""
-import os
-import subprocess
 import time
 
-PROGRAM = os.environ["PROGRAM"]
+from program import run
+
 DOCS = "table docs { id: int  body: text  key (id) }"
-
-
-def run(*arguments, seconds=None):
-    process = subprocess.run(
-        [PROGRAM, *arguments], check=True, stdout=subprocess.PIPE, text=True, timeout=seconds
-    )
-    return process.stdout
 
 
 def write(path, *lines):
@@ -27,9 +19,7 @@ def extract_beside_docs(source, doc_bytes, loads, seconds=None):
         run("load", source, *(f"{table}.csv" for table in tables))
     began = time.monotonic()
     report = run("extract", f"{source}-copy", "--from", source, "--plan", "plan", seconds=seconds)
-    taken = time.monotonic() - began
-    print(f"{taken:6.2f} s  {source}", flush=True)
-    return report, taken
+    return report, time.monotonic() - began
 
 
 def compare(name, loads, copied):

@@ -1,22 +1,16 @@
 #!/usr/bin/env python3
 """Runs the built program, $PROGRAM, with lists of up to 200,000 values on 2 million rows."""
-import os
+import functools
 import random
-import subprocess
 
-PROGRAM = os.environ["PROGRAM"]
+import program
+
 ROWS = 2_000_000
 HEADER = "id,login,email\n"
 
 # Each command takes seconds. One that did a scan or a pass over its list for each value, or for
 # each row, would take many minutes.
-SECONDS = 90
-
-
-def run(*arguments, exit_code=0):
-    process = subprocess.run([PROGRAM, *arguments], capture_output=True, text=True, timeout=SECONDS)
-    assert process.returncode == exit_code, (arguments, process.stderr)
-    return process.stdout + process.stderr
+run = functools.partial(program.run, seconds=90)
 
 
 def row(key):

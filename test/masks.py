@@ -2,13 +2,11 @@
 """Runs the built program, $PROGRAM, with masks on indexed columns of a large table, with a cut and
 without, and kills it as it writes. For more, pass the number of rows.
 """
-import glob
 import os
-import subprocess
 import sys
-import time
 
-PROGRAM = os.environ["PROGRAM"]
+from program import kill_as_it_writes, run
+
 ROWS = int(sys.argv[1]) if len(sys.argv) > 1 else 400_000
 CHOSEN = 3 * ROWS // 4
 HEADER = "id,name,email,born,friend,agent"
@@ -18,13 +16,6 @@ MASKS = [
     "mask t (born) with null",
     "mask t (agent) with 0",
 ]
-
-
-def run(*arguments):
-    began = time.monotonic()
-    output = subprocess.run([PROGRAM, *arguments], check=True, stdout=subprocess.PIPE, text=True)
-    print(f"{time.monotonic() - began:6.2f} s  {' '.join(arguments)}", flush=True)
-    return output.stdout.splitlines()
 
 
 def friend_of(key):
@@ -52,17 +43,6 @@ def has_secret(folder):
     return False
 
 
-def kill_as_it_writes(folder, extract):
-    before = set(glob.glob(f"{folder}/rows-*"))
-    process = subprocess.Popen([PROGRAM, *extract, "--checkpoint", "20000"])
-    written = set()
-    while process.poll() is None and len(written) < 3:
-        written |= set(glob.glob(f"{folder}/rows-*")) - before
-        time.sleep(0.001)
-    process.kill()
-    assert process.wait() == -9
-
-
 with open("schema", "w") as file:
     file.write("""table t {
       id: int  name: text  email: text?  born: int?  friend: int?  agent: int
@@ -82,11 +62,11 @@ for folder, cuts, count in [("whole", [], ROWS), ("cut", ["cut t (friend) to t"]
 
     extract = ["extract", folder, "--from", "all", "--plan", "plan"]
     for _ in range(2):
-        kill_as_it_writes(folder, extract)
+        kill_as_it_writes(f"{folder}/rows-*", extract)
 
-    assert run(*extract)[0] == f"copied {count:,} rows"
-    assert run("check", folder) == [f"t: {count:,} rows"]
+    assert run(*extract).splitlines()[0] == f"copied {count:,} rows"
+    assert run("check", folder).splitlines() == [f"t: {count:,} rows"]
     expected = [HEADER, *(masked_line(key, count) for key in range(count))]
-    assert run("dump", folder, "t") == expected, "the copy is wrong"
-    assert run("summary", folder)[-len(MASKS):] == MASKS
+    assert run("dump", folder, "t").splitlines() == expected, "the copy is wrong"
+    assert run("summary", folder).splitlines()[-len(MASKS):] == MASKS
     assert not has_secret(folder)
