@@ -1,5 +1,5 @@
 #!/bin/sh
-# Runs README.md's example with the built program, $PROGRAM. It starts in an empty folder.
+# Runs the built program, $PROGRAM, on the example's shop, and pauses its extraction once.
 set -eu
 cp "$(dirname "$0")"/../example/* .
 
