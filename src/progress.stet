@@ -12,6 +12,7 @@ pub type Stage =
   | clearing(next: Size)
   | finished
 
+// Catalogs have that stage under its earlier name.
 pub Stage is Bytes { adding_parents as "copying" }
 
 // `lookups` and `scans` count the batches of keys that were read in each way.

@@ -27,6 +27,7 @@ pub data Pointer {
   entries_before: Size,
 }
 
+// Catalogs have that field under its earlier name.
 pub Pointer is Bytes { offset_without_seals as "offset" }
 
 pub fn Pointer.encode(self) -> List<u8> {
